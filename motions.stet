@@ -4,6 +4,7 @@ pub module
 
 import ./src/direction
 import ./src/pad
+import ./src/stick
 
 pub type Lean = direction.Lean
 
@@ -11,3 +12,6 @@ pub type Direction = direction.Direction
 pub type Facing = direction.Facing
 pub type Opposites = pad.Opposites
 pub type Pad = pad.Pad
+pub type DeadZone = stick.DeadZone
+pub type Percent = stick.Percent
+pub type Stick = stick.Stick
