@@ -19,6 +19,12 @@ pub table Direction | x: Lean | y: Lean | arrow: Str {
   up_forward        | 1       | 1       | "↗"
 }
 
+// Whether this is the other direction, or a diagonal that has it as one of its two parts.
+pub fn Direction.includes(self, other: Direction) -> Bool {
+  if other is :neutral { return self is :neutral }
+  (other.x == 0 or other.x == @x) and (other.y == 0 or other.y == @y)
+}
+
 // Mirrors a direction on the screen to match the way that the character faces.
 pub fn seen_by(facing: Facing, right: Lean, up: Lean) -> Direction {
   claim result.y == up
@@ -44,3 +50,6 @@ table with_leans(x: Lean, y: Lean) -> Direction {
 
 expect seen_by(:right, 1, -1) == :down_forward
 expect seen_by(:left, 1, -1) == :down_back
+expect Direction.all.filter(held => held.includes(:back)) == [:down_back, :back, :up_back]
+expect Direction.all.filter(held => held.includes(:down_back)) == [:down_back]
+expect Direction.all.filter(held => held.includes(:neutral)) == [:neutral]

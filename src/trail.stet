@@ -1,0 +1,104 @@
+// The directions of the last few frames, and how long each had been held. Frames count from 0.
+import ./direction { Direction }
+
+// Each sample says on which frame each axis last moved, so a charge can be longer than the trail.
+type Sample { direction: Direction, x_since: Size, y_since: Size }
+
+pub type Trail {
+  // The oldest frame that's remembered, and the frame that will be recorded next.
+  pub readonly start: Size,
+  pub readonly end: Size,
+  samples: Deque<Sample>,
+
+  // Every direction since frame 0. Only claims read this, so it's never stored.
+  pub readonly all: ProofOnly<List<Direction>>,
+} where start + samples.size == end
+  claim @all.size == @end and (@end == 0 or @start < @end)
+  claim every frame in @start..@end { is_accurate(@samples[frame - @start], frame, @all) }
+
+pub fn Trail.new() -> Trail {
+  claim result.end == 0
+
+  Trail { start: 0, end: 0, samples: Deque(), all: proof_only([]) }
+}
+
+pub fn Trail.record(edit self, direction: Direction) {
+  claim @all == old @all + [direction]
+  claim @start == old @start and @end == old @end + 1
+
+  var sample = Sample { direction, x_since: @end, y_since: @end }
+  if @sample(@end - 1) is some(before) {
+    if before.direction.x == direction.x { sample.x_since = before.x_since }
+    if before.direction.y == direction.y { sample.y_since = before.y_since }
+  }
+
+  @samples.push_back(sample)
+  @end += 1
+  @all = proof_only(@all + [direction])
+}
+
+// The newest frame has to stay, since the next one continues its charges.
+pub fn Trail.forget_before(edit self, frame: Int) {
+  require frame < @end
+  claim @all == old @all and @end == old @end
+  claim @start == max(old @start, frame)
+
+  while @start < frame {
+    @samples.pop_front()
+    @start += 1
+  }
+}
+
+// Returns none for a frame that's forgotten or still to come.
+pub fn Trail.direction(self, frame: Int) -> Direction? {
+  claim result == if @start <= frame < @end { some(@all[frame]) } else { none }
+
+  @sample(frame)?.direction
+}
+
+// The frame on which the stick arrived at the direction that it had on this one.
+pub fn Trail.arrival(self, frame: Int) -> Size {
+  require @start <= frame < @end
+  claim result <= frame
+
+  sample = @samples[frame - @start]
+  max(sample.x_since, sample.y_since)
+}
+
+// For how many frames in a row, up to and including this one, the stick had included a direction.
+pub fn Trail.charge(self, toward: Direction, frame: Int) -> Int {
+  require @start <= frame < @end
+  claim result >= 0 and was_held(@all, toward, result, frame)
+  claim not was_held(@all, toward, result + 1, frame)
+
+  sample = @samples[frame - @start]
+  if not sample.direction.includes(toward) { return 0 }
+  since = match toward {
+    :forward | :back => sample.x_since
+    :up | :down => sample.y_since
+    :neutral | :down_forward | :down_back | :up_back | :up_forward => @arrival(frame)
+  }
+
+  frame - since + 1
+}
+
+fn Trail.sample(self, frame: Int) -> Sample? {
+  if @start <= frame < @end { @samples[frame - @start] } else { none }
+}
+
+// Whether a direction was held on each of this many frames, the last of which is `last`.
+pub spec fn was_held(all: [Direction], toward: Direction, frames: Int, last: Int) -> Bool {
+  frames - 1 <= last < all.size
+    and every frame in last - frames + 1..last + 1 { all[frame].includes(toward) }
+}
+
+spec fn is_accurate(sample: Sample, frame: Int, all: [Direction]) -> Bool {
+  sample.x_since <= frame
+    and sample.y_since <= frame
+    and frame < all.size
+    and sample.direction == all[frame]
+    and (every at in sample.x_since..frame + 1 { all[at].x == sample.direction.x })
+    and (every at in sample.y_since..frame + 1 { all[at].y == sample.direction.y })
+    and (sample.x_since == 0 or all[sample.x_since - 1].x != sample.direction.x)
+    and (sample.y_since == 0 or all[sample.y_since - 1].y != sample.direction.y)
+}
