@@ -3,6 +3,7 @@
 pub module
 
 import ./src/direction
+import ./src/motion
 import ./src/pad
 import ./src/stick
 
@@ -15,3 +16,6 @@ pub type Pad = pad.Pad
 pub type DeadZone = stick.DeadZone
 pub type Percent = stick.Percent
 pub type Stick = stick.Stick
+pub type Frames = motion.Frames
+pub type Motion = motion.Motion
+pub type Step = motion.Step

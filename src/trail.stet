@@ -27,7 +27,7 @@ pub fn Trail.record(edit self, direction: Direction) {
   claim @start == old @start and @end == old @end + 1
 
   var sample = Sample { direction, x_since: @end, y_since: @end }
-  if @sample(@end - 1) is some(before) {
+  if @samples.last() is some(before) {
     if before.direction.x == direction.x { sample.x_since = before.x_since }
     if before.direction.y == direction.y { sample.y_since = before.y_since }
   }
@@ -49,11 +49,11 @@ pub fn Trail.forget_before(edit self, frame: Int) {
   }
 }
 
-// Returns none for a frame that's forgotten or still to come.
-pub fn Trail.direction(self, frame: Int) -> Direction? {
-  claim result == if @start <= frame < @end { some(@all[frame]) } else { none }
+pub fn Trail.direction(self, frame: Int) -> Direction {
+  require @start <= frame < @end
+  claim result == @all[frame]
 
-  @sample(frame)?.direction
+  @samples[frame - @start].direction
 }
 
 // The frame on which the stick arrived at the direction that it had on this one.
@@ -80,10 +80,6 @@ pub fn Trail.charge(self, toward: Direction, frame: Int) -> Int {
   }
 
   frame - since + 1
-}
-
-fn Trail.sample(self, frame: Int) -> Sample? {
-  if @start <= frame < @end { @samples[frame - @start] } else { none }
 }
 
 // Whether a direction was held on each of this many frames, the last of which is `last`.

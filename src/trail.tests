@@ -19,6 +19,6 @@ test "one frame away starts a charge again" {
 test "a charge outlasts the frames that are remembered" {
   var trail = trail_of(List.filled(100, Direction.back))
   trail.forget_before(99)
-  expect trail.direction(98) is none and trail.direction(99) == :back
+  expect trail.start == 99 and trail.direction(99) == :back
   expect trail.charge(:back, 99) == 100
 }

@@ -1,0 +1,156 @@
+// Motions, and finding them in the trail of directions around a press.
+import ./direction { Direction }
+import ./trail { Trail, was_held }
+
+pub type Frames = Size
+
+// One position of a motion. `at` takes just that direction, and `toward` also takes its diagonals.
+// `charge` is `toward`, held for at least this many frames in a row.
+pub type Step = at(Direction) | toward(Direction) | charge(Direction, Frames)
+
+// Positions to pass through in order, with the stick moving between each and the next.
+pub data Motion {
+  steps: List<Step> = [],
+
+  // How long before the press the stick may have last been at the first step.
+  window: Frames = 15,
+
+  // How long after the stick was last at the final step, and how long before it gets there, the
+  // press may come.
+  late: Frames = 8,
+  early: Frames = 2,
+
+  // How many steps may be missed. The first, the last and charges never may.
+  skips: Size = 0,
+
+  // Whether a direction that no step takes spoils the motion.
+  is_strict: Bool = false,
+}
+
+// A roll of the stick, such as a quarter circle.
+pub fn Motion.roll(directions: [Direction], window: Frames = 15, skips: Size = 0) -> Motion {
+  Motion { steps: directions.map(direction => Step.at(direction)), window, skips }
+}
+
+// Holding one direction, and then moving to another.
+pub fn Motion.charge(hold: Direction, frames: Frames, release: Direction) -> Motion {
+  Motion { steps: [:charge(hold, frames), :toward(release)], window: 10 }
+}
+
+// Two taps, as for a dash. It's strict so that walking and then rolling to forward isn't one.
+pub fn Motion.double_tap(direction: Direction, window: Frames = 10) -> Motion {
+  Motion { steps: [:at(direction), :at(:neutral), :at(direction)], window, is_strict: true }
+}
+
+// Holding a direction on the frame of the press, as for a crouching kick.
+pub fn Motion.holding(direction: Direction) -> Motion {
+  Motion { steps: [:toward(direction)], late: 0, early: 0 }
+}
+
+// The frames on which a motion has to happen for one press. Each limit is inclusive.
+pub data Timing { press: Int, start_from: Int, finish_from: Int, finish_by: Int }
+
+internal fn Motion.timing(self, press: Size) -> Timing {
+  Timing {
+    press,
+    start_from: press - @window,
+    finish_from: press - @late,
+    finish_by: press + @early,
+  }
+}
+
+// Whether the stick made this motion in time.
+internal fn Motion.is_made(self, trail: Trail, timing: Timing) -> Bool {
+  claim if result {
+    every step in @steps {
+      is_charged(step, trail.all, timing.start_from, timing.finish_by)
+    }
+  }
+
+  final = @steps.last() else return true
+  (earliest, latest) = @frames_to_search(trail, timing)
+  before_final =
+    final.latest_start(trail, max(earliest, timing.finish_from), latest) else return false
+
+  // The search goes backward and puts each step as late as it can, which leaves the most room for
+  // the ones before it. starts[n] is where the steps so far begin if up to n of them are missed.
+  var starts = List.filled(min(@skips, @steps.size) + 1, some(before_final))
+  for index in reverse 0..@steps.size - 1 {
+    invariant every start in starts { (start else latest) <= latest }
+    invariant every done in index..@steps.size {
+      is_charged(@steps[done], trail.all, timing.start_from, timing.finish_by)
+    }
+
+    step = @steps[index]
+    may_skip = index > 0 and step is not :charge(_, _)
+    for missed in reverse 0..starts.size {
+      invariant every done in missed..starts.size {
+        starts[done] is none or is_charged(step, trail.all, timing.start_from, timing.finish_by)
+      }
+
+      if starts[missed] is some(next) {
+        starts[missed] = step.latest_start(trail, earliest, next - 1)
+      }
+
+      if may_skip and missed > 0 { starts[missed] = later(starts[missed], starts[missed - 1]) }
+    }
+
+    if starts.all(start => start is none) { return false }
+  }
+
+  true
+}
+
+// The first and last frame that steps may be on. For a strict motion, they stop at the stray
+// directions on either side of the press.
+fn Motion.frames_to_search(self, trail: Trail, timing: Timing) -> (Int, Int) {
+  claim result.0 >= timing.start_from and result.1 <= timing.finish_by
+
+  var earliest = max(timing.start_from, trail.start), latest = min(timing.finish_by, trail.end - 1)
+  if not @is_strict { return (earliest, latest) }
+  for frame in earliest..latest + 1 {
+    if @steps.any(step => step.accepts(trail.direction(frame))) { continue }
+    if frame <= timing.press { earliest = frame + 1 }
+    if frame >= timing.press { return (earliest, frame - 1) }
+  }
+
+  (earliest, latest)
+}
+
+fn Step.accepts(self, held: Direction) -> Bool {
+  match self {
+    :at(direction) => held == direction
+    :toward(direction) | :charge(direction, _) => held.includes(direction)
+  }
+}
+
+// Finds the last frame in a range on which this step is met, and returns the frame on which it
+// began. The step before it has to be met earlier than that.
+fn Step.latest_start(self, trail: Trail, earliest: Int, latest: Int) -> Int? {
+  claim if result is some(start) {
+    start <= latest and is_charged(self, trail.all, earliest, latest)
+  }
+
+  for frame in reverse max(earliest, trail.start)..min(latest, trail.end - 1) + 1 {
+    if not @accepts(trail.direction(frame)) { continue }
+    :charge(direction, frames) = self else return trail.arrival(frame)
+    if trail.charge(direction, frame) >= frames {
+      return min(trail.arrival(frame), frame - frames + 1)
+    }
+  }
+
+  none
+}
+
+fn later(a: Int?, b: Int?) -> Int? {
+  if a is some(first) and b is some(second) { max(first, second) } else { a else b }
+}
+
+// If the step is a charge, it had been held for all of its frames on some frame in the range.
+pub spec fn is_charged(step: Step, all: [Direction], earliest: Int, latest: Int) -> Bool {
+  if step is :charge(direction, frames) {
+    any frame in earliest..latest + 1 { was_held(all, direction, frames, frame) }
+  } else {
+    true
+  }
+}
