@@ -3,6 +3,7 @@
 pub module
 
 import ./src/direction
+import ./src/input
 import ./src/motion
 import ./src/pad
 import ./src/stick
@@ -19,3 +20,6 @@ pub type Stick = stick.Stick
 pub type Frames = motion.Frames
 pub type Motion = motion.Motion
 pub type Step = motion.Step
+pub type Press<Button: Equal + Copy + Owned> = input.Press<Button>
+pub type Reading<Button: Equal + Copy + Owned> = input.Reading<Button>
+pub type Trigger<Button: Equal + Copy + Owned> = input.Trigger<Button>

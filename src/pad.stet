@@ -4,6 +4,15 @@ import ./direction { Lean }
 // Four direction switches, as they point on the screen.
 pub data Pad { left: Bool = false, right: Bool = false, down: Bool = false, up: Bool = false }
 
+internal fn Pad.union(self, other: Pad) -> Pad {
+  Pad {
+    left: @left or other.left,
+    right: @right or other.right,
+    down: @down or other.down,
+    up: @up or other.up,
+  }
+}
+
 // What holding two opposite directions means. With up_wins, left and right cancel. With last_wins
 // and first_wins, two that go down on the same frame cancel.
 pub type Opposites = cancel | up_wins | last_wins | first_wins

@@ -1,0 +1,83 @@
+// Cleans up each frame's reading, and finds what was newly pressed in it.
+import ./direction { Lean }
+import ./pad { Opposites, Pad, Resolver, is_faithful }
+import ./stick { DeadZone, Stick, is_within, switches }
+
+// A controller's state on one frame. `buttons` has every button that's down, not just new ones.
+pub data Reading<Button: Equal + Copy + Owned> {
+  stick: Stick = Stick {},
+  pad: Pad = Pad {},
+  buttons: List<Button> = [],
+}
+
+// Moving the stick or the pad counts as a press too, for commands that have no button.
+pub type Trigger<Button: Equal + Copy + Owned> = button(Button) | movement
+
+pub data Press<Button: Equal + Copy + Owned> { trigger: Trigger<Button>, frame: Size }
+
+// What the player is holding, without drift or opposites.
+pub type Input<Button: Equal + Copy + Owned> {
+  dead_zone: DeadZone,
+  stick: Pad,
+  resolver: Resolver,
+  pub readonly right: Lean,
+  pub readonly up: Lean,
+  pub readonly buttons: List<Button>,
+}
+
+pub fn Input.new(dead_zone: DeadZone, opposites: Opposites) -> Input<Button> {
+  Input { dead_zone, stick: Pad {}, resolver: Resolver(opposites), right: 0, up: 0, buttons: [] }
+}
+
+// Takes the reading for a frame, and returns that frame's presses.
+pub fn Input.read(edit self, reading: Reading<Button>, frame: Size) -> List<Press<Button>> {
+  claim every press: Press<Button> {
+    result.has(press) == (press.frame == frame and is_new(press.trigger, old self, self))
+  }
+
+  claim @buttons == reading.buttons
+  claim @ignores_resting_stick(reading)
+
+  var presses = List<Press<Button>>()
+  for at, button in reading.buttons {
+    invariant every press: Press<Button> {
+      presses.has(press)
+        == (press.frame == frame
+          and press.trigger is :button(pressed)
+          and reading.buttons[..at].has(pressed)
+          and not @buttons.has(pressed))
+    }
+
+    if not @buttons.has(button) {
+      presses.push_unique(Press { trigger: :button(button), frame })
+    }
+  }
+
+  @stick = switches(reading.stick, @dead_zone, @stick)
+  (right, up) = @resolver.resolve(@stick.union(reading.pad))
+  if (right, up) != (@right, @up) { presses.push(Press { trigger: :movement, frame }) }
+
+  @right = right
+  @up = up
+  @buttons = reading.buttons
+  presses
+}
+
+// A button is pressed only on the frame that it goes down.
+pub spec fn is_new<Button: Equal + Copy + Owned>(
+  trigger: Trigger<Button>,
+  before: Input<Button>,
+  after: Input<Button>,
+) -> Bool {
+  match trigger {
+    :button(button) => after.buttons.has(button) and not before.buttons.has(button)
+    :movement => after.right != before.right or after.up != before.up
+  }
+}
+
+// While the stick is in its dead zone, the pad alone gives the direction.
+pub spec fn Input.ignores_resting_stick(self, reading: Reading<Button>) -> Bool {
+  not is_within(reading.stick, @dead_zone.center, @dead_zone.radius)
+    or (is_faithful(@right, reading.pad.left, reading.pad.right)
+      and is_faithful(@up, reading.pad.down, reading.pad.up))
+}
