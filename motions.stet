@@ -2,6 +2,7 @@
 
 pub module
 
+import ./src/command
 import ./src/direction
 import ./src/input
 import ./src/motion
@@ -23,3 +24,9 @@ pub type Step = motion.Step
 pub type Press<Button: Equal + Copy + Owned> = input.Press<Button>
 pub type Reading<Button: Equal + Copy + Owned> = input.Reading<Button>
 pub type Trigger<Button: Equal + Copy + Owned> = input.Trigger<Button>
+
+pub type Choice<Button: Equal + Copy + Owned, Action: Equal + Copy + Owned> =
+  command.Choice<Button, Action>
+
+pub type Command<Button: Equal + Copy + Owned, Action: Equal + Copy + Owned> =
+  command.Command<Button, Action>

@@ -48,7 +48,7 @@ pub fn Motion.holding(direction: Direction) -> Motion {
 }
 
 // The frames on which a motion has to happen for one press. Each limit is inclusive.
-pub data Timing { press: Int, start_from: Int, finish_from: Int, finish_by: Int }
+pub data Timing { press: Size, start_from: Int, finish_from: Int, finish_by: Int }
 
 internal fn Motion.timing(self, press: Size) -> Timing {
   Timing {
