@@ -1,32 +1,44 @@
-// Turns a controller's stick and buttons into directions, charges and a game's commands.
+// Turns a controller's stick and buttons into directions, charges and a game's commands, and
+// remembers a press that's slightly early until the game is ready for it.
 
 pub module
 
 import ./src/command
+import ./src/controller
 import ./src/direction
 import ./src/input
 import ./src/motion
 import ./src/pad
 import ./src/stick
 
-pub type Lean = direction.Lean
+// Button and Action are the game's own types, usually variants.
+pub type Controller<Button: Equal + Copy + Owned, Action: Equal + Copy + Owned> =
+  controller.Controller<Button, Action>
 
-pub type Direction = direction.Direction
-pub type Facing = direction.Facing
-pub type Opposites = pad.Opposites
-pub type Pad = pad.Pad
+pub type Settings = controller.Settings
 pub type DeadZone = stick.DeadZone
 pub type Percent = stick.Percent
-pub type Stick = stick.Stick
-pub type Frames = motion.Frames
+pub type Opposites = pad.Opposites
+
+// The game's commands.
+pub type Command<Button: Equal + Copy + Owned, Action: Equal + Copy + Owned> =
+  command.Command<Button, Action>
+
 pub type Motion = motion.Motion
 pub type Step = motion.Step
-pub type Press<Button: Equal + Copy + Owned> = input.Press<Button>
-pub type Reading<Button: Equal + Copy + Owned> = input.Reading<Button>
-pub type Trigger<Button: Equal + Copy + Owned> = input.Trigger<Button>
+pub type Frames = motion.Frames
+pub type Direction = direction.Direction
+pub type Lean = direction.Lean
 
+// What goes in on each frame.
+pub type Reading<Button: Equal + Copy + Owned> = input.Reading<Button>
+pub type Stick = stick.Stick
+pub type Pad = pad.Pad
+pub type Facing = direction.Facing
+
+// What comes out.
 pub type Choice<Button: Equal + Copy + Owned, Action: Equal + Copy + Owned> =
   command.Choice<Button, Action>
 
-pub type Command<Button: Equal + Copy + Owned, Action: Equal + Copy + Owned> =
-  command.Command<Button, Action>
+pub type Press<Button: Equal + Copy + Owned> = input.Press<Button>
+pub type Trigger<Button: Equal + Copy + Owned> = input.Trigger<Button>

@@ -1,6 +1,6 @@
 // A game's commands, and the choice among those that the buffered presses complete.
 import ./input { Press, Trigger }
-import ./motion { Frames, Motion, Timing, is_charged }
+import ./motion { Frames, Motion, Timing }
 import ./trail { Trail }
 
 // One way to ask for an action. Several commands may share an action.
@@ -76,6 +76,9 @@ internal fn Command.matches(
 fn Command.goes_with(self, press: Press<Button>, last: Press<Button>, now: Size) -> Bool {
   @can_use(press, now) and 0 <= last.frame - press.frame <= @spread
 }
+
+// How many frames back a match can look. The extra one is for `has_motion`.
+internal fn Command.reach(self) -> Int { @buffer + @motion.window + 1 }
 
 // Higher is better.
 fn Command.rank(self) -> (Int, Int, Int) { (@priority, @motion.steps.size, @buttons.size) }

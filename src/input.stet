@@ -29,42 +29,47 @@ pub fn Input.new(dead_zone: DeadZone, opposites: Opposites) -> Input<Button> {
   Input { dead_zone, stick: Pad {}, resolver: Resolver(opposites), right: 0, up: 0, buttons: [] }
 }
 
-// Takes the reading for a frame, and returns that frame's presses.
-pub fn Input.read(edit self, reading: Reading<Button>, frame: Size) -> List<Press<Button>> {
+// What's held after the next frame's reading.
+pub fn Input.after(self, reading: Reading<Button>) -> Input<Button> {
+  claim result.buttons == reading.buttons and result.dead_zone == @dead_zone
+  claim result.ignores_resting_stick(reading)
+
+  var resolver = @resolver
+  tilt = switches(reading.stick, @dead_zone, @stick)
+  (right, up) = resolver.resolve(tilt.union(reading.pad))
+  Input { dead_zone: @dead_zone, stick: tilt, resolver, right, up, buttons: reading.buttons }
+}
+
+// The presses of a frame, given what was held on the one before.
+pub fn Input.presses_since(self, before: Input<Button>, frame: Size) -> List<Press<Button>> {
   claim every press: Press<Button> {
-    result.has(press) == (press.frame == frame and is_new(press.trigger, old self, self))
+    result.has(press) == (press.frame == frame and is_new(press.trigger, before, self))
   }
 
-  claim @buttons == reading.buttons
-  claim @ignores_resting_stick(reading)
-
   var presses = List<Press<Button>>()
-  for at, button in reading.buttons {
+  for at, button in @buttons {
     invariant every press: Press<Button> {
       presses.has(press)
         == (press.frame == frame
           and press.trigger is :button(pressed)
-          and reading.buttons[..at].has(pressed)
-          and not @buttons.has(pressed))
+          and @buttons[..at].has(pressed)
+          and not before.buttons.has(pressed))
     }
 
-    if not @buttons.has(button) {
+    if not before.buttons.has(button) {
       presses.push_unique(Press { trigger: :button(button), frame })
     }
   }
 
-  @stick = switches(reading.stick, @dead_zone, @stick)
-  (right, up) = @resolver.resolve(@stick.union(reading.pad))
-  if (right, up) != (@right, @up) { presses.push(Press { trigger: :movement, frame }) }
+  if (@right, @up) != (before.right, before.up) {
+    presses.push(Press { trigger: :movement, frame })
+  }
 
-  @right = right
-  @up = up
-  @buttons = reading.buttons
   presses
 }
 
 // A button is pressed only on the frame that it goes down.
-pub spec fn is_new<Button: Equal + Copy + Owned>(
+spec fn is_new<Button: Equal + Copy + Owned>(
   trigger: Trigger<Button>,
   before: Input<Button>,
   after: Input<Button>,

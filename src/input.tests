@@ -1,6 +1,10 @@
 fn triggers(readings: [Reading<Char>]) -> List<List<Trigger<Char>>> {
   var input = Input<Char>.new(DeadZone {}, :cancel)
-  readings.map(reading => input.read(reading, 0).map(press => press.trigger))
+  readings.map(reading => {
+    before = input
+    input = before.after(reading)
+    input.presses_since(before, 0).map(press => press.trigger)
+  })
 }
 
 test "a button is pressed once, until it's let go" {
@@ -20,7 +24,7 @@ test "only a change of direction is a movement" {
 }
 
 test "the stick and the pad can oppose each other" {
-  var input = Input<Char>.new(DeadZone {}, :cancel)
-  _ = input.read(Reading { stick: Stick { x: 20_000, y: -20_000 }, pad: Pad { left: true } }, 0)
+  reading = Reading<Char> { stick: Stick { x: 20_000, y: -20_000 }, pad: Pad { left: true } }
+  input = Input<Char>.new(DeadZone {}, :cancel).after(reading)
   expect (input.right, input.up) == (0, -1)
 }

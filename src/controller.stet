@@ -1,0 +1,121 @@
+// One player's controller, which the game updates once on each frame.
+import ./command { Choice, Command, beats, choose, is_candidate, is_paid_for }
+import ./direction { Direction, Facing, seen_by }
+import ./input { Input, Press, Reading }
+import ./motion { is_charged }
+import ./pad { Opposites, Pad }
+import ./stick { DeadZone }
+import ./trail { Trail, was_held }
+
+pub data Settings { dead_zone: DeadZone = DeadZone {}, opposites: Opposites = :cancel }
+
+// It's an ordinary value, so a game with rollback can save a copy and go back to it.
+pub type Controller<Button: Equal + Copy + Owned, Action: Equal + Copy + Owned> {
+  commands: Frozen<List<Command<Button, Action>>>,
+
+  // How many frames before the current one can still matter.
+  memory: Int,
+  input: Input<Button>,
+  trail: Trail,
+
+  // The buffer, oldest first. A press leaves when it's used, so it can't be used again.
+  waiting: List<Press<Button>>,
+} where memory >= 0
+
+pub fn Controller.new(
+  take commands: List<Command<Button, Action>>,
+  settings: Settings = Settings {},
+) -> Controller<Button, Action> {
+  claim result.waiting.is_empty() and result.trail.end == 0
+
+  Controller {
+    memory: commands.map(command => command.reach()).max() else 0,
+    commands: Frozen.of(commands),
+    input: Input.new(settings.dead_zone, settings.opposites),
+    trail: Trail(),
+    waiting: [],
+  }
+}
+
+// Advances by one frame, and returns the action to perform on it, if any.
+pub fn Controller.update(
+  edit self,
+  reading: Reading<Button>,
+  facing: Facing,
+  permitted: [Action],
+) -> Choice<Button, Action>? {
+  spec frame = old @trail.end
+  spec offered = old @waiting + (old @input).after(reading).presses_since(old @input, frame)
+  spec used = if result is some(choice) { choice.presses } else { [] }
+
+  claim @trail.all == old @trail.all + [seen_by(facing, @input.right, @input.up)]
+  claim @trail.end == frame + 1 and @commands == old @commands
+  claim @input == (old @input).after(reading) and @input.ignores_resting_stick(reading)
+
+  // A press stays in the buffer exactly until it's used or it expires.
+  claim every press: Press<Button> {
+    @waiting.has(press)
+      == (offered.has(press) and not used.has(press) and any command in @commands {
+        command.needs(press.trigger) and frame < press.frame + command.buffer
+      })
+  }
+
+  // An action is permitted, and uses up presses that were really made and haven't expired.
+  claim every press in used { offered.has(press) }
+  claim if result is some(choice) {
+    @commands.get(choice.command) is some(command)
+      and command.action == choice.action
+      and permitted.has(choice.action)
+      and is_paid_for(command, used, frame)
+  }
+
+  // Each of its charges was held in full, and recently enough.
+  claim if result is some(choice) and @commands.get(choice.command) is some(command) {
+    every step in command.motion.steps {
+      is_charged(step, @trail.all, frame - command.buffer - command.motion.window, frame)
+    }
+  }
+
+  // If a permitted command matches, there's an action, and that command doesn't beat it.
+  claim every command in @commands {
+    if is_candidate(command, permitted, offered, @trail, frame) {
+      result is some(choice)
+        and @commands.get(choice.command) is some(chosen)
+        and not beats(command, chosen)
+    }
+  }
+
+  now = @trail.end
+  held = @input.after(reading)
+  @waiting.append(held.presses_since(@input, now))
+  @input = held
+  @trail.record(seen_by(facing, @input.right, @input.up))
+  @trail.forget_before(now - @memory)
+
+  best = choose(@commands, permitted, @waiting, @trail, now)
+  if best is some(choice) { @waiting.retain(press => not choice.presses.has(press)) }
+  @waiting.retain(press => @commands.any(command => command.can_use(press, now + 1)))
+  best
+}
+
+// The direction that's held, as the character sees it.
+pub fn Controller.direction(self) -> Direction {
+  claim result == (@trail.all.last() else :neutral)
+
+  if @trail.end == 0 { :neutral } else { @trail.direction(@trail.end - 1) }
+}
+
+// The directions that are held, as they point on the screen.
+pub fn Controller.screen_direction(self) -> Pad {
+  claim not (result.left and result.right) and not (result.down and result.up)
+
+  Pad { left: @input.right < 0, right: @input.right > 0, down: @input.up < 0, up: @input.up > 0 }
+}
+
+// For how many frames in a row a direction, or one of its diagonals, has been held.
+pub fn Controller.charge(self, toward: Direction) -> Int {
+  claim was_held(@trail.all, toward, result, @trail.end - 1)
+  claim not was_held(@trail.all, toward, result + 1, @trail.end - 1)
+
+  if @trail.end == 0 { 0 } else { @trail.charge(toward, @trail.end - 1) }
+}

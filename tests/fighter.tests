@@ -1,0 +1,53 @@
+// A small fighting game for the tests to play.
+import motions { Command, Controller, Facing, Motion, Pad, Reading, Settings }
+import ./keypad { directions }
+
+pub type Action = jab | kick | throw | fireball | uppercut | boom | dash
+pub type Player = Controller<Char, Action>
+
+pub fn moves() -> List<Command<Char, Action>> {
+  [
+    Command { action: :jab, buttons: ['P'] },
+    Command { action: :kick, buttons: ['K'], delay: 2 },
+    Command { action: :throw, buttons: ['P', 'K'] },
+    Command { action: :fireball, buttons: ['P'], motion: Motion.roll(directions("236")) },
+    Command {
+      action: :uppercut,
+      buttons: ['P'],
+      motion: Motion.roll(directions("623")),
+      priority: 1,
+    },
+    Command { action: :boom, buttons: ['P'], motion: Motion.charge(:back, 45, :forward) },
+    Command { action: :dash, motion: Motion.double_tap(:forward) },
+  ]
+}
+
+pub fn new_player(settings: Settings = Settings {}) -> Player { Player.new(moves(), settings) }
+
+// Plays frames such as "4x45 6P", which is 45 frames of back and then one of forward with P held.
+// The digits are directions on the screen, so 6 is right. Returns the actions that came out.
+pub fn play(
+  edit player: Player,
+  script: Str,
+  permitted: [Action] = Action.all,
+  facing: Facing = :right,
+) -> List<Action> {
+  var actions = List<Action>()
+  for word in script.words() {
+    (held, count) = word.cut('x')
+    way = directions(held[..1])[0]
+    pad = Pad { left: way.x < 0, right: way.x > 0, down: way.y < 0, up: way.y > 0 }
+    reading = Reading { pad, buttons: held[1..].char_list() }
+    frames = (count else "1").to_int() else panic("x needs a number")
+    for _ in 0..frames {
+      if player.update(reading, facing, permitted) is some(choice) { actions.push(choice.action) }
+    }
+  }
+
+  actions
+}
+
+// Plays frames on which nothing is permitted.
+pub fn play_while_busy(edit player: Player, script: Str) {
+  expect play(edit player, script, permitted: []).is_empty()
+}

@@ -1,0 +1,96 @@
+import motions { Choice, Pad, Press, Reading, Settings, Stick }
+import ./fighter { Action, new_player, play, play_while_busy }
+
+fn actions(script: Str) -> List<Action> {
+  var player = new_player()
+  play(edit player, script)
+}
+
+test "one press is one action, however long it's held" {
+  expect actions("5Px100") == [:jab]
+  expect actions("2 3 6Px100") == [:fireball]
+  expect actions("5P 5 5P 5x10") == [:jab, :jab]
+}
+
+test "an early press comes out on the last frame of its buffer, and not on the next" {
+  (wait, expected) = each((4, 1), (5, 0))
+  var player = new_player()
+  play_while_busy(edit player, "5P 5x{wait}")
+  expect play(edit player, "5x10").size == expected
+}
+
+test "a buffered motion is timed from its press" {
+  var player = new_player()
+  play_while_busy(edit player, "2 3x14 6P 5x4")
+  expect play(edit player, "5x10") == [:fireball]
+}
+
+test "a press just before a motion ends counts, unless something else has used it" {
+  var player = new_player()
+  expect play(edit player, "2 3P 6", permitted: [:fireball]) == [:fireball]
+  expect actions("2 3P 6") == [:jab]
+}
+
+test "overlapping motions go to the higher priority" { expect actions("6 2 3 6P") == [:uppercut] }
+
+test "a charge of 45 frames needs 45" {
+  expect actions("4x44 6P") == [:jab]
+  expect actions(each("4x45 6P", "1x20 4x25 5x3 6P", "4x5000 6P")) == [:boom]
+  expect actions("4x45 6x10 6P") == [:jab]
+}
+
+test "two buttons make one throw, and a delay leaves time for the second" {
+  expect actions(each("5PKx10", "5Kx2 5PKx10")) == [:throw]
+  expect actions("5P 5PKx10") == [:jab, :kick]
+}
+
+test "a dash needs no button, and happens once" { expect actions("6x2 5x2 6x30") == [:dash] }
+
+test "motions are mirrored for a character who faces left" {
+  var player = new_player()
+  expect play(edit player, "2 1 4P 5x20 2 3 6P", facing: :left) == [:fireball, :jab]
+  expect player.direction() == :back and player.screen_direction() == Pad { right: true }
+}
+
+test "turning around doesn't rewrite a motion or a charge" {
+  var player = new_player()
+  play_while_busy(edit player, "2 3 6P")
+  expect play(edit player, "6", facing: :left) == [:fireball]
+  play_while_busy(edit player, "6x60")
+  expect play(edit player, "6 4P", facing: :left) == [:jab]
+}
+
+test "a charge can be read while it's held" {
+  var player = new_player()
+  expect player.direction() == :neutral and player.charge(:back) == 0
+  play_while_busy(edit player, "4x1000 1x7")
+  expect player.charge(:back) == 1007 and player.charge(:down) == 7 and player.charge(:up) == 0
+}
+
+test "the settings decide how opposites are resolved" {
+  var player = new_player(Settings { opposites: :up_wins })
+  reading = Reading<Char> {
+    stick: Stick { y: -32_768 },
+    pad: Pad { left: true, right: true, up: true },
+  }
+
+  _ = player.update(reading, :right, [])
+  expect player.screen_direction() == Pad { up: true }
+}
+
+test "a choice names its command and its presses" {
+  var player = new_player()
+  play_while_busy(edit player, "5 5K")
+  presses = [Press { trigger: :button('P'), frame: 2 }, Press { trigger: :button('K'), frame: 1 }]
+  expected = Choice<Char, Action> { action: :throw, command: 2, presses: presses.list() }
+  expect player.update(Reading { buttons: ['P'] }, :right, Action.all) == expected
+}
+
+test "a saved copy can be played again differently" {
+  var player = new_player()
+  play_while_busy(edit player, "2 3")
+  saved = player
+  expect play(edit player, "5P") == [:jab]
+  player = copy saved
+  expect play(edit player, "6P") == [:fireball]
+}
