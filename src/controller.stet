@@ -21,6 +21,7 @@ pub type Controller<Button: Equal + Copy + Owned, Action: Equal + Copy + Owned> 
   // The buffer, oldest first. A press leaves when it's used, so it can't be used again.
   waiting: List<Press<Button>>,
 } where memory >= 0
+  claim every press in @waiting { press.frame < @trail.end }
 
 pub fn Controller.new(
   take commands: List<Command<Button, Action>>,
@@ -118,4 +119,9 @@ pub fn Controller.charge(self, toward: Direction) -> Int {
   claim not was_held(@trail.all, toward, result + 1, @trail.end - 1)
 
   if @trail.end == 0 { 0 } else { @trail.charge(toward, @trail.end - 1) }
+}
+
+// Whether a press is in the past and out of the buffer.
+pub spec fn Controller.is_done_with(self, press: Press<Button>) -> Bool {
+  press.frame < @trail.end and not @waiting.has(press)
 }
