@@ -6,7 +6,9 @@ pub module
 import ./src/command
 import ./src/controller
 import ./src/direction
+import ./src/history
 import ./src/input
+import ./src/log
 import ./src/motion
 import ./src/pad
 import ./src/stick
@@ -42,3 +44,12 @@ pub type Choice<Button: Equal + Copy + Owned, Action: Equal + Copy + Owned> =
 
 pub type Press<Button: Equal + Copy + Owned> = input.Press<Button>
 pub type Trigger<Button: Equal + Copy + Owned> = input.Trigger<Button>
+
+// The history.
+pub type Entry<Button: Equal + Copy + Owned, Action: Equal + Copy + Owned> =
+  history.Entry<Button, Action>
+
+pub type Attempt<Button: Equal + Copy + Owned, Action: Equal + Copy + Owned> =
+  history.Attempt<Button, Action>
+
+pub type Outcome<Action: Equal + Copy + Owned> = log.Outcome<Action>

@@ -1,22 +1,32 @@
 // One player's controller, which the game updates once on each frame.
 import ./command { Choice, Command, beats, choose, is_candidate, is_paid_for }
 import ./direction { Direction, Facing, seen_by }
+import ./history { Entry, entries }
 import ./input { Input, Press, Reading }
-import ./motion { is_charged }
+import ./log { Hold, InputLog, Outcome }
+import ./motion { Frames, is_charged }
 import ./pad { Opposites, Pad }
 import ./stick { DeadZone }
 import ./trail { Trail, was_held }
 
-pub data Settings { dead_zone: DeadZone = DeadZone {}, opposites: Opposites = :cancel }
+pub data Settings {
+  dead_zone: DeadZone = DeadZone {},
+  opposites: Opposites = :cancel,
+
+  // How far back the history goes. It has no effect on which actions come out.
+  history_frames: Frames = 300,
+}
 
 // It's an ordinary value, so a game with rollback can save a copy and go back to it.
 pub type Controller<Button: Equal + Copy + Owned, Action: Equal + Copy + Owned> {
   commands: Frozen<List<Command<Button, Action>>>,
+  settings: Settings,
 
   // How many frames before the current one can still matter.
   memory: Int,
   input: Input<Button>,
   trail: Trail,
+  log: InputLog<Button, Action>,
 
   // The buffer, oldest first. A press leaves when it's used, so it can't be used again.
   waiting: List<Press<Button>>,
@@ -29,11 +39,14 @@ pub fn Controller.new(
 ) -> Controller<Button, Action> {
   claim result.waiting.is_empty() and result.trail.end == 0
 
+  reach = commands.map(command => command.reach()).max() else 0
   Controller {
-    memory: commands.map(command => command.reach()).max() else 0,
+    memory: settings.history_frames + reach,
     commands: Frozen.of(commands),
+    settings,
     input: Input.new(settings.dead_zone, settings.opposites),
     trail: Trail(),
+    log: InputLog.new(),
     waiting: [],
   }
 }
@@ -88,15 +101,51 @@ pub fn Controller.update(
 
   now = @trail.end
   held = @input.after(reading)
-  @waiting.append(held.presses_since(@input, now))
+  presses = held.presses_since(@input, now)
+  direction = seen_by(facing, held.right, held.up)
   @input = held
-  @trail.record(seen_by(facing, @input.right, @input.up))
+  @trail.record(direction)
   @trail.forget_before(now - @memory)
+  @log.add_frame(Hold { frame: now, direction, facing, buttons: reading.buttons }, presses)
+  @log.forget_before(now - @memory)
+  @waiting.append(presses)
 
   best = choose(@commands, permitted, @waiting, @trail, now)
-  if best is some(choice) { @waiting.retain(press => not choice.presses.has(press)) }
-  @waiting.retain(press => @commands.any(command => command.can_use(press, now + 1)))
+  if best is some(choice) {
+    release(
+      edit @waiting,
+      edit @log,
+      :performed(choice.action, now),
+      press => choice.presses.has(press),
+    )
+  }
+
+  release(
+    edit @waiting,
+    edit @log,
+    :expired,
+    press => not @commands.any(command => command.can_use(press, now + 1)),
+  )
   best
+}
+
+// Takes presses out of the buffer, and logs why.
+fn release<Button: Equal + Copy + Owned, Action: Equal + Copy + Owned>(
+  edit waiting: List<Press<Button>>,
+  edit log: InputLog<Button, Action>,
+  outcome: Outcome<Action>,
+  is_over: pure fn(Press<Button>) -> Bool,
+) {
+  for press in waiting {
+    if is_over(press) { log.settle(press, outcome) }
+  }
+
+  waiting.retain(press => not is_over(press))
+}
+
+// What was held and pressed on recent frames, oldest first.
+pub fn Controller.history(self) -> List<Entry<Button, Action>> {
+  entries(@log, @trail.end - @settings.history_frames, @trail.end)
 }
 
 // The direction that's held, as the character sees it.

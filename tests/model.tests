@@ -1,6 +1,6 @@
 // Compares the controller with a plain model, which forgets nothing and has no buffer: it looks
 // through the whole game on every frame.
-import motions { Choice, Controller, Motion, Pad, Press, Trigger }
+import motions { Choice, Controller, Motion, Pad, Press, Settings, Trigger }
 import ./plain_motion
 import ./random_game { Frame, Game, Move }
 
@@ -67,7 +67,10 @@ fn expected_choice(commands: [Move], frames: [Frame], used: [Press<Int>]) -> Cho
 
 test "every frame's action agrees with the model" (seed: u32) {
   game = Game(seed)
-  var player = Controller<Int, Int>.new(game.commands), used = List<Press<Int>>()
+
+  // With no history, the controller remembers as little as it can.
+  settings = Settings { history_frames: 0 }
+  var player = Controller<Int, Int>.new(game.commands, settings), used = List<Press<Int>>()
   for now, frame in game.frames {
     expected = expected_choice(game.commands, game.frames[..now + 1], used)
     expect player.update(frame.reading(), frame.facing, frame.permitted) == expected

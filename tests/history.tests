@@ -1,0 +1,42 @@
+import motions { Outcome, Settings }
+import ./fighter { Action, Player, new_player, play, play_while_busy }
+
+fn outcomes(player: Player) -> List<Outcome<Action>> {
+  player.history().flat_map(entry => entry.attempts.map(attempt => attempt.outcome))
+}
+
+test "each entry is a run of frames on which nothing changed" {
+  var player = new_player()
+  expect player.history().is_empty()
+  play_while_busy(edit player, "5x3 2x2 2PK 2KP 6")
+  history = player.history()
+  expect history.map(entry => (entry.frame, entry.frames)) == [(0, 3), (3, 2), (5, 2), (7, 1)]
+  expect history.map(entry => entry.direction) == [:neutral, :down, :down, :forward]
+  expect history[2].buttons == ['P', 'K']
+  expect history[2].attempts.map(attempt => attempt.trigger) == [:button('P'), :button('K')]
+}
+
+test "a press waits, and then is performed or expires" {
+  var player = new_player()
+  play_while_busy(edit player, "5P 5x3 5P")
+  expect outcomes(player) == [:waiting, :waiting]
+  play_while_busy(edit player, "5")
+  expect outcomes(player) == [:expired, :waiting]
+  _ = play(edit player, "5")
+  expect outcomes(player) == [:expired, :performed(:jab, 6)]
+}
+
+test "a movement is listed only if it did something" {
+  var player = new_player()
+  _ = play(edit player, "6 5 6 2")
+  expect outcomes(player) == [:performed(:dash, 2)]
+}
+
+test "old frames drop out, but a long hold keeps its whole length" {
+  var player = new_player(Settings { history_frames: 3 })
+  _ = play(edit player, "5P 4x1000 6P 6")
+  expect player.history().map(entry => entry.frames) == [1000, 1, 1]
+  _ = play(edit player, "6")
+  expect player.history().map(entry => entry.frames) == [1, 2]
+  expect outcomes(player) == [:performed(:boom, 1001)]
+}
