@@ -10,6 +10,7 @@ import ./src/history
 import ./src/input
 import ./src/log
 import ./src/motion
+import ./src/near_miss
 import ./src/pad
 import ./src/stick
 
@@ -53,3 +54,5 @@ pub type Attempt<Button: Equal + Copy + Owned, Action: Equal + Copy + Owned> =
   history.Attempt<Button, Action>
 
 pub type Outcome<Action: Equal + Copy + Owned> = log.Outcome<Action>
+pub type NearMiss<Action: Equal + Copy + Owned> = near_miss.NearMiss<Action>
+pub type Reason<Action: Equal + Copy + Owned> = near_miss.Reason<Action>

@@ -50,9 +50,7 @@ internal fn Command.timing(self, press: Size) -> Timing {
 // it again, or sliding from forward to its diagonal would repeat a dash.
 internal fn Command.has_motion(self, trail: Trail, timing: Timing) -> Bool {
   @motion.is_made(trail, timing)
-    and not (@buttons.is_empty()
-      and timing.press > 0
-      and @motion.is_made(trail, @timing(timing.press - 1)))
+    and not (@buttons.is_empty() and @motion.is_made(trail, timing.a_frame_earlier()))
 }
 
 // Whether the command can be performed now, with `last` as the last of its presses.
@@ -80,8 +78,10 @@ fn Command.goes_with(self, press: Press<Button>, last: Press<Button>, now: Size)
 // How many frames back a match can look. The extra one is for `has_motion`.
 internal fn Command.reach(self) -> Int { @buffer + @motion.window + 1 }
 
-// Higher is better.
-fn Command.rank(self) -> (Int, Int, Int) { (@priority, @motion.steps.size, @buttons.size) }
+// Higher is better. `index` is the command's position in the list.
+fn Command.rank(self, index: Size, last: Press<Button>) -> (Int, Int, Int, Int, Int) {
+  (@priority, @motion.steps.size, @buttons.size, -last.frame, -index)
+}
 
 // An action to perform, the position of its command in the list, and the presses that it used up.
 pub data Choice<Button: Equal + Copy + Owned, Action: Equal + Copy + Owned> {
@@ -90,8 +90,7 @@ pub data Choice<Button: Equal + Copy + Owned, Action: Equal + Copy + Owned> {
   presses: List<Press<Button>>,
 }
 
-// Picks the best permitted command that matches. Among equals, it takes the one for the press
-// that's first in `waiting`, and then the first in `commands`.
+// Picks the best permitted command that matches.
 pub fn choose<Button: Equal + Copy + Owned, Action: Equal + Copy + Owned>(
   commands: [Command<Button, Action>],
   permitted: [Action],
@@ -143,7 +142,11 @@ pub fn choose<Button: Equal + Copy + Owned, Action: Equal + Copy + Owned>(
         }
       }
 
-      if best is some((leader, _)) and command.rank() <= commands[leader].rank() { continue }
+      if best is some((leader, press))
+          and command.rank(index, last) <= commands[leader].rank(leader, press) {
+        continue
+      }
+
       if command.matches(last, waiting, trail, now) and permitted.has(command.action) {
         best = (index, last)
       }

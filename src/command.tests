@@ -38,6 +38,11 @@ test "a tie goes to more buttons, then the older press, then the first command" 
   expect chosen([punch, Move { ..punch, action: 2 }], "55", waiting) == 1
 }
 
+test "the order of two presses on one frame doesn't matter" {
+  waiting = [pressed('K', 0), pressed('P', 0)]
+  expect chosen([punch, Move { action: 2, buttons: ['K'] }], "5", waiting) == 1
+}
+
 test "a press counts from the end of its delay to the end of its buffer" {
   commands = [Move { ..punch, delay: 1, buffer: 2 }]
   results = ["5", "55", "555", "5555"].map(frames => chosen(commands, frames, [pressed('P', 0)]))

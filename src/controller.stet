@@ -5,6 +5,7 @@ import ./history { Entry, entries }
 import ./input { Input, Press, Reading }
 import ./log { Hold, InputLog, Outcome }
 import ./motion { Frames, is_charged }
+import ./near_miss { Review }
 import ./pad { Opposites, Pad }
 import ./stick { DeadZone }
 import ./trail { Trail, was_held }
@@ -13,8 +14,10 @@ pub data Settings {
   dead_zone: DeadZone = DeadZone {},
   opposites: Opposites = :cancel,
 
-  // How far back the history goes. It has no effect on which actions come out.
+  // How far back the history goes, and by how many frames a command can be missed and still be
+  // explained there. Neither affects which actions come out.
   history_frames: Frames = 300,
+  near_miss_frames: Frames = 10,
 }
 
 // It's an ordinary value, so a game with rollback can save a copy and go back to it.
@@ -41,7 +44,7 @@ pub fn Controller.new(
 
   reach = commands.map(command => command.reach()).max() else 0
   Controller {
-    memory: settings.history_frames + reach,
+    memory: settings.history_frames + settings.near_miss_frames + reach,
     commands: Frozen.of(commands),
     settings,
     input: Input.new(settings.dead_zone, settings.opposites),
@@ -106,7 +109,11 @@ pub fn Controller.update(
   @input = held
   @trail.record(direction)
   @trail.forget_before(now - @memory)
-  @log.add_frame(Hold { frame: now, direction, facing, buttons: reading.buttons }, presses)
+  @log.add_frame(
+    Hold { frame: now, direction, facing, buttons: reading.buttons },
+    presses,
+    permitted,
+  )
   @log.forget_before(now - @memory)
   @waiting.append(presses)
 
@@ -145,7 +152,14 @@ fn release<Button: Equal + Copy + Owned, Action: Equal + Copy + Owned>(
 
 // What was held and pressed on recent frames, oldest first.
 pub fn Controller.history(self) -> List<Entry<Button, Action>> {
-  entries(@log, @trail.end - @settings.history_frames, @trail.end)
+  review = Review {
+    commands: @commands,
+    log: @log,
+    trail: @trail,
+    margin: @settings.near_miss_frames,
+  }
+
+  entries(review, @trail.end - @settings.history_frames)
 }
 
 // The direction that's held, as the character sees it.

@@ -1,7 +1,8 @@
 // The input history, as a training mode would show it.
 import ./direction { Direction, Facing }
 import ./input { Trigger }
-import ./log { Hold, InputLog, Outcome }
+import ./log { Hold, Outcome }
+import ./near_miss { NearMiss, Review }
 
 // A run of frames on which nothing changed. Its presses were all on the first of them.
 pub data Entry<Button: Equal + Copy + Owned, Action: Equal + Copy + Owned> {
@@ -13,29 +14,35 @@ pub data Entry<Button: Equal + Copy + Owned, Action: Equal + Copy + Owned> {
   attempts: List<Attempt<Button, Action>>,
 }
 
-// A press, and what came of it.
+// A press, and what came of it. It has no near misses while it's still waiting.
 pub data Attempt<Button: Equal + Copy + Owned, Action: Equal + Copy + Owned> {
   trigger: Trigger<Button>,
   outcome: Outcome<Action>,
+  near_misses: List<NearMiss<Action>>,
 }
 
-// The entries that overlap the frames from `start` up to `end`, with the presses in that range.
+// The entries that overlap the frames from `start` on, with the presses on those frames.
 pub fn entries<Button: Equal + Copy + Owned, Action: Equal + Copy + Owned>(
-  log: InputLog<Button, Action>,
+  review: Review<Button, Action>,
   start: Int,
-  end: Size,
 ) -> List<Entry<Button, Action>> {
+  log = review.log
   var listed = List<Entry<Button, Action>>(), next_record = 0
   for at, hold in log.holds {
     var attempts = List<Attempt<Button, Action>>()
     while log.records.get(next_record) is some(record) and record.press.frame <= hold.frame {
       next_record += 1
       if record.press.frame < start { continue }
-      attempt = Attempt { trigger: record.press.trigger, outcome: record.outcome }
+      attempt = Attempt {
+        trigger: record.press.trigger,
+        outcome: record.outcome,
+        near_misses: review.near_misses(record),
+      }
+
       if attempt.is_worth_showing() { attempts.push(attempt) }
     }
 
-    until = log.holds.get(at + 1)?.frame else end
+    until = log.holds.get(at + 1)?.frame else review.trail.end
     if until <= start { continue }
     Hold { frame, direction, facing, buttons } = hold
     listed.push(Entry { frame, frames: until - frame, direction, facing, buttons, attempts })
@@ -45,4 +52,6 @@ pub fn entries<Button: Equal + Copy + Owned, Action: Equal + Copy + Owned>(
 }
 
 // Most movements aren't meant as commands.
-fn Attempt.is_worth_showing(self) -> Bool { @trigger is :button(_) or @outcome is :performed(_, _) }
+fn Attempt.is_worth_showing(self) -> Bool {
+  @trigger is :button(_) or @outcome is :performed(_, _) or not @near_misses.is_empty()
+}

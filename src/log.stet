@@ -1,16 +1,28 @@
 // What happened on recent frames. It's only for explaining: no action depends on it.
 import ./direction { Direction, Facing }
-import ./input { Press }
+import ./input { Press, Trigger }
 
 // What became of a press. `performed` has the frame on which the action came out.
 pub type Outcome<Action: Equal + Copy + Owned> = waiting | performed(Action, Size) | expired
+
+internal fn Outcome.action(self) -> Action? {
+  if self is :performed(action, _) { action } else { none }
+}
+
+// The frame on which the press was taken from the buffer, unless it was left to expire.
+internal fn Outcome.frame(self) -> Size? {
+  match self {
+    :performed(_, frame) => frame
+    :waiting | :expired => none
+  }
+}
 
 pub data Record<Button: Equal + Copy + Owned, Action: Equal + Copy + Owned> {
   press: Press<Button>,
   outcome: Outcome<Action>,
 }
 
-// A Hold lasts from its frame until the next one begins.
+// A Hold or a Permission lasts from its frame until the next one begins.
 pub data Hold<Button: Equal + Copy + Owned> {
   frame: Size,
   direction: Direction,
@@ -18,15 +30,29 @@ pub data Hold<Button: Equal + Copy + Owned> {
   buttons: List<Button>,
 }
 
+data Permission<Action: Equal + Copy + Owned> { frame: Size, actions: List<Action> }
+
 // Each of these has its oldest item first.
 pub type InputLog<Button: Equal + Copy + Owned, Action: Equal + Copy + Owned> {
   pub readonly holds: Deque<Hold<Button>>,
   pub readonly records: Deque<Record<Button, Action>>,
+  permissions: Deque<Permission<Action>>,
 }
 
-pub fn InputLog.new() -> InputLog<Button, Action> { InputLog { holds: Deque(), records: Deque() } }
+pub fn InputLog.new() -> InputLog<Button, Action> {
+  InputLog { holds: Deque(), records: Deque(), permissions: Deque() }
+}
 
-pub fn InputLog.add_frame(edit self, take hold: Hold<Button>, presses: [Press<Button>]) {
+pub fn InputLog.add_frame(
+  edit self,
+  take hold: Hold<Button>,
+  presses: [Press<Button>],
+  permitted: [Action],
+) {
+  if not (@permissions.last() is some(last) and last.actions == permitted) {
+    @permissions.push_back(Permission { frame: hold.frame, actions: permitted })
+  }
+
   if not (@holds.last() is some(last) and hold.continues(last)) { @holds.push_back(hold) }
   for press in presses { @records.push_back(Record { press, outcome: :waiting }) }
 }
@@ -51,5 +77,51 @@ pub fn InputLog.settle(edit self, press: Press<Button>, take outcome: Outcome<Ac
 
 pub fn InputLog.forget_before(edit self, frame: Int) {
   while @holds.get(1) is some(next) and next.frame <= frame { @holds.pop_front() }
+  while @permissions.get(1) is some(next) and next.frame <= frame { @permissions.pop_front() }
   while @records.first() is some(oldest) and oldest.press.frame < frame { @records.pop_front() }
+}
+
+// The last press of a trigger in an inclusive range of frames.
+pub fn InputLog.latest(
+  self,
+  trigger: Trigger<Button>,
+  first: Int,
+  last: Int,
+) -> Record<Button, Action>? {
+  for at in reverse 0..count_until(@records, last, record => record.press.frame) {
+    if @records[at].press.frame < first { break }
+    if @records[at].press.trigger == trigger { return @records[at] }
+  }
+
+  none
+}
+
+// The action that came out on a frame.
+pub fn InputLog.action_on(self, frame: Int) -> Action? {
+  for at in reverse 0..count_until(@records, frame, record => record.press.frame) {
+    if @records[at].outcome is :performed(action, when) and when == frame { return action }
+  }
+
+  none
+}
+
+// Whether an action was permitted on any frame of an inclusive range, whose start has been logged.
+pub fn InputLog.was_permitted(self, action: Action, first: Int, last: Int) -> Bool {
+  for at in reverse 0..count_until(@permissions, last, permission => permission.frame) {
+    if @permissions[at].actions.has(action) { return true }
+    if @permissions[at].frame <= first { break }
+  }
+
+  false
+}
+
+// How many items are on or before a frame.
+fn count_until<Item>(items: Deque<Item>, frame: Int, frame_of: fn(Item) -> Size) -> Int {
+  var low = 0, high = items.size
+  while low < high {
+    middle = (low + high) / 2
+    if frame_of(items[middle]) <= frame { low = middle + 1 } else { high = middle }
+  }
+
+  low
 }

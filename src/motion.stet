@@ -48,7 +48,20 @@ pub fn Motion.holding(direction: Direction) -> Motion {
 }
 
 // The frames on which a motion has to happen for one press. Each limit is inclusive.
-pub data Timing { press: Size, start_from: Int, finish_from: Int, finish_by: Int }
+pub data Timing { press: Int, start_from: Int, finish_from: Int, finish_by: Int }
+
+internal fn Timing.finishing_by(self, frame: Int) -> Timing {
+  Timing { ..self, finish_by: min(@finish_by, frame) }
+}
+
+internal fn Timing.a_frame_earlier(self) -> Timing {
+  Timing {
+    press: @press - 1,
+    start_from: @start_from - 1,
+    finish_from: @finish_from - 1,
+    finish_by: @finish_by - 1,
+  }
+}
 
 internal fn Motion.timing(self, press: Size) -> Timing {
   Timing {

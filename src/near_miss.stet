@@ -1,0 +1,224 @@
+// Explains why a press didn't give a command that it came close to. It asks the real matcher again
+// with one allowance widened at a time, so an explanation can't drift from the rules.
+import ./command { Command }
+import ./log { InputLog, Outcome, Record }
+import ./motion { Frames, Motion, Step, Timing }
+import ./trail { Trail }
+
+// Each number is by how many frames the player missed.
+pub type Reason<Action: Equal + Copy + Owned> =
+  | short_charge(Frames)
+  | too_slow(Frames)
+  | pressed_early(Frames)  // The press came before the motion was finished.
+  | pressed_late(Frames)
+  | missed(Step)
+  | stray_direction
+  | buttons_apart(Frames)
+  | buffer_ran_out(Frames)  // The input was right, but the action was permitted too late.
+  | not_permitted
+  | lost_to(Action)
+
+// `command` is a position in the game's list.
+pub data NearMiss<Action: Equal + Copy + Owned> {
+  action: Action,
+  command: Size,
+  reason: Reason<Action>,
+}
+
+// A look back over recent frames. A miss by more than `margin` frames isn't a near one.
+pub data Review<Button: Equal + Copy + Owned, Action: Equal + Copy + Owned> {
+  commands: [Command<Button, Action>],
+  log: read InputLog<Button, Action>,
+  trail: read Trail,
+  margin: Frames,
+}
+
+pub fn Review.near_misses(self, record: Record<Button, Action>) -> List<NearMiss<Action>> {
+  var misses = List<NearMiss<Action>>()
+  if record.outcome is :waiting { return misses }
+  explained = @steps_performed(record)
+  for index, command in @commands {
+    if not command.needs(record.press.trigger) { continue }
+
+    // A player who got a fireball doesn't wonder why it wasn't a punch.
+    if explained is some(steps)
+        and command.buttons.size <= 1
+        and command.motion.steps.size <= min(steps, 1) {
+      continue
+    }
+
+    if @reason(command, record, explained else 0) is some(reason) {
+      misses.push(NearMiss { action: command.action, command: index, reason })
+    }
+  }
+
+  misses
+}
+
+// If the press gave an action, the length of the longest motion for it that the player made.
+fn Review.steps_performed(self, record: Record<Button, Action>) -> Int? {
+  :performed(action, _) = record.outcome else return none
+  var longest = 0
+  for command in @commands {
+    if command.action == action and command.has_motion(@trail, command.timing(record.press.frame)) {
+      longest = max(longest, command.motion.steps.size)
+    }
+  }
+
+  longest
+}
+
+// The one thing that went wrong, if `last` was meant as the command's last press.
+fn Review.reason(
+  self,
+  command: Command<Button, Action>,
+  last: Record<Button, Action>,
+  explained: Int,
+) -> Reason<Action>? {
+  pressed = last.press.frame
+  spread = min(command.spread, command.buffer - command.delay)
+
+  // Of the command's presses, these are the frame of the first and the one that was gone soonest.
+  var first = pressed, soonest = last.outcome
+  for button in command.buttons {
+    if last.press.trigger == :button(button) { continue }
+    other = try @log.latest(:button(button), pressed - spread - @margin, pressed)
+    if other.outcome.action() == command.action { return none }
+    first = min(first, other.press.frame)
+    if other.outcome.frame() is some(gone) and gone <= (soonest.frame() else gone) {
+      soonest = other.outcome
+    }
+  }
+
+  if last.outcome.action() == command.action { return none }
+  expiry = first + command.buffer
+  deadline = min(expiry, soonest.frame() else expiry)
+  timing = command.timing(pressed).finishing_by(max(deadline, pressed))
+  is_made = command.has_motion(@trail, timing)
+  excess = pressed - first - spread
+  if is_made and excess <= 0 { return @obstacle(command, pressed, expiry, soonest) }
+
+  // A better input wouldn't have helped if the action wasn't permitted.
+  if not @log.was_permitted(command.action, pressed, pressed + command.buffer) { return none }
+  if is_made { return :buttons_apart(excess) }
+  if excess > 0 { none } else { @slip(command, timing, explained) }
+}
+
+// Why a correct input didn't give its action. `outcome` is that of the press that was gone soonest.
+fn Review.obstacle(
+  self,
+  command: Command<Button, Action>,
+  pressed: Size,
+  expiry: Int,
+  outcome: Outcome<Action>,
+) -> Reason<Action>? {
+  for frame in pressed + command.delay..min(expiry, outcome.frame() else expiry) + 1 {
+    if @log.was_permitted(command.action, frame, frame)
+        and command.has_motion(@trail, command.timing(pressed).finishing_by(frame))
+        and @log.action_on(frame) is some(winner) {
+      return if winner == command.action { none } else { :lost_to(winner) }
+    }
+  }
+
+  if outcome is :performed(taker, frame) and frame <= expiry {
+    when = max(frame, pressed)
+    return if @log.was_permitted(command.action, when, when) {
+      :lost_to(taker)
+    } else {
+      :not_permitted
+    }
+  }
+
+  since_expiry = @trail.end - 1 - expiry
+  wait = fewest(
+    min(@margin, since_expiry),
+    extra => @log.was_permitted(command.action, expiry + 1, expiry + extra),
+  )
+  if wait is some(frames) { :buffer_ran_out(frames) } else { :not_permitted }
+}
+
+// What was wrong with a motion, if it was just one thing.
+fn Review.slip(
+  self,
+  command: Command<Button, Action>,
+  timing: Timing,
+  explained: Int,
+) -> Reason<Action>? {
+  motion = command.motion
+  if fewest(@margin, less => @would_match(command, with_shorter_charges(motion, less), timing))
+      is some(frames) {
+    return :short_charge(frames)
+  }
+
+  if @mistiming(command, timing) is some(reason) { return reason }
+  if motion.is_strict and @would_match(command, Motion { ..motion, is_strict: false }, timing) {
+    return :stray_direction
+  }
+
+  // What's left without a step has to look like a try at this motion, and not be one position or
+  // part of the motion that came out.
+  if motion.steps.size - 1 <= max(explained, 1) { return none }
+  for index, step in motion.steps {
+    // Without a button, every motion that's under way would be missing its end.
+    if command.buttons.is_empty() and index == motion.steps.size - 1 { continue }
+    steps = motion.steps[..index] + motion.steps[index + 1..]
+    if @would_match(command, Motion { ..motion, steps }, timing) { return :missed(step) }
+  }
+
+  none
+}
+
+fn Review.mistiming(self, command: Command<Button, Action>, timing: Timing) -> Reason<Action>? {
+  slow = fewest(@margin, extra => command.has_motion(@trail, Timing {
+    ..timing,
+    start_from: timing.start_from - extra,
+  }))
+
+  if slow is some(frames) { return :too_slow(frames) }
+  if command.buttons.is_empty() { return none }
+
+  early = fewest(@margin, extra => command.has_motion(@trail, Timing {
+    ..timing,
+    finish_by: timing.finish_by + extra,
+  }))
+
+  if early is some(frames) { return :pressed_early(frames) }
+
+  late = fewest(@margin, extra => command.has_motion(@trail, Timing {
+    ..timing,
+    finish_from: timing.finish_from - extra,
+  }))
+
+  :pressed_late(try late)
+}
+
+fn Review.would_match(
+  self,
+  command: Command<Button, Action>,
+  take motion: Motion,
+  timing: Timing,
+) -> Bool {
+  Command { ..command, motion }.has_motion(@trail, timing)
+}
+
+fn with_shorter_charges(motion: Motion, less: Frames) -> Motion {
+  steps = motion.steps.map(step => if step is :charge(direction, frames) {
+    Step.charge(direction, max(frames - less, 0))
+  } else {
+    step
+  })
+
+  Motion { ..motion, steps }
+}
+
+// The fewest frames, from 1 to a limit, that are enough.
+fn fewest(limit: Frames, is_enough: fn(Frames) -> Bool) -> Frames? {
+  if limit == 0 or not is_enough(limit) { return none }
+  var too_few = 0, enough: Frames = limit
+  while enough - too_few > 1 {
+    middle = (too_few + enough) / 2
+    if is_enough(middle) { enough = middle } else { too_few = middle }
+  }
+
+  enough
+}

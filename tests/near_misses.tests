@@ -1,0 +1,77 @@
+import motions { Reason, Settings }
+import ./fighter { Action, Player, new_player, play, play_while_busy }
+
+fn misses(player: Player) -> List<(Action, Reason<Action>)> {
+  attempts = player.history().flat_map(entry => entry.attempts)
+  attempts.flat_map(attempt => attempt.near_misses.map(miss => (miss.action, miss.reason)))
+}
+
+fn misses_in(script: Str, permitted: [Action] = Action.all) -> List<(Action, Reason<Action>)> {
+  var player = new_player()
+  _ = play(edit player, "{script} 5x20", permitted)
+  misses(player)
+}
+
+test "a clean input has nothing to explain" {
+  expect misses_in(each("5P", "5K", "5PK", "2 3 6P", "6 2 3P", "4x45 6P", "6 5 6", "6")) == []
+}
+
+test "a short charge says how short, if it was close" {
+  expect misses_in("4x44 6P") == [(:boom, :short_charge(1))]
+  expect misses_in("4x35 6P") == [(:boom, :short_charge(10))]
+  expect misses_in("4x34 6P") == []
+}
+
+test "the game decides how close is near" {
+  var player = new_player(Settings { near_miss_frames: 1 << 56 })
+  _ = play(edit player, "4x5 6P")
+  expect misses(player) == [(:boom, :short_charge(40))]
+}
+
+test "a mistimed motion says which way, and by how much" {
+  expect misses_in("2 3x17 6P") == [(:fireball, :too_slow(3))]
+  expect misses_in("2 3P 3x2 6", permitted: [:fireball])
+    == [(:jab, :not_permitted), (:fireball, :pressed_early(1))]
+  expect misses_in("2 3 6 5x9 5P") == [(:fireball, :pressed_late(2))]
+  expect misses_in("6 5x11 6") == [(:dash, :too_slow(2))]
+}
+
+test "an input that was close to two commands is explained for both" {
+  expect misses_in("2 3P 3 6")
+    == [(:fireball, :pressed_early(2)), (:uppercut, :missed(:at(:forward)))]
+}
+
+test "a missed or stray direction is pointed out" {
+  expect misses_in("2 6P") == [(:fireball, :missed(:at(:down_forward)))]
+  expect misses_in("6 5 2 6") == [(:dash, :stray_direction)]
+}
+
+test "two buttons can be too far apart, or one can be spent already" {
+  expect misses_in("5Kx4 5PK") == [(:throw, :buttons_apart(2))]
+  expect misses_in("5P 5PK") == [(:throw, :lost_to(:jab))]
+}
+
+test "a correct input can lose to another, or not be permitted" {
+  expect misses_in("6 2 3 6P") == [(:fireball, :lost_to(:uppercut))]
+  expect misses_in("2 3 6P", permitted: [:jab]) == [(:fireball, :not_permitted)]
+}
+
+test "a slip isn't blamed when the action wasn't permitted anyway" {
+  expect misses_in("2 6P", permitted: [:jab]) == []
+}
+
+test "a press that was too early for the buffer says by how much" {
+  var player = new_player()
+  play_while_busy(edit player, "5P 5x7")
+  expect misses(player) == [(:jab, :not_permitted)]
+  expect play(edit player, "5") == []
+  expect misses(player) == [(:jab, :buffer_ran_out(3))]
+}
+
+test "a spare press isn't a miss when another gave the same action" {
+  var player = new_player()
+  play_while_busy(edit player, "5P 5 5P")
+  expect play(edit player, "5") == [:jab]
+  play_while_busy(edit player, "5x10")
+  expect misses(player) == []
+}
