@@ -1,7 +1,7 @@
 // A law about a whole game. This file is only here for its proof, and users can't import it.
 import ./motions { Controller, Facing, Press, Reading }
 
-pub data Frame { reading: Reading<Int>, facing: Facing, permitted: List<Int> }
+pub data Frame { reading: Reading<Int>, facing: Facing, permitted: List<Int>, is_hit: Bool }
 
 // Returns the presses behind each action. Every action has one, and no two actions share one.
 pub fn play(edit player: Controller<Int, Int>, frames: [Frame]) -> List<List<Press<Int>>> {
@@ -14,6 +14,7 @@ pub fn play(edit player: Controller<Int, Int>, frames: [Frame]) -> List<List<Pre
       every press in presses { player.is_done_with(press) }
     }
 
+    if frame.is_hit { player.clear_buffer() }
     if player.update(frame.reading, frame.facing, frame.permitted) is some(choice) {
       actions.push(choice.presses)
     }

@@ -136,6 +136,16 @@ pub fn Controller.update(
   best
 }
 
+// Drops every buffered press, as when the character is hit. Charges are kept, and a button that's
+// still held isn't pressed again.
+pub fn Controller.clear_buffer(edit self) {
+  claim @waiting.is_empty()
+  claim identical(self, Controller { ..old self, waiting: @waiting, log: @log })
+
+  if @waiting.is_empty() { return }
+  release(edit @waiting, edit @log, :cleared(@trail.end - 1), _ => true)
+}
+
 // Takes presses out of the buffer, and logs why.
 fn release<Button: Equal + Copy + Owned, Action: Equal + Copy + Owned>(
   edit waiting: List<Press<Button>>,

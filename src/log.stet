@@ -2,8 +2,13 @@
 import ./direction { Direction, Facing }
 import ./input { Press, Trigger }
 
-// What became of a press. `performed` has the frame on which the action came out.
-pub type Outcome<Action: Equal + Copy + Owned> = waiting | performed(Action, Size) | expired
+// What became of a press. `performed` has the frame on which the action came out, and `cleared`
+// has the last frame before the game cleared the buffer.
+pub type Outcome<Action: Equal + Copy + Owned> =
+  | waiting
+  | performed(Action, Size)
+  | expired
+  | cleared(Size)
 
 internal fn Outcome.action(self) -> Action? {
   if self is :performed(action, _) { action } else { none }
@@ -12,7 +17,7 @@ internal fn Outcome.action(self) -> Action? {
 // The frame on which the press was taken from the buffer, unless it was left to expire.
 internal fn Outcome.frame(self) -> Size? {
   match self {
-    :performed(_, frame) => frame
+    :performed(_, frame) | :cleared(frame) => frame
     :waiting | :expired => none
   }
 }

@@ -120,6 +120,7 @@ fn Review.obstacle(
     }
   }
 
+  if outcome is :cleared(frame) and frame <= expiry { return none }
   if outcome is :performed(taker, frame) and frame <= expiry {
     when = max(frame, pressed)
     return if @log.was_permitted(command.action, when, when) {

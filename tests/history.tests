@@ -26,6 +26,15 @@ test "a press waits, and then is performed or expires" {
   expect outcomes(player) == [:expired, :performed(:jab, 6)]
 }
 
+test "a press that the game cleared says so, and isn't a near miss" {
+  var player = new_player()
+  play_while_busy(edit player, "5P 5")
+  player.clear_buffer()
+  _ = play(edit player, "5x10")
+  expect outcomes(player) == [:cleared(1)]
+  expect player.history()[0].attempts[0].near_misses == []
+}
+
 test "a movement is listed only if it did something" {
   var player = new_player()
   _ = play(edit player, "6 5 6 2")

@@ -78,6 +78,14 @@ test "the settings decide how opposites are resolved" {
   expect player.screen_direction() == Pad { up: true }
 }
 
+test "clearing the buffer drops presses, and keeps charges" {
+  var player = new_player()
+  player.clear_buffer()
+  play_while_busy(edit player, "4x45 4P")
+  player.clear_buffer()
+  expect play(edit player, "4Px3 4 6P") == [:boom]
+}
+
 test "a choice names its command and its presses" {
   var player = new_player()
   play_while_busy(edit player, "5 5K")
