@@ -21,6 +21,31 @@ pub data Attempt<Button: Equal + Copy + Owned, Action: Equal + Copy + Owned> {
   near_misses: List<NearMiss<Action>>,
 }
 
+// A line such as "  3 → punch", and an indented line for each press and each near miss.
+Entry<Button: Shown + Equal + Copy + Owned, Action: Shown + Equal + Copy + Owned> is Shown {
+  fn text(self) -> Text {
+    var text = "{"{@frames}".pad_start(3)} {@direction.arrow}"
+    for button in @buttons { text.add(" {button}") }
+    for attempt in @attempts {
+      text.add(match attempt.trigger {
+        :button(button) => "\n      {button}"
+        :movement => "\n      the movement"
+      })
+
+      text.add(match attempt.outcome {
+        :waiting => " is waiting"
+        :performed(action, _) => " gave {action}"
+        :expired => " expired"
+        :cleared(_) => " was cleared"
+      })
+
+      for miss in attempt.near_misses { text.add("\n      no {miss.action}: {miss.reason}") }
+    }
+
+    text
+  }
+}
+
 // The entries that overlap the frames from `start` on, with the presses on those frames.
 pub fn entries<Button: Equal + Copy + Owned, Action: Equal + Copy + Owned>(
   review: Review<Button, Action>,

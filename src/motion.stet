@@ -8,6 +8,15 @@ pub type Frames = Size
 // `charge` is `toward`, held for at least this many frames in a row.
 pub type Step = at(Direction) | toward(Direction) | charge(Direction, Frames)
 
+Step is Shown {
+  fn text(self) -> Text {
+    match self {
+      :at(direction) | :toward(direction) => direction.arrow
+      :charge(direction, _) => "the {direction.arrow} charge"
+    }
+  }
+}
+
 // Positions to pass through in order, with the stick moving between each and the next.
 pub data Motion {
   steps: List<Step> = [],

@@ -18,6 +18,23 @@ pub type Reason<Action: Equal + Copy + Owned> =
   | not_permitted
   | lost_to(Action)
 
+Reason<Action: Shown + Equal + Copy + Owned> is Shown {
+  fn text(self) -> Text {
+    match self {
+      :short_charge(frames) => "charged {frames.with_noun("frame", "frames")} too little"
+      :too_slow(frames) => "{frames.with_noun("frame", "frames")} too slow"
+      :pressed_early(frames) => "pressed {frames.with_noun("frame", "frames")} too early"
+      :pressed_late(frames) => "pressed {frames.with_noun("frame", "frames")} too late"
+      :missed(step) => "missed {step}"
+      :stray_direction => "the stick strayed"
+      :buttons_apart(frames) => "buttons {frames.with_noun("frame", "frames")} too far apart"
+      :buffer_ran_out(frames) => "the buffer ran out {frames.with_noun("frame", "frames")} too soon"
+      :not_permitted => "not permitted"
+      :lost_to(action) => "lost to {action}"
+    }
+  }
+}
+
 // `command` is a position in the game's list.
 pub data NearMiss<Action: Equal + Copy + Owned> {
   action: Action,

@@ -49,3 +49,10 @@ test "old frames drop out, but a long hold keeps its whole length" {
   expect player.history().map(entry => entry.frames) == [1, 2]
   expect outcomes(player) == [:performed(:boom, 1001)]
 }
+
+test "an entry prints with its presses and near misses" {
+  var player = new_player()
+  _ = play(edit player, "4x44 6Px2")
+  expect player.history().map(entry => "{entry}")
+    == [" 44 ←", "  2 → P\n      P gave jab\n      no boom: charged 1 frame too little"]
+}
