@@ -1,0 +1,51 @@
+import ./motion { Motion }
+
+test "a long game needs no more memory than a short one" {
+  var controller = Controller<Int, Int>.new([Command { action: 1, buttons: [0] }])
+  for frame in 0..5000 {
+    _ = controller.update(Reading { buttons: [frame % 2] }, :right, [frame % 3])
+  }
+
+  kept = controller.memory + 1
+  expect kept < 400 and controller.trail.end - controller.trail.start == kept
+  expect controller.log.holds.size == kept and controller.log.records.size == kept
+  expect controller.waiting.size <= 3
+}
+
+test "every allowance can be as large as its type" {
+  most: Frames = 1 << 56
+  motion = Motion {
+    steps: [:at(:neutral), :at(:up), :at(:down)],
+    window: most,
+    late: most,
+    early: most,
+    skips: most,
+  }
+
+  patient = Command<Int, Int> {
+    action: 1,
+    buttons: [0, 1],
+    motion,
+    buffer: most,
+    spread: most,
+    priority: Int.min_value(),
+  }
+
+  commands = [
+    patient,
+    Command { ..patient, action: 2, delay: most },
+    Command { ..patient, action: 3, motion: Motion.charge(:neutral, most, :down) },
+  ]
+  var controller =
+    Controller<Int, Int>.new(commands, Settings { history_frames: most, near_miss_frames: most })
+  for _ in 0..500 {
+    expect controller.update(Reading { buttons: [0] }, :right, [1, 2, 3]) is none
+  }
+
+  expect controller.update(Reading { pad: Pad { down: true }, buttons: [1] }, :right, [
+    1, 2, 3,
+  ])?.action == 1
+
+  reasons = controller.history()[1].attempts[0].near_misses.map(miss => miss.reason)
+  expect reasons == [:buttons_apart(500), :short_charge(most - 500)]
+}
