@@ -61,6 +61,14 @@ internal fn Command.matches(
   trail: Trail,
   now: Size,
 ) -> Bool {
+  // A plain press matches on every frame from the end of its delay to the end of its buffer.
+  claim if waiting.has(last)
+      and last.trigger is :button(button)
+      and @buttons == [button]
+      and @motion.steps.is_empty() {
+    result == (last.frame + @delay <= now <= last.frame + @buffer)
+  }
+
   @can_use(last, now)
     and now - last.frame >= @delay
     and @buttons.all(

@@ -6,7 +6,7 @@ import ./input { Input, Press, Reading }
 import ./log { Hold, InputLog, Outcome }
 import ./motion { Frames, is_charged }
 import ./near_miss { Review }
-import ./pad { Opposites, Pad }
+import ./pad { Opposites, Pad, is_faithful }
 import ./stick { DeadZone }
 import ./trail { Trail, was_held }
 
@@ -182,6 +182,8 @@ pub fn Controller.direction(self) -> Direction {
 // The directions that are held, as they point on the screen.
 pub fn Controller.screen_direction(self) -> Pad {
   claim not (result.left and result.right) and not (result.down and result.up)
+  claim is_faithful(@input.right, result.left, result.right)
+  claim is_faithful(@input.up, result.down, result.up)
 
   Pad { left: @input.right < 0, right: @input.right > 0, down: @input.up < 0, up: @input.up > 0 }
 }
