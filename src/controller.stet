@@ -153,6 +153,10 @@ fn release<Button: Equal + Copy + Owned, Action: Equal + Copy + Owned>(
   outcome: Outcome<Action>,
   is_over: pure fn(Press<Button>) -> Bool,
 ) {
+  claim every press: Press<Button> {
+    waiting.has(press) == ((old waiting).has(press) and not is_over(press))
+  }
+
   for press in waiting {
     if is_over(press) { log.settle(press, outcome) }
   }

@@ -47,15 +47,7 @@ pub fn Input.presses_since(self, before: Input<Button>, frame: Size) -> List<Pre
   }
 
   var presses = List<Press<Button>>()
-  for at, button in @buttons {
-    invariant every press: Press<Button> {
-      presses.has(press)
-        == (press.frame == frame
-          and press.trigger is :button(pressed)
-          and @buttons[..at].has(pressed)
-          and not before.buttons.has(pressed))
-    }
-
+  for button in @buttons {
     if not before.buttons.has(button) {
       presses.push_unique(Press { trigger: :button(button), frame })
     }

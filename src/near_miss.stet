@@ -155,7 +155,8 @@ fn Review.obstacle(
   if wait is some(frames) { :buffer_ran_out(frames) } else { :not_permitted }
 }
 
-// What was wrong with a motion, if it was just one thing.
+// What was wrong with a motion, if it was just one thing. `explained` is the length of the motion
+// that the press did perform.
 fn Review.slip(
   self,
   command: Command<Button, Action>,
