@@ -1,5 +1,15 @@
 # Notes
 
+## Open questions about the spec
+- **Which facing counts when a character turns in mid-motion?** Each frame is mirrored by its own
+  facing. So a buffered motion survives a turn, and time spent holding forward never becomes a back
+  charge. But turning while holding back does count as moving to forward.
+- **What makes a motion longer?** More steps in its command, whether or not the player skipped any.
+  A charge is one step.
+- **Does an action use up its motion?** No, only its presses. So a fireball's quarter circle can be
+  half of a super's, and a second press within the window repeats a move, even a charged one, if
+  the game permits it.
+
 ## Rules that must always hold
 1. One press of a button does at most one thing, however long I hold it.
 2. A press never comes out after its buffer has run out, and until then it isn't lost.
@@ -9,3 +19,21 @@
 5. I'm never reported as holding left and right, or up and down, together.
 6. A stick that rests inside its dead zone doesn't move my character.
 7. My moves work the same whichever way I face.
+
+## Other rules
+- A tie in priority and length goes to the command with more buttons, then to the older press, and
+  then to the command that's listed first.
+- An action leaves other presses in the buffer, and they can come out from the next frame on.
+- A command that matches comes out at once, without waiting for a better one that's under way.
+- A button that's down on frame 0 is pressed on that frame. Letting go of a button is never a press.
+- Each button of a command has to be within the buffer, but they needn't be down at the same time.
+- The stick and the pad are combined before opposites are resolved. With `:up_wins`, left and right
+  cancel. With `:last_wins` or `:first_wins`, opposites that go down on the same frame cancel.
+- The stick enters a diagonal about 25 degrees from an axis, and leaves it at about 20.
+- `Stick.from_floats` takes an axis beyond 1 as full tilt, and returns none for an infinity or a NaN.
+- The direction has to change between two steps of a motion. One frame away starts a charge again.
+- Turning around is never the press for a command that has no button.
+- A near miss has just one thing wrong. A slip isn't reported if the action wasn't permitted during
+  the buffer anyway, and a plain punch isn't reported when its press gave something else.
+- A press's near misses can change over the next few frames. For example, "not permitted" becomes
+  "the buffer ran out" once the action is permitted.
