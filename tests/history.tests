@@ -16,6 +16,13 @@ test "each entry is a run of frames on which nothing changed" {
   expect history[2].attempts.map(attempt => attempt.trigger) == [:button('P'), :button('K')]
 }
 
+test "turning around starts a new entry, even if the direction is the same" {
+  var player = new_player()
+  _ = play(edit player, "2x3")
+  _ = play(edit player, "2x2", facing: :left)
+  expect player.history().map(entry => (entry.frames, entry.facing)) == [(3, :right), (2, :left)]
+}
+
 test "a press waits, and then is performed or expires" {
   var player = new_player()
   play_while_busy(edit player, "5P 5x3 5P")

@@ -1,5 +1,7 @@
-import motions { Choice, Pad, Press, Reading, Settings, Stick }
-import ./fighter { Action, new_player, play, play_while_busy }
+import motions {
+  Choice, Command, DeadZone, Motion, Opposites, Pad, Press, Reading, Settings, Stick,
+}
+import ./fighter { Action, Player, new_player, play, play_while_busy }
 
 fn actions(script: Str) -> List<Action> {
   var player = new_player()
@@ -76,6 +78,48 @@ test "the settings decide how opposites are resolved" {
 
   _ = player.update(reading, :right, [])
   expect player.screen_direction() == Pad { up: true }
+}
+
+test "the order of two opposites is remembered from frame to frame" {
+  (opposites, expected) = each(
+    (Opposites.last_wins, Pad { right: true, up: true }),
+    (Opposites.first_wins, Pad { left: true, down: true }),
+  )
+
+  var player = new_player(Settings { opposites })
+  _ = player.update(Reading { pad: Pad { left: true, down: true } }, :right, [])
+  for _ in 0..3 {
+    everything = Pad { left: true, right: true, down: true, up: true }
+    _ = player.update(Reading { pad: everything }, :right, [])
+    expect player.screen_direction() == expected
+  }
+}
+
+test "the settings decide where the stick rests" {
+  dead_zone = DeadZone { center: Stick { x: 12_000 }, radius: 40 }
+  var player = new_player(Settings { dead_zone })
+  _ = player.update(Reading { stick: Stick { x: 24_000 } }, :right, [])
+  expect player.direction() == :neutral
+  _ = player.update(Reading { stick: Stick { x: -4000 } }, :right, [])
+  expect player.direction() == :back
+}
+
+test "a stick that trembles on the dead zone's edge doesn't dash" {
+  var player = new_player()
+  for percent in [31, 29, 31, 26, 31] {
+    reading = Reading<Char> { stick: Stick { x: i16(percent * 328) } }
+    expect player.update(reading, :right, Action.all) is none
+    expect player.direction() == :forward
+  }
+}
+
+test "with no history, sliding within a motion's last step still doesn't repeat it" {
+  motion = Motion { steps: [:toward(:forward)], window: 0 }
+  commands = [Command<Char, Action> { action: :dash, motion, buffer: 2 }]
+  var player = Player.new(commands, Settings { history_frames: 0, near_miss_frames: 0 })
+  expect play(edit player, "6") == [:dash]
+  play_while_busy(edit player, "3x2")
+  expect play(edit player, "3") == []
 }
 
 test "clearing the buffer drops presses, and keeps charges" {
