@@ -1,7 +1,8 @@
 // Checks the history of random games against what really happened in them.
-import motions { Controller, Motion, NearMiss, Outcome, Press, Settings, Step }
+import motions { Direction, Motion, NearMiss, Outcome, Press, Settings, Step }
+import ./plain_input { held_in }
 import ./plain_motion
-import ./random_game { Frame, Game, Move }
+import ./random_game { Frame, Game, Move, Player }
 
 // The motion that would have been made if a miss by `frames` had been forgiven.
 fn forgiving(motion: Motion, miss: NearMiss<Int>, frames: Int) -> Motion {
@@ -22,14 +23,14 @@ fn check(
   miss: NearMiss<Int>,
   command: Move,
   frames: [Frame],
+  held: [Direction],
   actions: [Int?],
   press: Int,
   outcome: Outcome<Int>,
 ) {
-  held = frames.map(frame => frame.direction)
   allowed = frames.map(frame => frame.permitted.has(command.action))
   expiry = press + command.buffer
-  gone = if outcome is :performed(_, frame) { min(frame, expiry) } else { expiry }
+  gone = if outcome is :performed(_, frame) | :cleared(frame) { min(frame, expiry) } else { expiry }
   motion = Motion { ..command.motion, early: min(command.motion.early, gone - press) }
   was_right = miss.reason is :buffer_ran_out(_) | :not_permitted | :lost_to(_)
   expect plain_motion.is_made(motion, held, press) == was_right
@@ -50,12 +51,15 @@ fn check(
 
 test "the history tells the truth" (seed: u32) {
   game = Game(seed)
-  var player = Controller<Int, Int>.new(game.commands)
-  choices = game.frames.map(frame => player.update(frame.reading(), frame.facing, frame.permitted))
+  held = held_in(game).map(each => each.direction)
+  var player = game.new_player()
+  choices = game.frames.map(frame => game.play(edit player, frame))
   actions = choices.map(choice => choice?.action)
   history = player.history()
-  expect history.flat_map(entry => List.filled(entry.frames, (entry.direction, entry.buttons)))
-    == game.frames.map(frame => (frame.direction, frame.buttons))
+  by_frame = history.flat_map(entry => List.filled(entry.frames, entry))
+  expect by_frame.map(entry => entry.direction) == held
+  expect by_frame.map(entry => (entry.facing, entry.buttons.sorted()))
+    == game.frames.map(frame => (frame.facing, frame.buttons.sorted()))
 
   for entry in history {
     for attempt in entry.attempts {
@@ -71,7 +75,7 @@ test "the history tells the truth" (seed: u32) {
         command = game.commands[miss.command]
         expect command.action == miss.action
         if command.buttons.size == 1 {
-          check(miss, command, game.frames, actions, entry.frame, attempt.outcome)
+          check(miss, command, game.frames, held, actions, entry.frame, attempt.outcome)
         }
       }
     }
@@ -80,11 +84,10 @@ test "the history tells the truth" (seed: u32) {
 
 test "a short history explains its presses as a long one does" (seed: u32) {
   game = Game(seed)
-  var short = Controller<Int, Int>.new(game.commands, Settings { history_frames: 8 })
-  var long = Controller<Int, Int>.new(game.commands)
+  var short = Player.new(game.commands, Settings { ..game.settings, history_frames: 8 })
+  var long = game.new_player()
   for frame in game.frames {
-    expect short.update(frame.reading(), frame.facing, frame.permitted)
-      == long.update(frame.reading(), frame.facing, frame.permitted)
+    expect game.play(edit short, frame) == game.play(edit long, frame)
   }
 
   recent = long.history().filter(entry => entry.frame >= game.frames.size - 8)
