@@ -1,12 +1,141 @@
 // Checks the history of random games against what really happened in them.
-import motions { Direction, Motion, NearMiss, Outcome, Press, Settings, Step }
-import ./plain_input { held_in }
+import motions {
+  Attempt, Direction, Entry, Motion, Outcome, Press, Reason, Settings, Step, Trigger,
+}
+import ./plain_input { Held, held_in, is_pressed }
 import ./plain_motion
-import ./random_game { Frame, Game, Move, Player }
+import ./random_game { Game, Move, Player }
+
+// A finished game. `actions` and `spent` have what came out on each frame, and what it used.
+data Replay {
+  game: Game,
+  held: List<Held>,
+  directions: List<Direction>,
+  actions: List<Int?>,
+  spent: List<List<Press<Int>>>,
+  history: List<Entry<Int, Int>>,
+}
+
+fn Replay.new(seed: u32) -> Replay {
+  game = Game(seed)
+  held = held_in(game)
+  var player = game.new_player()
+  choices = game.frames.map(frame => game.play(edit player, frame))
+  Replay {
+    game,
+    held,
+    directions: held.map(each => each.direction),
+    actions: choices.map(choice => choice?.action),
+    spent: choices.map(choice => choice?.presses else []),
+    history: player.history(),
+  }
+}
+
+fn Replay.is_pressed(self, trigger: Trigger<Int>, frame: Int) -> Bool {
+  is_pressed(trigger, frame, @game.frames, @held)
+}
+
+fn Replay.presses(self) -> List<Press<Int>> {
+  triggers: List<Trigger<Int>> = [:button(0), :button(1), :button(2), :movement]
+  var presses = List<Press<Int>>()
+  for frame in 0..@held.size {
+    for trigger in triggers {
+      if @is_pressed(trigger, frame) { presses.push(Press { trigger, frame }) }
+    }
+  }
+
+  presses
+}
+
+fn Replay.latest(self, trigger: Trigger<Int>, last: Size) -> Press<Int>? {
+  for frame in reverse 0..last + 1 {
+    if @is_pressed(trigger, frame) { return Press { trigger, frame } }
+  }
+
+  none
+}
+
+// What the history says of a press.
+fn Replay.attempts(self, press: Press<Int>) -> List<Attempt<Int, Int>> {
+  entry = @history.first_where(each => each.frame == press.frame) else return []
+  entry.attempts.filter(attempt => attempt.trigger == press.trigger)
+}
+
+// What really became of a press.
+fn Replay.outcome(self, press: Press<Int>) -> Outcome<Int> {
+  buffers = @game.commands.filter(command => needs(command, press)).map(command => command.buffer)
+  for frame in press.frame..@held.size {
+    if frame > press.frame and @game.frames[frame].is_hit { return :cleared(frame - 1) }
+    if @actions[frame] is some(action) and @spent[frame].has(press) {
+      return :performed(action, frame)
+    }
+
+    if frame == press.frame + (buffers.max() else 0) { return :expired }
+  }
+
+  :waiting
+}
+
+fn needs(command: Move, press: Press<Int>) -> Bool {
+  if press.trigger is :button(button) { command.buttons.has(button) } else { command.buttons == [] }
+}
+
+// A press, taken as the last of a command's presses.
+data Try {
+  replay: read Replay,
+  command: read Move,
+  press: Int,
+  outcomes: List<Outcome<Int>>,
+
+  // By how much the buttons were too far apart, and the end of the first one's buffer.
+  excess: Int,
+  expiry: Int,
+}
+
+// Returns none if one of the command's other buttons hadn't been pressed yet.
+fn Try.of(replay: Replay, command: Move, last: Press<Int>) -> Try? {
+  var first = last.frame, outcomes: List<Outcome<Int>> = [replay.outcome(last)]
+  for button in command.buttons {
+    press = try replay.latest(:button(button), last.frame)
+    first = min(first, press.frame)
+    outcomes.push(replay.outcome(press))
+  }
+
+  // The first press also has to outlast the delay of the last.
+  excess = last.frame - first - min(command.spread, command.buffer - command.delay)
+  Try { replay, command, press: last.frame, outcomes, excess, expiry: first + command.buffer }
+}
+
+// The last frame on which all of the presses were in the buffer, or else that of the last press.
+fn Try.deadline(self) -> Int {
+  var deadline = min(@expiry, @replay.held.size - 1)
+  for outcome in @outcomes {
+    if outcome is :performed(_, frame) | :cleared(frame) { deadline = min(deadline, frame) }
+  }
+
+  max(deadline, @press)
+}
+
+// The command's motion, which has to be finished by a frame.
+fn Try.motion_by(self, frame: Int) -> Motion {
+  Motion { ..@command.motion, early: min(@command.motion.early, frame - @press) }
+}
+
+fn Try.has(self, motion: Motion) -> Bool {
+  plain_motion.is_made_for(@command.buttons, motion, @replay.directions, @press)
+}
+
+fn Try.is_permitted(self, frame: Int) -> Bool {
+  @replay.game.frames.get(frame)?.permitted.has(@command.action) else false
+}
+
+fn Try.was_wanted(self) -> Bool {
+  any frame in @press..=@press + @command.buffer { @is_permitted(frame) }
+}
 
 // The motion that would have been made if a miss by `frames` had been forgiven.
-fn forgiving(motion: Motion, miss: NearMiss<Int>, frames: Int) -> Motion {
-  match miss.reason {
+fn forgiving(motion: Motion, reason: Reason<Int>, frames: Int) -> Motion {
+  match reason {
     :too_slow(_) => Motion { ..motion, window: motion.window + frames }
     :pressed_late(_) => Motion { ..motion, late: motion.late + frames }
     :pressed_early(_) => Motion { ..motion, early: motion.early + frames }
@@ -18,79 +147,157 @@ fn shortened(step: Step, less: Int) -> Step {
   if step is :charge(direction, frames) { :charge(direction, max(frames - less, 0)) } else { step }
 }
 
-// Checks a near miss of a command that has one button.
-fn check(
-  miss: NearMiss<Int>,
-  command: Move,
-  frames: [Frame],
-  held: [Direction],
-  actions: [Int?],
-  press: Int,
-  outcome: Outcome<Int>,
-) {
-  allowed = frames.map(frame => frame.permitted.has(command.action))
-  expiry = press + command.buffer
-  gone = if outcome is :performed(_, frame) | :cleared(frame) { min(frame, expiry) } else { expiry }
-  motion = Motion { ..command.motion, early: min(command.motion.early, gone - press) }
-  was_right = miss.reason is :buffer_ran_out(_) | :not_permitted | :lost_to(_)
-  expect plain_motion.is_made(motion, held, press) == was_right
-  match miss.reason {
+fn without_step(motion: Motion, index: Int) -> Motion {
+  Motion { ..motion, steps: motion.steps[..index] + motion.steps[index + 1..] }
+}
+
+// Checks that a reason is true, and that nothing else was wrong.
+fn Try.check(self, reason: Reason<Int>) {
+  margin = @replay.game.settings.near_miss_frames
+  deadline = @deadline()
+  motion = @motion_by(deadline)
+  was_right = reason is :buffer_ran_out(_) | :not_permitted | :lost_to(_)
+  expect @has(motion) == (was_right or reason is :buttons_apart(_))
+  expect (@excess > 0) == (reason is :buttons_apart(_))
+  expect was_right or @was_wanted()
+  expect not @gave_its_action()
+  match reason {
     :too_slow(by) | :pressed_late(by) | :pressed_early(by) | :short_charge(by) => {
-      expect plain_motion.is_made(forgiving(motion, miss, by), held, press)
-      expect not plain_motion.is_made(forgiving(motion, miss, by - 1), held, press)
+      expect 1 <= by <= margin and @has(forgiving(motion, reason, by))
+      expect not @has(forgiving(motion, reason, by - 1))
     }
-    :missed(step) => expect motion.steps.has(step)
-    :stray_direction =>
-      expect plain_motion.is_made(Motion { ..motion, is_strict: false }, held, press)
-    :buffer_ran_out(by) => expect allowed[expiry + 1..].find(true) == by - 1
-    :not_permitted => expect not allowed[gone]
-    :lost_to(winner) => expect winner != command.action and actions[press..gone + 1].has(winner)
-    :buttons_apart(_) => panic("one button can't be apart")
+    :missed(step) => expect any index, each in motion.steps {
+      each == step and @has(without_step(motion, index))
+    }
+    :stray_direction => expect @has(Motion { ..motion, is_strict: false })
+    :buttons_apart(by) => expect by == @excess and by <= margin
+    :buffer_ran_out(by) => {
+      expect deadline == @expiry and not @is_permitted(deadline)
+      expect 1 <= by <= margin
+      expect every extra in 1..=by { @is_permitted(@expiry + extra) == (extra == by) }
+    }
+    :not_permitted => expect not @is_permitted(deadline)
+    :lost_to(winner) => {
+      expect winner != @command.action
+      expect any frame in @press..=deadline { @is_permitted(frame) and @lost(frame, winner) }
+    }
   }
 }
 
-test "the history tells the truth" (seed: u32) {
-  game = Game(seed)
-  held = held_in(game).map(each => each.direction)
-  var player = game.new_player()
-  choices = game.frames.map(frame => game.play(edit player, frame))
-  actions = choices.map(choice => choice?.action)
-  history = player.history()
-  by_frame = history.flat_map(entry => List.filled(entry.frames, entry))
-  expect by_frame.map(entry => entry.direction) == held
+fn Try.gave_its_action(self) -> Bool {
+  @outcomes.any(outcome => outcome is :performed(action, _) and action == @command.action)
+}
+
+// Whether another action came out on a frame, or had taken one of the presses by then.
+fn Try.lost(self, frame: Int, winner: Int) -> Bool {
+  @replay.actions[frame] == winner
+    or @outcomes.any(
+      outcome => outcome is :performed(action, when) and action == winner and when < frame
+    )
+}
+
+// Whether the player is owed a reason. It leaves out missed steps, which are a judgment.
+fn Try.was_close(self) -> Bool {
+  margin = @replay.game.settings.near_miss_frames
+  deadline = @deadline()
+  motion = @motion_by(deadline)
+  if @gave_its_action() or @outcomes[0] is :waiting { return false }
+  if @outcomes[0] is :performed(_, _) and @command.buttons.size <= 1 and motion.steps.size <= 1 {
+    return false
+  }
+
+  if @excess > 0 { return @excess <= margin and @has(motion) and @was_wanted() }
+  if @has(motion) {
+    return not @outcomes.any(outcome => outcome is :cleared(frame) and frame <= @expiry)
+      and not @replay.actions[@press..deadline + 1].has(@command.action)
+  }
+
+  slips: List<Reason<Int>> = [:too_slow(0), :pressed_late(0), :pressed_early(0), :short_charge(0)]
+  @was_wanted()
+    and (@has(Motion { ..motion, is_strict: false })
+      or slips.any(reason => @has(forgiving(motion, reason, margin))))
+}
+
+test "the history has what was held on each frame" (seed: u32) {
+  replay = Replay(seed)
+  by_frame = replay.history.flat_map(entry => List.filled(entry.frames, entry))
+  expect by_frame.map(entry => entry.direction) == replay.directions
   expect by_frame.map(entry => (entry.facing, entry.buttons.sorted()))
-    == game.frames.map(frame => (frame.facing, frame.buttons.sorted()))
+    == replay.game.frames.map(frame => (frame.facing, frame.buttons.sorted()))
+}
 
-  for entry in history {
-    for attempt in entry.attempts {
-      press = Press { trigger: attempt.trigger, frame: entry.frame }
-      used_on = choices.find_where(choice => choice?.presses.has(press) else false)
-      if attempt.outcome is :performed(action, frame) {
-        expect used_on == frame and actions[frame] == action
-      } else {
-        expect used_on is none
-      }
+test "the history has each press once, with what became of it" (seed: u32) {
+  replay = Replay(seed)
+  for entry in replay.history {
+    expect entry.attempts.all(attempt => replay.is_pressed(attempt.trigger, entry.frame))
+  }
 
-      for miss in attempt.near_misses {
-        command = game.commands[miss.command]
-        expect command.action == miss.action
-        if command.buttons.size == 1 {
-          check(miss, command, game.frames, held, actions, entry.frame, attempt.outcome)
-        }
+  for press in replay.presses() {
+    outcome = replay.outcome(press)
+    listed = replay.attempts(press).map(attempt => attempt.outcome)
+    is_optional = press.trigger is :movement and outcome is not :performed(_, _)
+    expect listed == [outcome] or (is_optional and listed == [])
+  }
+}
+
+test "each near miss is true" (seed: u32) {
+  replay = Replay(seed)
+  for press in replay.presses() {
+    for miss in replay.attempts(press).flat_map(attempt => attempt.near_misses) {
+      command = replay.game.commands[miss.command]
+      expect command.action == miss.action and needs(command, press)
+      attempt = Try.of(replay, command, press) else panic("a near miss has all of its buttons")
+      attempt.check(miss.reason)
+    }
+  }
+}
+
+test "each close try has a near miss" (seed: u32) {
+  replay = Replay(seed)
+  for press in replay.presses() {
+    misses = replay.attempts(press).flat_map(attempt => attempt.near_misses)
+    for index, command in replay.game.commands {
+      if needs(command, press)
+          and Try.of(replay, command, press) is some(attempt)
+          and attempt.was_close() {
+        expect misses.count(miss => miss.command == index) == 1
       }
     }
+  }
+}
+
+// The tests above would pass on games that had no near misses.
+test "the random games have every reason, for commands with no button, one and several" {
+  var reasons = List.filled(4, List<Reason<Int>>())
+  for seed in 0..1000 {
+    replay = Replay(u32(seed))
+    for attempt in replay.history.flat_map(entry => entry.attempts) {
+      for miss in attempt.near_misses {
+        reasons[replay.game.commands[miss.command].buttons.size].push(miss.reason)
+      }
+    }
+  }
+
+  for buttons, found in reasons {
+    expect found.has(:short_charge(1)) and found.has(:too_slow(1)) and found.has(:stray_direction)
+    expect found.has(:buffer_ran_out(1)) and found.has(:not_permitted) and found.has(:lost_to(0))
+    expect found.any(reason => reason is :missed(_))
+    expect found.has(:pressed_early(1)) == (buttons > 0)
+    expect found.has(:pressed_late(1)) == (buttons > 0)
+    expect found.has(:buttons_apart(1)) == (buttons > 1)
   }
 }
 
 test "a short history explains its presses as a long one does" (seed: u32) {
   game = Game(seed)
-  var short = Player.new(game.commands, Settings { ..game.settings, history_frames: 8 })
+  history_frames = each(1, 8)
+  var short = Player.new(game.commands, Settings { ..game.settings, history_frames })
   var long = game.new_player()
   for frame in game.frames {
     expect game.play(edit short, frame) == game.play(edit long, frame)
   }
 
-  recent = long.history().filter(entry => entry.frame >= game.frames.size - 8)
+  recent = long.history().filter(entry => entry.frame >= game.frames.size - history_frames)
   expect short.history().flat_map(entry => entry.attempts)
     == recent.flat_map(entry => entry.attempts)
 }

@@ -1,23 +1,15 @@
 // Compares the controller with a plain model, which forgets nothing and has no buffer: it looks
 // through the whole game on every frame.
-import motions { Choice, Direction, Motion, Pad, Press, Trigger }
-import ./plain_input { Held, held_in }
+import motions { Choice, Direction, Press, Trigger }
+import ./plain_input { Held, held_in, is_pressed }
 import ./plain_motion
 import ./random_game { Frame, Game, Move }
 
 // A game up to and including the current frame, and the presses that its actions have used.
 data Past { frames: [Frame], held: [Held], used: [Press<Int>] }
 
-fn Past.is_pressed(self, trigger: Trigger<Int>, at: Int) -> Bool {
-  match trigger {
-    :button(button) =>
-      @frames[at].buttons.has(button) and not (@frames.get(at - 1)?.buttons.has(button) else false)
-    :movement => @held[at].screen != (@held.get(at - 1)?.screen else Pad {})
-  }
-}
-
 fn Past.is_unspent(self, press: Press<Int>) -> Bool {
-  @is_pressed(press.trigger, press.frame)
+  is_pressed(press.trigger, press.frame, @frames, @held)
     and not @used.has(press)
     and not @frames[press.frame + 1..].any(frame => frame.is_hit)
 }
@@ -48,10 +40,7 @@ fn Past.presses_for(self, command: Move, last: Int) -> List<Press<Int>>? {
 
 fn Past.has_motion(self, command: Move, press: Int) -> Bool {
   held = @held.map(each => each.direction)
-  if not command.buttons.is_empty() { return plain_motion.is_made(command.motion, held, press) }
-  exact = Motion { ..command.motion, early: 0, late: 0 }
-  plain_motion.is_made(exact, held, press)
-    and (press == 0 or not plain_motion.is_made(exact, held, press - 1))
+  plain_motion.is_made_for(command.buttons, command.motion, held, press)
 }
 
 fn Past.expected_choice(self, commands: [Move]) -> Choice<Int, Int>? {

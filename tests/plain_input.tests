@@ -1,7 +1,7 @@
-// A slow, plain statement of which direction a player holds. It goes by the stick's angle, and
+// A slow, plain statement of what a player holds and presses. It goes by the stick's angle, and
 // settles opposites by looking back through the game.
-import motions { DeadZone, Direction, Opposites, Pad }
-import ./random_game { Game, Tilt }
+import motions { DeadZone, Direction, Opposites, Pad, Trigger }
+import ./random_game { Frame, Game, Tilt }
 
 // What's held on one frame, on the screen and as the character sees it.
 pub data Held { screen: Pad, direction: Direction }
@@ -20,6 +20,14 @@ pub fn held_in(game: Game) -> List<Held> {
     screen = without_opposites(pads, game.settings.opposites)
     Held { screen, direction: seen(screen, faces_right: frame.facing is :right) }
   })
+}
+
+pub fn is_pressed(trigger: Trigger<Int>, at: Int, frames: [Frame], held: [Held]) -> Bool {
+  match trigger {
+    :button(button) =>
+      frames[at].buttons.has(button) and not (frames.get(at - 1)?.buttons.has(button) else false)
+    :movement => held[at].screen != (held.get(at - 1)?.screen else Pad {})
+  }
 }
 
 fn stick_after(before: Pad, tilt: Tilt, zone: DeadZone) -> Pad {

@@ -5,10 +5,17 @@ pub fn is_made(motion: Motion, held: [Direction], press: Int) -> Bool {
   motion.steps.is_empty() or can_place(motion, held, press, 0, [])
 }
 
+// Without a button, the motion has to end on the frame of the press, and not on the one before.
+pub fn is_made_for(buttons: [Int], motion: Motion, held: [Direction], press: Int) -> Bool {
+  if not buttons.is_empty() { return is_made(motion, held, press) }
+  exact = Motion { ..motion, early: 0, late: 0 }
+  is_made(exact, held, press) and (press == 0 or not is_made(exact, held, press - 1))
+}
+
 // `placed` has the frames of the steps before `index` that weren't skipped.
 fn can_place(motion: Motion, held: [Direction], press: Int, index: Int, placed: List<Int>) -> Bool {
   step = motion.steps.get(index) else return is_allowed(motion, held, press, placed)
-  for frame in max(0, press - motion.window)..held.size {
+  for frame in max(0, press - motion.window)..min(held.size, press + motion.early + 1) {
     if is_met(step, held, frame, placed.last())
         and can_place(motion, held, press, index + 1, placed + [frame]) {
       return true

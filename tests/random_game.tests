@@ -60,7 +60,8 @@ fn one_of<Item: Copy + Owned>(edit rng: Rng, items: [Item]) -> Item { items[rng.
 fn any_settings(edit rng: Rng) -> Settings {
   center = Stick { x: i16(rng.below(12_001) - 6000), y: i16(rng.below(12_001) - 6000) }
   dead_zone = DeadZone { center, radius: 11 + 2 * rng.below(15), margin: 2 * rng.below(6) }
-  Settings { dead_zone, opposites: one_of(edit rng, Opposites.all) }
+  opposites = one_of(edit rng, Opposites.all)
+  Settings { dead_zone, opposites, near_miss_frames: one_of(edit rng, [0, 1, 3, 10, 10]) }
 }
 
 fn any_command(edit rng: Rng, directions: [Direction], choices: [Int]) -> Move {
