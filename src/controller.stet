@@ -34,12 +34,14 @@ pub type Controller<Button: Equal + Copy + Owned, Action: Equal + Copy + Owned> 
   // The buffer, oldest first. A press leaves when it's used, so it can't be used again.
   waiting: List<Press<Button>>,
 } where memory >= 0
+  claim @input.dead_zone == @settings.dead_zone and @input.resolver.rule == @settings.opposites
   claim every press in @waiting { press.frame < @trail.end }
 
 pub fn Controller.new(
   take commands: List<Command<Button, Action>>,
   settings: Settings = Settings {},
 ) -> Controller<Button, Action> {
+  claim result.commands == commands and result.settings == settings
   claim result.waiting.is_empty() and result.trail.end == 0
 
   reach = commands.map(command => command.reach()).max() else 0
@@ -66,8 +68,8 @@ pub fn Controller.update(
   spec used = if result is some(choice) { choice.presses } else { [] }
 
   claim @trail.all == old @trail.all + [seen_by(facing, @input.right, @input.up)]
-  claim @trail.end == frame + 1 and @commands == old @commands
-  claim @input == (old @input).after(reading) and @input.ignores_resting_stick(reading)
+  claim @trail.end == frame + 1 and @commands == old @commands and @settings == old @settings
+  claim identical(@input, (old @input).after(reading)) and @input.ignores_resting_stick(reading)
 
   // A press stays in the buffer exactly until it's used or it expires.
   claim every press: Press<Button> {
@@ -199,6 +201,9 @@ pub fn Controller.charge(self, toward: Direction) -> Int {
 
   if @trail.end == 0 { 0 } else { @trail.charge(toward, @trail.end - 1) }
 }
+
+// The settings that the game gave to `new`.
+pub spec fn Controller.game_settings(self) -> Settings { @settings }
 
 // Whether a press is in the past and out of the buffer.
 pub spec fn Controller.is_done_with(self, press: Press<Button>) -> Bool {

@@ -21,6 +21,13 @@ pub table Direction | x: Lean | y: Lean | arrow: Str {
 
 // Whether this is the other direction, or a diagonal that has it as one of its two parts.
 pub fn Direction.includes(self, other: Direction) -> Bool {
+  claim result
+    == (self == other
+      or (self, other) is (:down_forward, :down | :forward)
+        | (:down_back, :down | :back)
+        | (:up_back, :up | :back)
+        | (:up_forward, :up | :forward))
+
   if other is :neutral { return self is :neutral }
   (other.x == 0 or other.x == @x) and (other.y == 0 or other.y == @y)
 }

@@ -17,21 +17,28 @@ pub data Press<Button: Equal + Copy + Owned> { trigger: Trigger<Button>, frame: 
 
 // What the player is holding, without drift or opposites.
 pub type Input<Button: Equal + Copy + Owned> {
-  dead_zone: DeadZone,
-  stick: Pad,
-  resolver: Resolver,
+  pub readonly dead_zone: DeadZone,
+  pub readonly stick: Pad,
+  pub readonly resolver: Resolver,
   pub readonly right: Lean,
   pub readonly up: Lean,
   pub readonly buttons: List<Button>,
 }
+  claim @resolver.gives(@right, @up)
 
 pub fn Input.new(dead_zone: DeadZone, opposites: Opposites) -> Input<Button> {
+  claim result.dead_zone == dead_zone and result.resolver.rule == opposites
+  claim result.stick == Pad {} and result.right == 0 and result.up == 0 and result.buttons == []
+
   Input { dead_zone, stick: Pad {}, resolver: Resolver(opposites), right: 0, up: 0, buttons: [] }
 }
 
 // What's held after the next frame's reading.
 pub fn Input.after(self, reading: Reading<Button>) -> Input<Button> {
   claim result.buttons == reading.buttons and result.dead_zone == @dead_zone
+  claim result.stick == switches(reading.stick, @dead_zone, @stick)
+  claim result.resolver.rule == @resolver.rule
+  claim result.resolver.held_for == @resolver.held_for.after(result.stick.union(reading.pad))
   claim result.ignores_resting_stick(reading)
 
   var resolver = @resolver

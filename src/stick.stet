@@ -40,6 +40,9 @@ const leaving_slope = 36
 pub fn switches(stick: Stick, zone: DeadZone, before: Pad) -> Pad {
   claim if is_within(stick, zone.center, zone.radius) { result == Pad {} }
   claim if not is_within(stick, zone.center, zone.radius + zone.margin) { result != Pad {} }
+
+  // Between those two circles, it stays in neutral or out of it.
+  claim if is_on_edge(stick, zone) { (result == Pad {}) == (before == Pad {}) }
   claim if result.left { stick.x < zone.center.x }
   claim if result.right { stick.x > zone.center.x }
   claim if result.down { stick.y < zone.center.y }
@@ -62,6 +65,11 @@ pub fn switches(stick: Stick, zone: DeadZone, before: Pad) -> Pad {
 fn is_pushed(along: Int, across: Int, was_pushed: Bool) -> Bool {
   slope = if was_pushed { leaving_slope } else { joining_slope }
   along * 100 > across.abs() * slope
+}
+
+pub spec fn is_on_edge(stick: Stick, zone: DeadZone) -> Bool {
+  not is_within(stick, zone.center, zone.radius)
+    and is_within(stick, zone.center, zone.radius + zone.margin)
 }
 
 pub spec fn is_within(stick: Stick, center: Stick, percent: Int) -> Bool {
