@@ -1,6 +1,9 @@
 // Motions, and finding them in the trail of directions around a press.
 import ./direction { Direction }
+import ./motion_rule { Trial, is_met, start_of, takes }
 import ./trail { Trail, was_held }
+
+part proofs/motion
 
 pub type Frames = Size
 
@@ -83,6 +86,9 @@ internal fn Motion.timing(self, press: Size) -> Timing {
 
 // Whether the stick made this motion in time.
 internal fn Motion.is_made(self, trail: Trail, timing: Timing) -> Bool {
+  spec trial = Trial { motion: self, timing, all: trail.all }
+  spec is_exact = timing.is_remembered(trail)
+  claim if is_exact { result == trial.is_made() }
   claim if result {
     every step in @steps {
       is_charged(step, trail.all, timing.start_from, timing.finish_by)
@@ -91,6 +97,7 @@ internal fn Motion.is_made(self, trail: Trail, timing: Timing) -> Bool {
 
   final = @steps.last() else return true
   (earliest, latest) = @frames_to_search(trail, timing)
+  proof if is_exact { search_starts(trial, earliest, latest) }
   before_final =
     final.latest_start(trail, max(earliest, timing.finish_from), latest) else return false
 
@@ -98,6 +105,8 @@ internal fn Motion.is_made(self, trail: Trail, timing: Timing) -> Bool {
   // the ones before it. starts[n] is where the steps so far begin if up to n of them are missed.
   var starts = List.filled(min(@skips, @steps.size) + 1, some(before_final))
   for index in reverse 0..@steps.size - 1 {
+    invariant if is_exact { is_searching(trial, index, starts) }
+    invariant any start in starts { start is not none }
     invariant every start in starts { (start else latest) <= latest }
     invariant every done in index..@steps.size {
       is_charged(@steps[done], trail.all, timing.start_from, timing.finish_by)
@@ -105,7 +114,13 @@ internal fn Motion.is_made(self, trail: Trail, timing: Timing) -> Bool {
 
     step = @steps[index]
     may_skip = index > 0 and step is not :charge(_, _)
+    spec before = starts
     for missed in reverse 0..starts.size {
+      invariant starts.size == before.size and every at in 0..missed { starts[at] == before[at] }
+      invariant every done in missed..starts.size {
+        starts[done] == next_start(trial, index, earliest, before, done)
+      }
+
       invariant every done in missed..starts.size {
         starts[done] is none or is_charged(step, trail.all, timing.start_from, timing.finish_by)
       }
@@ -117,6 +132,10 @@ internal fn Motion.is_made(self, trail: Trail, timing: Timing) -> Bool {
       if may_skip and missed > 0 { starts[missed] = later(starts[missed], starts[missed - 1]) }
     }
 
+    proof if is_exact {
+      search_goes_on(trial, index, earliest, latest, before, starts)
+    }
+
     if starts.all(start => start is none) { return false }
   }
 
@@ -126,11 +145,19 @@ internal fn Motion.is_made(self, trail: Trail, timing: Timing) -> Bool {
 // The first and last frame that steps may be on. For a strict motion, they stop at the stray
 // directions on either side of the press.
 fn Motion.frames_to_search(self, trail: Trail, timing: Timing) -> (Int, Int) {
+  spec trial = Trial { motion: self, timing, all: trail.all }
   claim result.0 >= timing.start_from and result.1 <= timing.finish_by
+  claim result.0 >= trail.start and result.1 < trail.end
+  claim if timing.is_remembered(trail) { has_range(trial, result.0, result.1) }
 
   var earliest = max(timing.start_from, trail.start), latest = min(timing.finish_by, trail.end - 1)
   if not @is_strict { return (earliest, latest) }
+  spec first = earliest
   for frame in earliest..latest + 1 {
+    invariant first <= earliest <= frame
+      and (earliest == first or (earliest <= timing.press and trial.is_spoiled(earliest - 1)))
+    invariant every at in earliest..frame { not trial.is_spoiled(at) }
+
     if @steps.any(step => step.accepts(trail.direction(frame))) { continue }
     if frame <= timing.press { earliest = frame + 1 }
     if frame >= timing.press { return (earliest, frame - 1) }
@@ -140,6 +167,8 @@ fn Motion.frames_to_search(self, trail: Trail, timing: Timing) -> (Int, Int) {
 }
 
 fn Step.accepts(self, held: Direction) -> Bool {
+  claim result == takes(self, held)
+
   match self {
     :at(direction) => held == direction
     :toward(direction) | :charge(direction, _) => held.includes(direction)
@@ -153,7 +182,16 @@ fn Step.latest_start(self, trail: Trail, earliest: Int, latest: Int) -> Int? {
     start <= latest and is_charged(self, trail.all, earliest, latest)
   }
 
+  claim if trail.start <= earliest and latest < trail.end {
+    result == last_start(self, trail.all, earliest, latest)
+  }
+
   for frame in reverse max(earliest, trail.start)..min(latest, trail.end - 1) + 1 {
+    invariant if trail.start <= earliest and latest < trail.end {
+      last_start(self, trail.all, earliest, latest)
+        == last_start(self, trail.all, earliest, frame - 1)
+    }
+
     if not @accepts(trail.direction(frame)) { continue }
     :charge(direction, frames) = self else return trail.arrival(frame)
     if trail.charge(direction, frame) >= frames {
@@ -166,6 +204,11 @@ fn Step.latest_start(self, trail: Trail, earliest: Int, latest: Int) -> Int? {
 
 fn later(a: Int?, b: Int?) -> Int? {
   if a is some(first) and b is some(second) { max(first, second) } else { a else b }
+}
+
+// Whether the trail has every frame that a motion with this timing could be on.
+pub spec fn Timing.is_remembered(self, trail: Trail) -> Bool {
+  trail.start <= max(@start_from, 0) and @start_from <= @press <= @finish_by
 }
 
 // If the step is a charge, it had been held for all of its frames on some frame in the range.

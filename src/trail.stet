@@ -59,7 +59,7 @@ pub fn Trail.direction(self, frame: Int) -> Direction {
 // The frame on which the stick arrived at the direction that it had on this one.
 pub fn Trail.arrival(self, frame: Int) -> Size {
   require @start <= frame < @end
-  claim result <= frame
+  claim result == arrival_at(@all, frame)
 
   sample = @samples[frame - @start]
   max(sample.x_since, sample.y_since)
@@ -86,6 +86,23 @@ pub fn Trail.charge(self, toward: Direction, frame: Int) -> Int {
 pub spec fn was_held(all: [Direction], toward: Direction, frames: Int, last: Int) -> Bool {
   frames - 1 <= last < all.size
     and every frame in last - frames + 1..last + 1 { all[frame].includes(toward) }
+}
+
+// The first frame of the run of equal directions that a frame is in.
+pub spec fn arrival_at(all: [Direction], frame: Int) -> Int {
+  decreases max(frame, 0)
+  claim result <= frame
+  claim if 0 <= frame < all.size {
+    result >= 0
+      and (every at in result..frame + 1 { all[at] == all[frame] })
+      and (result == 0 or all[result - 1] != all[frame])
+  }
+
+  if 0 < frame < all.size and all[frame - 1] == all[frame] {
+    arrival_at(all, frame - 1)
+  } else {
+    frame
+  }
 }
 
 spec fn is_accurate(sample: Sample, frame: Int, all: [Direction]) -> Bool {
