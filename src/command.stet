@@ -1,4 +1,5 @@
 // A game's commands, and the choice among those that the buffered presses complete.
+import ./command_rule { beats, ends_with, is_entered, is_paid_for }
 import ./input { Press, Trigger }
 import ./motion { Frames, Motion, Timing }
 import ./trail { Trail }
@@ -61,6 +62,8 @@ internal fn Command.matches(
   trail: Trail,
   now: Size,
 ) -> Bool {
+  claim if @is_remembered(trail, now) { result == ends_with(self, last, waiting, trail.all, now) }
+
   // A plain press matches on every frame from the end of its delay to the end of its buffer.
   claim if waiting.has(last)
       and last.trigger is :button(button)
@@ -106,8 +109,9 @@ pub fn choose<Button: Equal + Copy + Owned, Action: Equal + Copy + Owned>(
   trail: Trail,
   now: Size,
 ) -> Choice<Button, Action>? {
+  spec is_exact = every command in commands { command.is_remembered(trail, now) }
   claim every command in commands {
-    if is_candidate(command, permitted, waiting, trail, now) {
+    if is_exact and permitted.has(command.action) and is_entered(command, waiting, trail.all, now) {
       result is some(choice)
         and choice.command < commands.size
         and not beats(command, commands[choice.command])
@@ -117,16 +121,30 @@ pub fn choose<Button: Equal + Copy + Owned, Action: Equal + Copy + Owned>(
   claim if result is some(choice) {
     commands.get(choice.command) is some(command)
       and command.action == choice.action
-      and is_candidate(command, permitted, waiting, trail, now)
+      and permitted.has(choice.action)
       and is_paid_for(command, choice.presses, now)
       and every press in choice.presses { waiting.has(press) }
   }
 
+  claim if is_exact and is_oldest_first(waiting) and result is some(choice) {
+    commands.get(choice.command) is some(command)
+      and is_entered(command, choice.presses, trail.all, now)
+  }
+
   var best: (Size, Press<Button>)? = none
   for at, last in waiting {
+    invariant if best is some((leader, press)) {
+      leader < commands.size
+        and waiting.has(press)
+        and permitted.has(commands[leader].action)
+        and commands[leader].matches(press, waiting, trail, now)
+    }
+
     invariant every press in waiting[..at] {
       every command in commands {
-        if permitted.has(command.action) and command.matches(press, waiting, trail, now) {
+        if is_exact
+            and permitted.has(command.action)
+            and ends_with(command, press, waiting, trail.all, now) {
           best is some((leader, _))
             and leader < commands.size
             and not beats(command, commands[leader])
@@ -136,6 +154,13 @@ pub fn choose<Button: Equal + Copy + Owned, Action: Equal + Copy + Owned>(
 
     spec earlier = best
     for index, command in commands {
+      invariant if best is some((leader, press)) {
+        leader < commands.size
+          and waiting.has(press)
+          and permitted.has(commands[leader].action)
+          and commands[leader].matches(press, waiting, trail, now)
+      }
+
       invariant if earlier is some((former, _)) {
         best is some((leader, _))
           and leader < commands.size
@@ -143,7 +168,9 @@ pub fn choose<Button: Equal + Copy + Owned, Action: Equal + Copy + Owned>(
       }
 
       invariant every other in commands[..index] {
-        if permitted.has(other.action) and other.matches(last, waiting, trail, now) {
+        if is_exact
+            and permitted.has(other.action)
+            and ends_with(other, last, waiting, trail.all, now) {
           best is some((leader, _))
             and leader < commands.size
             and not beats(other, commands[leader])
@@ -163,11 +190,10 @@ pub fn choose<Button: Equal + Copy + Owned, Action: Equal + Copy + Owned>(
 
   (index, last) = try best
   command = commands[index]
-  Choice {
-    action: command.action,
-    command: index,
-    presses: command.presses_with(last, waiting, now),
-  }
+  presses = command.presses_with(last, waiting, now)
+  prove if is_exact { ends_with(command, last, waiting, trail.all, now) }
+  prove if is_exact { ends_with(command, last, presses, trail.all, now) }
+  Choice { action: command.action, command: index, presses }
 }
 
 // The latest press of each of the command's buttons, up to `last`.
@@ -179,7 +205,8 @@ fn Command.presses_with(
 ) -> List<Press<Button>> {
   require waiting.has(last) and @can_use(last, now)
   claim is_paid_for(self, result, now)
-  claim every press in result { waiting.has(press) }
+  claim every press in result { waiting.has(press) and @goes_with(press, last, now) }
+  claim if is_oldest_first(waiting) { result.has(last) }
 
   if @buttons.is_empty() { return [last] }
   var presses = List<Press<Button>>()
@@ -192,33 +219,13 @@ fn Command.presses_with(
   presses
 }
 
-pub spec fn is_candidate<Button: Equal + Copy + Owned, Action: Equal + Copy + Owned>(
-  command: Command<Button, Action>,
-  permitted: [Action],
-  waiting: [Press<Button>],
-  trail: Trail,
-  now: Size,
-) -> Bool {
-  permitted.has(command.action)
-    and any last in waiting { command.matches(last, waiting, trail, now) }
+// Whether the trail goes back to the frame before the earliest that a match could start on.
+internal spec fn Command.is_remembered(self, trail: Trail, now: Size) -> Bool {
+  trail.start <= max(now - @buffer - @motion.window - 1, 0)
 }
 
-// Priority decides, and then the longer motion.
-pub spec fn beats<Button: Equal + Copy + Owned, Action: Equal + Copy + Owned>(
-  a: Command<Button, Action>,
-  b: Command<Button, Action>,
-) -> Bool {
-  a.priority > b.priority
-    or (a.priority == b.priority and a.motion.steps.size > b.motion.steps.size)
-}
-
-// There's a press for each of the command's buttons, and none of them has expired.
-pub spec fn is_paid_for<Button: Equal + Copy + Owned, Action: Equal + Copy + Owned>(
-  command: Command<Button, Action>,
-  presses: [Press<Button>],
-  now: Size,
-) -> Bool {
-  presses.size == max(command.buttons.size, 1)
-    and (every at, button in command.buttons { presses[at].trigger == :button(button) })
-    and every press in presses { now <= press.frame + command.buffer }
+pub spec fn is_oldest_first<Button: Equal + Copy + Owned>(presses: [Press<Button>]) -> Bool {
+  every at, press in presses {
+    every earlier in 0..at { presses[earlier].frame <= press.frame }
+  }
 }

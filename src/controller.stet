@@ -1,10 +1,12 @@
 // One player's controller, which the game updates once on each frame.
-import ./command { Choice, Command, beats, choose, is_candidate, is_paid_for }
+import ./charge_rule { entering_needs_charges, is_charged }
+import ./command { Choice, Command, choose, is_oldest_first }
+import ./command_rule { beats, is_entered, is_paid_for, is_pressed_for }
 import ./direction { Direction, Facing, seen_by }
 import ./history { Entry, entries }
 import ./input { Input, Press, Reading }
 import ./log { Hold, InputLog, Outcome }
-import ./motion { Frames, is_charged }
+import ./motion { Frames }
 import ./near_miss { Review }
 import ./pad { Opposites, Pad, is_faithful }
 import ./stick { DeadZone }
@@ -35,7 +37,9 @@ pub type Controller<Button: Equal + Copy + Owned, Action: Equal + Copy + Owned> 
   waiting: List<Press<Button>>,
 } where memory >= 0
   claim @input.dead_zone == @settings.dead_zone and @input.resolver.rule == @settings.opposites
-  claim every press in @waiting { press.frame < @trail.end }
+  claim is_oldest_first(@waiting) and every press in @waiting { press.frame < @trail.end }
+  claim @trail.start == max(@trail.end - 1 - @memory, 0)
+  claim every command in @commands { command.buffer + command.motion.window < @memory }
 
 pub fn Controller.new(
   take commands: List<Command<Button, Action>>,
@@ -75,29 +79,31 @@ pub fn Controller.update(
   claim every press: Press<Button> {
     @waiting.has(press)
       == (offered.has(press) and not used.has(press) and any command in @commands {
-        command.needs(press.trigger) and frame < press.frame + command.buffer
+        is_pressed_for(command, press.trigger) and frame < press.frame + command.buffer
       })
   }
 
-  // An action is permitted, and uses up presses that were really made and haven't expired.
+  // An action is permitted, and uses up presses that were really made, haven't expired, and
+  // together with the stick make up its command.
   claim every press in used { offered.has(press) }
   claim if result is some(choice) {
     @commands.get(choice.command) is some(command)
       and command.action == choice.action
       and permitted.has(choice.action)
       and is_paid_for(command, used, frame)
+      and is_entered(command, used, @trail.all, frame)
   }
 
-  // Each of its charges was held in full, and recently enough.
+  // Each of its charges was held in full, recently enough, and before the step that came next.
   claim if result is some(choice) and @commands.get(choice.command) is some(command) {
-    every step in command.motion.steps {
-      is_charged(step, @trail.all, frame - command.buffer - command.motion.window, frame)
+    every index in 0..command.motion.steps.size {
+      is_charged(command.motion, index, @trail.all, frame - command.buffer - command.motion.window)
     }
   }
 
-  // If a permitted command matches, there's an action, and that command doesn't beat it.
+  // If a permitted command was entered, there's an action, and that command doesn't beat it.
   claim every command in @commands {
-    if is_candidate(command, permitted, offered, @trail, frame) {
+    if permitted.has(command.action) and is_entered(command, offered, @trail.all, frame) {
       result is some(choice)
         and @commands.get(choice.command) is some(chosen)
         and not beats(command, chosen)
@@ -121,6 +127,7 @@ pub fn Controller.update(
 
   best = choose(@commands, permitted, @waiting, @trail, now)
   if best is some(choice) {
+    proof entering_needs_charges(@commands[choice.command], choice.presses, @trail.all, now)
     release(
       edit @waiting,
       edit @log,
@@ -158,6 +165,8 @@ fn release<Button: Equal + Copy + Owned, Action: Equal + Copy + Owned>(
   claim every press: Press<Button> {
     waiting.has(press) == ((old waiting).has(press) and not is_over(press))
   }
+
+  claim if is_oldest_first(old waiting) { is_oldest_first(waiting) }
 
   for press in waiting {
     if is_over(press) { log.settle(press, outcome) }

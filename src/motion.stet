@@ -1,7 +1,7 @@
 // Motions, and finding them in the trail of directions around a press.
 import ./direction { Direction }
 import ./motion_rule { Trial, is_met, start_of, takes }
-import ./trail { Trail, was_held }
+import ./trail { Trail }
 
 part proofs/motion
 
@@ -89,11 +89,6 @@ internal fn Motion.is_made(self, trail: Trail, timing: Timing) -> Bool {
   spec trial = Trial { motion: self, timing, all: trail.all }
   spec is_exact = timing.is_remembered(trail)
   claim if is_exact { result == trial.is_made() }
-  claim if result {
-    every step in @steps {
-      is_charged(step, trail.all, timing.start_from, timing.finish_by)
-    }
-  }
 
   final = @steps.last() else return true
   (earliest, latest) = @frames_to_search(trail, timing)
@@ -108,9 +103,6 @@ internal fn Motion.is_made(self, trail: Trail, timing: Timing) -> Bool {
     invariant if is_exact { is_searching(trial, index, starts) }
     invariant any start in starts { start is not none }
     invariant every start in starts { (start else latest) <= latest }
-    invariant every done in index..@steps.size {
-      is_charged(@steps[done], trail.all, timing.start_from, timing.finish_by)
-    }
 
     step = @steps[index]
     may_skip = index > 0 and step is not :charge(_, _)
@@ -119,10 +111,6 @@ internal fn Motion.is_made(self, trail: Trail, timing: Timing) -> Bool {
       invariant starts.size == before.size and every at in 0..missed { starts[at] == before[at] }
       invariant every done in missed..starts.size {
         starts[done] == next_start(trial, index, earliest, before, done)
-      }
-
-      invariant every done in missed..starts.size {
-        starts[done] is none or is_charged(step, trail.all, timing.start_from, timing.finish_by)
       }
 
       if starts[missed] is some(next) {
@@ -178,10 +166,7 @@ fn Step.accepts(self, held: Direction) -> Bool {
 // Finds the last frame in a range on which this step is met, and returns the frame on which it
 // began. The step before it has to be met earlier than that.
 fn Step.latest_start(self, trail: Trail, earliest: Int, latest: Int) -> Int? {
-  claim if result is some(start) {
-    start <= latest and is_charged(self, trail.all, earliest, latest)
-  }
-
+  claim (result else latest) <= latest
   claim if trail.start <= earliest and latest < trail.end {
     result == last_start(self, trail.all, earliest, latest)
   }
@@ -209,13 +194,4 @@ fn later(a: Int?, b: Int?) -> Int? {
 // Whether the trail has every frame that a motion with this timing could be on.
 pub spec fn Timing.is_remembered(self, trail: Trail) -> Bool {
   trail.start <= max(@start_from, 0) and @start_from <= @press <= @finish_by
-}
-
-// If the step is a charge, it had been held for all of its frames on some frame in the range.
-pub spec fn is_charged(step: Step, all: [Direction], earliest: Int, latest: Int) -> Bool {
-  if step is :charge(direction, frames) {
-    any frame in earliest..latest + 1 { was_held(all, direction, frames, frame) }
-  } else {
-    true
-  }
 }

@@ -1,0 +1,96 @@
+// When a command counts as entered, and which of two is better. Only claims use this, and it shares
+// no code with command.stet. `all` has the direction on every frame of the game.
+import ./command { Command }
+import ./direction { Direction }
+import ./input { Press, Trigger }
+import ./motion { Frames, Motion, Timing }
+import ./motion_rule { Trial }
+
+// Whether some of these presses, and the directions around the last of them, make up the command.
+pub spec fn is_entered<Button: Equal + Copy + Owned, Action: Equal + Copy + Owned>(
+  command: Command<Button, Action>,
+  presses: [Press<Button>],
+  all: [Direction],
+  now: Size,
+) -> Bool {
+  any last in presses { ends_with(command, last, presses, all, now) }
+}
+
+pub spec fn ends_with<Button: Equal + Copy + Owned, Action: Equal + Copy + Owned>(
+  command: Command<Button, Action>,
+  last: Press<Button>,
+  presses: [Press<Button>],
+  all: [Direction],
+  now: Size,
+) -> Bool {
+  is_pressed_for(command, last.trigger)
+    and last.frame + command.delay <= now <= last.frame + command.buffer
+    and (every button in command.buttons {
+      any press in presses {
+        press.trigger == :button(button)
+          and last.frame - command.spread <= press.frame <= last.frame
+          and now <= press.frame + command.buffer
+      }
+    })
+    and is_motion_made(command, all, last.frame)
+}
+
+pub spec fn is_pressed_for<Button: Equal + Copy + Owned, Action: Equal + Copy + Owned>(
+  command: Command<Button, Action>,
+  trigger: Trigger<Button>,
+) -> Bool {
+  if trigger is :button(button) { command.buttons.has(button) } else { command.buttons == [] }
+}
+
+// Without a button, the motion has to end on the frame of the press, and not on the one before.
+pub spec fn is_motion_made<Button: Equal + Copy + Owned, Action: Equal + Copy + Owned>(
+  command: Command<Button, Action>,
+  all: [Direction],
+  press: Size,
+) -> Bool {
+  motion = command.motion
+  if command.buttons.size > 0 {
+    return trial(motion, all, press, motion.late, motion.early).is_made()
+  }
+
+  trial(motion, all, press, 0, 0).is_made() and not trial(motion, all, press - 1, 0, 0).is_made()
+}
+
+pub spec fn trial(
+  motion: Motion,
+  all: [Direction],
+  press: Int,
+  late: Frames,
+  early: Frames,
+) -> Trial {
+  require -1 <= press <= 1 << 56
+
+  timing = Timing {
+    press,
+    start_from: press - motion.window,
+    finish_from: press - late,
+    finish_by: press + early,
+  }
+
+  Trial { motion, timing, all }
+}
+
+// Priority decides, and then the longer motion.
+pub spec fn beats<Button: Equal + Copy + Owned, Action: Equal + Copy + Owned>(
+  a: Command<Button, Action>,
+  b: Command<Button, Action>,
+) -> Bool {
+  a.priority > b.priority
+    or (a.priority == b.priority and a.motion.steps.size > b.motion.steps.size)
+}
+
+// There's a press for each of the command's buttons, and none of them has expired.
+pub spec fn is_paid_for<Button: Equal + Copy + Owned, Action: Equal + Copy + Owned>(
+  command: Command<Button, Action>,
+  presses: [Press<Button>],
+  now: Size,
+) -> Bool {
+  presses.size == max(command.buttons.size, 1)
+    and (every at, button in command.buttons { presses[at].trigger == :button(button) })
+    and every press in presses { now <= press.frame + command.buffer }
+}
