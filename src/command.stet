@@ -109,6 +109,7 @@ pub fn choose<Button: Equal + Copy + Owned, Action: Equal + Copy + Owned>(
   trail: Trail,
   now: Size,
 ) -> Choice<Button, Action>? {
+  claim never panics
   spec is_exact = every command in commands { command.is_remembered(trail, now) }
   claim every command in commands {
     if is_exact and permitted.has(command.action) and is_entered(command, waiting, trail.all, now) {
@@ -204,6 +205,13 @@ fn Command.presses_with(
   now: Size,
 ) -> List<Press<Button>> {
   require waiting.has(last) and @can_use(last, now)
+  proved require every button in @buttons {
+    any press in waiting {
+      press.trigger == :button(button) and @goes_with(press, last, now)
+    }
+  }
+
+  claim never panics
   claim is_paid_for(self, result, now)
   claim every press in result { waiting.has(press) and @goes_with(press, last, now) }
   claim if is_oldest_first(waiting) { result.has(last) }

@@ -10,7 +10,7 @@ import ./motion { Frames }
 import ./near_miss { Review }
 import ./pad { Opposites, Pad, is_faithful }
 import ./stick { DeadZone }
-import ./trail { Trail, was_held }
+import ./trail { Trail, out_of_frames, was_held }
 
 pub data Settings {
   dead_zone: DeadZone = DeadZone {},
@@ -38,13 +38,17 @@ pub type Controller<Button: Equal + Copy + Owned, Action: Equal + Copy + Owned> 
 } where memory >= 0
   claim @input.dead_zone == @settings.dead_zone and @input.resolver.rule == @settings.opposites
   claim is_oldest_first(@waiting) and every press in @waiting { press.frame < @trail.end }
+
+  // It forgets old frames, but none that a command or a buffered press still needs.
   claim @trail.start == max(@trail.end - 1 - @memory, 0)
   claim every command in @commands { command.buffer + command.motion.window < @memory }
+  claim every press in @waiting { press.frame >= @trail.end - @memory and @log.has(press) }
 
 pub fn Controller.new(
   take commands: List<Command<Button, Action>>,
   settings: Settings = Settings {},
 ) -> Controller<Button, Action> {
+  claim never panics
   claim result.commands == commands and result.settings == settings
   claim result.waiting.is_empty() and result.trail.end == 0
 
@@ -71,6 +75,8 @@ pub fn Controller.update(
   spec offered = old @waiting + (old @input).after(reading).presses_since(old @input, frame)
   spec used = if result is some(choice) { choice.presses } else { [] }
 
+  claim never panics except [out_of_frames]
+  claim terminates
   claim @trail.all == old @trail.all + [seen_by(facing, @input.right, @input.up)]
   claim @trail.end == frame + 1 and @commands == old @commands and @settings == old @settings
   claim identical(@input, (old @input).after(reading)) and @input.ignores_resting_stick(reading)
@@ -136,11 +142,12 @@ pub fn Controller.update(
     )
   }
 
+  next = @trail.end
   release(
     edit @waiting,
     edit @log,
     :expired,
-    press => not @commands.any(command => command.can_use(press, now + 1)),
+    press => not @commands.any(command => command.can_use(press, next)),
   )
   best
 }
@@ -148,6 +155,7 @@ pub fn Controller.update(
 // Drops every buffered press, as when the character is hit. Charges are kept, and a button that's
 // still held isn't pressed again.
 pub fn Controller.clear_buffer(edit self) {
+  claim never panics
   claim @waiting.is_empty()
   claim identical(self, Controller { ..old self, waiting: @waiting, log: @log })
 
@@ -162,6 +170,8 @@ fn release<Button: Equal + Copy + Owned, Action: Equal + Copy + Owned>(
   outcome: Outcome<Action>,
   is_over: pure fn(Press<Button>) -> Bool,
 ) {
+  proved require every press in waiting { log.has(press) }
+  claim every press: Press<Button> { log.has(press) == (old log).has(press) }
   claim every press: Press<Button> {
     waiting.has(press) == ((old waiting).has(press) and not is_over(press))
   }
@@ -189,6 +199,7 @@ pub fn Controller.history(self) -> List<Entry<Button, Action>> {
 
 // The direction that's held, as the character sees it.
 pub fn Controller.direction(self) -> Direction {
+  claim never panics
   claim result == (@trail.all.last() else :neutral)
 
   if @trail.end == 0 { :neutral } else { @trail.direction(@trail.end - 1) }
@@ -196,6 +207,7 @@ pub fn Controller.direction(self) -> Direction {
 
 // The directions that are held, as they point on the screen.
 pub fn Controller.screen_direction(self) -> Pad {
+  claim never panics
   claim not (result.left and result.right) and not (result.down and result.up)
   claim is_faithful(@input.right, result.left, result.right)
   claim is_faithful(@input.up, result.down, result.up)
@@ -205,6 +217,7 @@ pub fn Controller.screen_direction(self) -> Pad {
 
 // For how many frames in a row a direction, or one of its diagonals, has been held.
 pub fn Controller.charge(self, toward: Direction) -> Int {
+  claim never panics
   claim was_held(@trail.all, toward, result, @trail.end - 1)
   claim not was_held(@trail.all, toward, result + 1, @trail.end - 1)
 

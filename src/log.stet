@@ -54,6 +54,10 @@ pub fn InputLog.add_frame(
   presses: [Press<Button>],
   permitted: [Action],
 ) {
+  claim @records.items()
+    == old @records.items()
+      + presses.map(press => Record<Button, Action> { press, outcome: :waiting })
+
   if not (@permissions.last() is some(last) and last.actions == permitted) {
     @permissions.push_back(Permission { frame: hold.frame, actions: permitted })
   }
@@ -70,8 +74,14 @@ fn Hold.continues(self, before: Hold<Button>) -> Bool {
 }
 
 // Notes why a press left the buffer.
-pub fn InputLog.settle(edit self, press: Press<Button>, take outcome: Outcome<Action>) {
+internal fn InputLog.settle(edit self, press: Press<Button>, take outcome: Outcome<Action>) {
+  proved require @has(press)
+  claim never panics
+  claim every other: Press<Button> { @has(other) == (old self).has(other) }
+
   for at in reverse 0..@records.size {
+    invariant every later in at..@records.size { @records[later].press != press }
+
     if @records[at].press != press { continue }
     @records[at].outcome = outcome
     return
@@ -81,6 +91,10 @@ pub fn InputLog.settle(edit self, press: Press<Button>, take outcome: Outcome<Ac
 }
 
 pub fn InputLog.forget_before(edit self, frame: Int) {
+  claim every press: Press<Button> {
+    if (old self).has(press) and press.frame >= frame { @has(press) }
+  }
+
   while @holds.get(1) is some(next) and next.frame <= frame { @holds.pop_front() }
   while @permissions.get(1) is some(next) and next.frame <= frame { @permissions.pop_front() }
   while @records.first() is some(oldest) and oldest.press.frame < frame { @records.pop_front() }
@@ -118,6 +132,11 @@ pub fn InputLog.was_permitted(self, action: Action, first: Int, last: Int) -> Bo
   }
 
   false
+}
+
+// Whether there's a record of this press.
+pub spec fn InputLog.has(self, press: Press<Button>) -> Bool {
+  any record in @records.items() { record.press == press }
 }
 
 // How many items are on or before a frame.

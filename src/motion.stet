@@ -89,6 +89,7 @@ internal fn Motion.is_made(self, trail: Trail, timing: Timing) -> Bool {
   spec trial = Trial { motion: self, timing, all: trail.all }
   spec is_exact = timing.is_remembered(trail)
   claim if is_exact { result == trial.is_made() }
+  claim never panics
 
   final = @steps.last() else return true
   (earliest, latest) = @frames_to_search(trail, timing)
@@ -102,13 +103,14 @@ internal fn Motion.is_made(self, trail: Trail, timing: Timing) -> Bool {
   for index in reverse 0..@steps.size - 1 {
     invariant if is_exact { is_searching(trial, index, starts) }
     invariant any start in starts { start is not none }
-    invariant every start in starts { (start else latest) <= latest }
+    invariant every start in starts { 0 <= (start else 0) and (start else latest) <= latest }
 
     step = @steps[index]
     may_skip = index > 0 and step is not :charge(_, _)
     spec before = starts
     for missed in reverse 0..starts.size {
       invariant starts.size == before.size and every at in 0..missed { starts[at] == before[at] }
+      invariant every start in starts { 0 <= (start else 0) }
       invariant every done in missed..starts.size {
         starts[done] == next_start(trial, index, earliest, before, done)
       }
@@ -166,7 +168,7 @@ fn Step.accepts(self, held: Direction) -> Bool {
 // Finds the last frame in a range on which this step is met, and returns the frame on which it
 // began. The step before it has to be met earlier than that.
 fn Step.latest_start(self, trail: Trail, earliest: Int, latest: Int) -> Int? {
-  claim (result else latest) <= latest
+  claim if result is some(start) { 0 <= start <= latest }
   claim if trail.start <= earliest and latest < trail.end {
     result == last_start(self, trail.all, earliest, latest)
   }

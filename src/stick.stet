@@ -9,6 +9,8 @@ const full_tilt = 32_767
 // Converts axes that run from -1 to 1. An axis beyond that is at full tilt, as drivers often
 // overshoot a little. Returns none for an infinity or a NaN.
 pub fn Stick.from_floats(x: F64, y: F64) -> Stick? {
+  claim never panics
+
   if not x.is_finite() or not y.is_finite() { return none }
   Stick { x: scaled(x), y: scaled(y) }
 }

@@ -33,9 +33,11 @@ pub fn Trail.record(edit self, direction: Direction) {
   }
 
   @samples.push_back(sample)
-  @end += 1
+  @end = Size.of(@end + 1) else out_of_frames()
   @all = proof_only(@all + [direction])
 }
+
+pub fn out_of_frames() -> never { panic("a game can't last for more than 2^56 frames") }
 
 // The newest frame has to stay, since the next one continues its charges.
 pub fn Trail.forget_before(edit self, frame: Int) {
