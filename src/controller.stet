@@ -7,7 +7,7 @@ import ./history { Entry, entries }
 import ./input { Input, Press, Reading }
 import ./log { Hold, InputLog, Outcome }
 import ./motion { Frames }
-import ./near_miss { Review }
+import ./near_miss { Review, has_happened }
 import ./pad { Opposites, Pad, is_faithful }
 import ./stick { DeadZone }
 import ./trail { Trail, out_of_frames, was_held }
@@ -43,6 +43,7 @@ pub type Controller<Button: Equal + Copy + Owned, Action: Equal + Copy + Owned> 
   claim @trail.start == max(@trail.end - 1 - @memory, 0)
   claim every command in @commands { command.buffer + command.motion.window < @memory }
   claim every press in @waiting { press.frame >= @trail.end - @memory and @log.has(press) }
+  claim every record in @log.records.items() { has_happened(record, @commands, @trail.end) }
 
 pub fn Controller.new(
   take commands: List<Command<Button, Action>>,
@@ -129,7 +130,11 @@ pub fn Controller.update(
     permitted,
   )
   @log.forget_before(now - @memory)
+
+  // The new presses are all on this frame, so the buffer stays in order.
+  prove every press in presses { press.frame == now }
   @waiting.append(presses)
+  prove is_oldest_first(@waiting)
 
   best = choose(@commands, permitted, @waiting, @trail, now)
   if best is some(choice) {
@@ -172,6 +177,10 @@ fn release<Button: Equal + Copy + Owned, Action: Equal + Copy + Owned>(
 ) {
   proved require every press in waiting { log.has(press) }
   claim every press: Press<Button> { log.has(press) == (old log).has(press) }
+  claim every record in log.records.items() {
+    (old log.records.items()).has(record) or (record.outcome == outcome and is_over(record.press))
+  }
+
   claim every press: Press<Button> {
     waiting.has(press) == ((old waiting).has(press) and not is_over(press))
   }
@@ -187,6 +196,9 @@ fn release<Button: Equal + Copy + Owned, Action: Equal + Copy + Owned>(
 
 // What was held and pressed on recent frames, oldest first.
 pub fn Controller.history(self) -> List<Entry<Button, Action>> {
+  claim never panics
+  claim terminates
+
   review = Review {
     commands: @commands,
     log: @log,

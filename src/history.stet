@@ -2,7 +2,7 @@
 import ./direction { Direction, Facing }
 import ./input { Trigger }
 import ./log { Hold, Outcome }
-import ./near_miss { NearMiss, Review }
+import ./near_miss { NearMiss, Review, has_happened }
 
 // A run of frames on which nothing changed. Its presses were all on the first of them.
 pub data Entry<Button: Equal + Copy + Owned, Action: Equal + Copy + Owned> {
@@ -47,10 +47,17 @@ Entry<Button: Shown + Equal + Copy + Owned, Action: Shown + Equal + Copy + Owned
 }
 
 // The entries that overlap the frames from `start` on, with the presses on those frames.
-pub fn entries<Button: Equal + Copy + Owned, Action: Equal + Copy + Owned>(
+internal fn entries<Button: Equal + Copy + Owned, Action: Equal + Copy + Owned>(
   review: Review<Button, Action>,
   start: Int,
 ) -> List<Entry<Button, Action>> {
+  proved require every record in review.log.records.items() {
+    has_happened(record, review.commands, review.trail.end)
+  }
+
+  claim never panics
+  claim terminates
+
   log = review.log
   var listed = List<Entry<Button, Action>>(), next_record = 0
   for at, hold in log.holds {

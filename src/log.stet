@@ -78,6 +78,9 @@ internal fn InputLog.settle(edit self, press: Press<Button>, take outcome: Outco
   proved require @has(press)
   claim never panics
   claim every other: Press<Button> { @has(other) == (old self).has(other) }
+  claim every record in @records.items() {
+    (old @records.items()).has(record) or record == Record { press, outcome }
+  }
 
   for at in reverse 0..@records.size {
     invariant every later in at..@records.size { @records[later].press != press }
@@ -94,6 +97,8 @@ pub fn InputLog.forget_before(edit self, frame: Int) {
   claim every press: Press<Button> {
     if (old self).has(press) and press.frame >= frame { @has(press) }
   }
+
+  claim every record in @records.items() { (old @records.items()).has(record) }
 
   while @holds.get(1) is some(next) and next.frame <= frame { @holds.pop_front() }
   while @permissions.get(1) is some(next) and next.frame <= frame { @permissions.pop_front() }
@@ -141,6 +146,8 @@ pub spec fn InputLog.has(self, press: Press<Button>) -> Bool {
 
 // How many items are on or before a frame.
 fn count_until<Item>(items: Deque<Item>, frame: Int, frame_of: fn(Item) -> Size) -> Int {
+  claim 0 <= result <= items.size
+
   var low = 0, high = items.size
   while low < high {
     middle = (low + high) / 2

@@ -1,6 +1,7 @@
 // Explains why a press didn't give a command that it came close to. It asks the real matcher again
 // with one allowance widened at a time, so an explanation can't drift from the rules.
 import ./command { Command }
+import ./command_rule { is_pressed_for }
 import ./log { InputLog, Outcome, Record }
 import ./motion { Frames, Motion, Step, Timing }
 import ./trail { Trail }
@@ -50,7 +51,11 @@ pub data Review<Button: Equal + Copy + Owned, Action: Equal + Copy + Owned> {
   margin: Frames,
 }
 
-pub fn Review.near_misses(self, record: Record<Button, Action>) -> List<NearMiss<Action>> {
+internal fn Review.near_misses(self, record: Record<Button, Action>) -> List<NearMiss<Action>> {
+  proved require has_happened(record, @commands, @trail.end)
+  claim never panics
+  claim terminates
+
   var misses = List<NearMiss<Action>>()
   if record.outcome is :waiting { return misses }
   explained = @steps_performed(record)
@@ -92,12 +97,25 @@ fn Review.reason(
   last: Record<Button, Action>,
   explained: Int,
 ) -> Reason<Action>? {
+  proved require if last.outcome.frame() is some(gone) {
+    gone < @trail.end
+  } else {
+    last.press.frame + command.buffer < @trail.end
+  }
+
+  claim never panics
+
   pressed = last.press.frame
   spread = min(command.spread, command.buffer - command.delay)
 
   // Of the command's presses, these are the frame of the first and the one that was gone soonest.
   var first = pressed, soonest = last.outcome
   for button in command.buttons {
+    invariant 0 <= first <= pressed
+    invariant if last.outcome.frame() is some(gone) {
+      soonest.frame() is some(sooner) and sooner <= gone
+    }
+
     if last.press.trigger == :button(button) { continue }
     other = try @log.latest(:button(button), pressed - spread - @margin, pressed)
     if other.outcome.action() == command.action { return none }
@@ -129,6 +147,11 @@ fn Review.obstacle(
   expiry: Int,
   outcome: Outcome<Action>,
 ) -> Reason<Action>? {
+  proved require 0 <= expiry
+    and (expiry < @trail.end or (outcome.frame() is some(gone) and gone <= expiry))
+  proved require expiry <= pressed + command.buffer
+  claim never panics
+
   for frame in pressed + command.delay..min(expiry, outcome.frame() else expiry) + 1 {
     if @log.was_permitted(command.action, frame, frame)
         and command.has_motion(@trail, command.timing(pressed).finishing_by(frame))
@@ -240,4 +263,20 @@ fn fewest(limit: Frames, is_enough: fn(Frames) -> Bool) -> Frames? {
   }
 
   enough
+}
+
+// Whether a press's outcome came about before the frame `end`. It expires only once the buffer of
+// each command that needs it has run out.
+pub spec fn has_happened<Button: Equal + Copy + Owned, Action: Equal + Copy + Owned>(
+  record: Record<Button, Action>,
+  commands: [Command<Button, Action>],
+  end: Size,
+) -> Bool {
+  match record.outcome {
+    :waiting => true
+    :performed(_, frame) | :cleared(frame) => frame < end
+    :expired => every command in commands {
+      not is_pressed_for(command, record.press.trigger) or record.press.frame + command.buffer < end
+    }
+  }
 }
