@@ -173,6 +173,9 @@ fn Try.check(self, reason: Reason<Int>) {
     :buttons_apart(by) => expect by == @excess and by <= margin
     :buffer_ran_out(by) => {
       expect deadline == @expiry and not @is_permitted(deadline)
+      expect not @outcomes.any(
+        outcome => outcome is :performed(_, frame) | :cleared(frame) and frame <= @expiry
+      )
       expect 1 <= by <= margin
       expect every extra in 1..=by { @is_permitted(@expiry + extra) == (extra == by) }
     }

@@ -1,4 +1,4 @@
-import motions { Outcome, Settings }
+import motions { Outcome, Reason, Settings }
 import ./fighter { Action, Player, new_player, play, play_while_busy }
 
 fn outcomes(player: Player) -> List<Outcome<Action>> {
@@ -62,4 +62,29 @@ test "an entry prints with its presses and near misses" {
   _ = play(edit player, "4x44 6Px2")
   expect player.history().map(entry => "{entry}")
     == [" 44 ←", "  2 → P\n      P gave jab\n      no boom: charged 1 frame too little"]
+}
+
+test "each outcome prints" {
+  var player = new_player()
+  _ = play(edit player, "6 5 6")
+  play_while_busy(edit player, "6P")
+  player.clear_buffer()
+  play_while_busy(edit player, "6K")
+  expect player.history()[2..].map(entry => "{entry}") == [
+    "  1 →\n      the movement gave dash",
+    "  1 → P\n      P was cleared",
+    "  1 → K\n      K is waiting",
+  ]
+}
+
+fn words_for(reason: Reason<Action>) -> Text { "{reason}" }
+
+test words_for {
+  :too_slow(2)                => "2 frames too slow"
+  :pressed_early(1)           => "pressed 1 frame too early"
+  :pressed_late(3)            => "pressed 3 frames too late"
+  :missed(:charge(:back, 45)) => "missed the ← charge"
+  :stray_direction            => "the stick strayed"
+  :buttons_apart(2)           => "buttons 2 frames too far apart"
+  :not_permitted              => "not permitted"
 }
