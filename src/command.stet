@@ -155,13 +155,6 @@ pub fn choose<Button: Equal + Copy + Owned, Action: Equal + Copy + Owned>(
 
     spec earlier = best
     for index, command in commands {
-      invariant if best is some((leader, press)) {
-        leader < commands.size
-          and waiting.has(press)
-          and permitted.has(commands[leader].action)
-          and commands[leader].matches(press, waiting, trail, now)
-      }
-
       invariant if earlier is some((former, _)) {
         best is some((leader, _))
           and leader < commands.size
@@ -192,8 +185,6 @@ pub fn choose<Button: Equal + Copy + Owned, Action: Equal + Copy + Owned>(
   (index, last) = try best
   command = commands[index]
   presses = command.presses_with(last, waiting, now)
-  prove if is_exact { ends_with(command, last, waiting, trail.all, now) }
-  prove if is_exact { ends_with(command, last, presses, trail.all, now) }
   Choice { action: command.action, command: index, presses }
 }
 

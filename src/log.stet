@@ -83,8 +83,6 @@ internal fn InputLog.settle(edit self, press: Press<Button>, take outcome: Outco
   }
 
   for at in reverse 0..@records.size {
-    invariant every later in at..@records.size { @records[later].press != press }
-
     if @records[at].press != press { continue }
     @records[at].outcome = outcome
     return

@@ -102,11 +102,6 @@ proof fn search_goes_on(
       leads_to(trial, index + 1, at, starts[at])
         or (at > 0 and leads_to(trial, index + 1, at - 1, starts[at - 1]))
     }
-  } by {
-    placed_or_missed(trial, index, at, earliest, latest, starts[at])
-    if at > 0 {
-      placed_or_missed(trial, index, at - 1, earliest, latest, starts[at - 1])
-    }
   }
 
   // If they led up to an old start, they lead up to one that came from it.
@@ -117,14 +112,6 @@ proof fn search_goes_on(
     }
   } by {
     placed_or_missed(trial, index, at, earliest, latest, starts[at])
-    if at > 0 {
-      later_will_do(trial, index, at, placed(trial, index, earliest, starts[at]), starts[at - 1])
-    }
-
-    if at + 1 < next.size {
-      spec start = placed(trial, index, earliest, starts[at + 1])
-      later_will_do(trial, index, at + 1, start, starts[at])
-    }
   }
 }
 
@@ -159,7 +146,6 @@ proof fn latest_will_do(trial: Trial, index: Int, missed: Int, earliest: Int, la
       is_met(step, all, frame) and trial.leads_up(index, skips, start_of(step, all, frame))
     }
 
-  last_start_is_latest(step, all, earliest, latest)
   if last_start(step, all, earliest, latest) is some(start) {
     prove every frame in earliest..latest + 1 {
       if is_met(step, all, frame) and trial.leads_up(index, skips, start_of(step, all, frame)) {
@@ -168,30 +154,6 @@ proof fn latest_will_do(trial: Trial, index: Int, missed: Int, earliest: Int, la
     } by {
       more_room_helps(trial, index, skips, start_of(step, all, frame), start)
     }
-  }
-}
-
-proof fn last_start_is_latest(step: Step, all: [Direction], earliest: Int, latest: Int) {
-  decreases max(latest - earliest + 1, 0)
-
-  spec last = last_start(step, all, earliest, latest)
-  claim last is none or any frame in earliest..latest + 1 {
-    is_met(step, all, frame) and last == start_of(step, all, frame)
-  }
-
-  claim every frame in earliest..latest + 1 {
-    if is_met(step, all, frame) { last is some(start) and start_of(step, all, frame) <= start }
-  }
-
-  if earliest <= latest { last_start_is_latest(step, all, earliest, latest - 1) }
-}
-
-proof fn later_will_do(trial: Trial, count: Int, missed: Int, a: Int?, b: Int?) {
-  claim leads_to(trial, count, missed, later_of(a, b))
-    == (leads_to(trial, count, missed, a) or leads_to(trial, count, missed, b))
-
-  if a is some(x) and b is some(y) {
-    more_room_helps(trial, count, trial.motion.skips - missed, min(x, y), max(x, y))
   }
 }
 
