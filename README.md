@@ -102,15 +102,25 @@ Each entry of the history has its presses as `attempts`, and each of those has `
 They're worked out only when you call `history`. With 120 commands and a player who mashes, that takes about 2 ms, and `update` about 5 µs (bench/main.stet).
 
 ## What's proved
-The proofs are checked with Int for the buttons and the actions, which the package only compares and copies.
+The proofs are checked with Int and with the demo's variants for the buttons and the actions, which the package only compares and copies.
+
+**Presses**
 - A button is pressed only on the frame that it goes down. Every action uses up a press, and no two actions in a game share one.
 - An action is one that you permitted, and none of its presses is older than its command's buffer. `update` keeps a press until it's used, or has expired for every command.
-- If any permitted command matches, you get an action, and no permitted match has a higher priority, or the same one and a longer motion. A lone button with no motion matches on every frame from its delay to the end of its buffer. Whether other commands match is only tested.
-- A charge move comes out only if its direction was held for all of its frames in a row, ending within the command's window and buffer. `charge` gives the exact count. That the charge came before the next step is only tested.
-- Opposite directions are never reported together.
-- While the stick is in its dead zone, only a direction that's held on the pad is reported, and one that's held without its opposite always is.
-- Each frame's direction is mirrored by that frame's facing.
 
-**Only tested:** matching motions and several buttons, the order of ties, and that the controller remembers enough frames, all against a plain model on random games; that a mirrored game has the same actions; the history and its near misses; the stick's angles and its resistance to trembling; which opposite wins under each rule; and that memory doesn't grow.
+**Commands**
+- An action comes out only if the player entered its command with the presses that it uses. That means all of its buttons within their spread and after the delay, and its motion's steps in order within their allowances. src/command_rule.stet and src/motion_rule.stet state this for the whole game, apart from the code that searches, so the frames that the controller forgets never matter.
+- If the buffered presses enter any permitted command, you get an action, and none of those commands has a higher priority, or the same one and a longer motion. Which of two equal commands you get, and which of several presses it uses, is only tested.
+- A charge move comes out only if its direction was held for all of its frames in a row, ending within the command's window and buffer, and before the next step that wasn't skipped. `charge` gives the exact count.
 
-**Checked at run time:** building a Command panics if its delay is longer than its buffer, or if it has neither a button nor a motion that ends with `:at` or `:toward`. The package isn't proved free of other panics, and the proofs are about calls that return.
+**Directions**
+- Opposite directions are never reported together, and the one that wins follows your `opposites` setting.
+- While the stick is in the dead zone that you set, only a direction that's held on the pad is reported, and one that's held without its opposite always is. With nothing on the pad, a stick beyond the margin always gives a direction, and one within the margin neither leaves neutral nor returns to it. The angles at which it changes direction are only tested.
+- Each frame's direction is mirrored by that frame's facing. Mirrored readings give a character who faces the other way the same directions and the same presses. That the two then get exactly the same actions is only tested.
+
+**Panics**
+- None of the Controller's calls panics, and `update` and `history` always end. The exceptions are running out of memory, and `update` after 2^56 frames. This doesn't cover printing the history.
+
+**Only tested:** the cases named above; everything that the history says, including its near misses and its text; the defaults, and the motions that `Motion.roll` and the like build; the values from `Stick.from_floats`; and that memory doesn't grow. Random games compare each frame's direction and action with a plain model. They use the stick and the pad, every rule for opposites, up to three buttons and `clear_buffer`. They also check that each near miss is true, and that a close try gets one. When a missed step is worth reporting is only tested by examples.
+
+**Checked at run time:** building a Command panics if its delay is longer than its buffer, or if it has neither a button nor a motion that ends with `:at` or `:toward`. So does giving a negative number of frames, or a percent outside 0 to 100.
