@@ -1,5 +1,6 @@
-import motions { Reason, Settings }
-import ./fighter { Action, Player, new_player, play, play_while_busy }
+import motions { Command, Motion, Reason, Settings }
+import ./fighter { Action, Player, moves, new_player, play, play_while_busy }
+import ./keypad { directions }
 
 fn misses(player: Player) -> List<(Action, Reason<Action>)> {
   attempts = player.history().flat_map(entry => entry.attempts)
@@ -14,6 +15,21 @@ fn misses_in(script: Str, permitted: [Action] = Action.all) -> List<(Action, Rea
 
 test "a clean input has nothing to explain" {
   expect misses_in(each("5P", "5K", "5PK", "2 3 6P", "6 2 3P", "4x45 6P", "6 5 6", "6")) == []
+}
+
+test "walking forward from rest isn't a try at a dash" {
+  expect misses_in(each("5x30 6x20", "5x30 6x3 2x3 3P", "5x30 4x45 5 6P")) == []
+}
+
+test "a clean move isn't a try at a longer one that has a neutral step, or forgives some" {
+  (motion, script) = each(
+    (Motion.double_tap(:down), "5x30 2P"),
+    (Motion.roll(directions("236236"), window: 30, skips: 2), "5x30 2 3 6P"),
+  )
+
+  var player = Player.new(moves() + [Command { action: :boom, buttons: ['P'], motion }])
+  _ = play(edit player, script)
+  expect misses(player) == []
 }
 
 test "a short charge says how short, if it was close" {
