@@ -1,18 +1,17 @@
 // Checks the history of random games against what really happened in them.
 import motions {
-  Attempt, Direction, Entry, Motion, Outcome, Press, Reason, Settings, Step, Trigger,
+  Attempt, Choice, Direction, Entry, Motion, Outcome, Press, Reason, Settings, Step, Trigger,
 }
 import ./plain_input { Held, held_in, is_pressed }
 import ./plain_motion
 import ./random_game { Game, Move, Player }
 
-// A finished game. `actions` and `spent` have what came out on each frame, and what it used.
+// A finished game. `choices` has what came out on each frame.
 data Replay {
   game: Game,
   held: List<Held>,
   directions: List<Direction>,
-  actions: List<Int?>,
-  spent: List<List<Press<Int>>>,
+  choices: List<Choice<Int, Int>?>,
   history: List<Entry<Int, Int>>,
 }
 
@@ -25,8 +24,7 @@ fn Replay.new(seed: u32) -> Replay {
     game,
     held,
     directions: held.map(each => each.direction),
-    actions: choices.map(choice => choice?.action),
-    spent: choices.map(choice => choice?.presses else []),
+    choices,
     history: player.history(),
   }
 }
@@ -66,14 +64,29 @@ fn Replay.outcome(self, press: Press<Int>) -> Outcome<Int> {
   buffers = @game.commands.filter(command => needs(command, press)).map(command => command.buffer)
   for frame in press.frame..@held.size {
     if frame > press.frame and @game.frames[frame].is_hit { return :cleared(frame - 1) }
-    if @actions[frame] is some(action) and @spent[frame].has(press) {
-      return :performed(action, frame)
+    if @choices[frame] is some(choice) and choice.presses.has(press) {
+      return :performed(choice.action, frame)
     }
 
     if frame == press.frame + (buffers.max() else 0) { return :expired }
   }
 
   :waiting
+}
+
+// The length of the motion that came out, if this was the last of its presses.
+fn Replay.steps_performed(self, press: Press<Int>) -> Int {
+  :performed(_, frame) = @outcome(press) else return 0
+  choice = @choices[frame] else panic("an action came out on that frame")
+  if choice.presses.any(other => other.frame > press.frame) { return 0 }
+  @game.commands[choice.command].motion.steps.size
+}
+
+// How many positions other than neutral the stick was at, one after another, in a range of frames.
+fn Replay.positions(self, first: Int, last: Int) -> Int {
+  var visited = copy @directions[max(first, 0)..min(last + 1, @directions.size)]
+  visited.dedup()
+  visited.count(direction => direction is not :neutral)
 }
 
 fn needs(command: Move, press: Press<Int>) -> Bool {
@@ -193,7 +206,7 @@ fn Try.gave_its_action(self) -> Bool {
 
 // Whether another action came out on a frame, or had taken one of the presses by then.
 fn Try.lost(self, frame: Int, winner: Int) -> Bool {
-  @replay.actions[frame] == winner
+  @replay.choices[frame]?.action == winner
     or @outcomes.any(
       outcome => outcome is :performed(action, when) and action == winner and when < frame
     )
@@ -212,7 +225,7 @@ fn Try.was_close(self) -> Bool {
   if @excess > 0 { return @excess <= margin and @has(motion) and @was_wanted() }
   if @has(motion) {
     return not @outcomes.any(outcome => outcome is :cleared(frame) and frame <= @expiry)
-      and not @replay.actions[@press..deadline + 1].has(@command.action)
+      and not @replay.choices[@press..deadline + 1].any(choice => choice?.action == @command.action)
   }
 
   slips: List<Reason<Int>> = [:too_slow(0), :pressed_late(0), :pressed_early(0), :short_charge(0)]
@@ -251,6 +264,18 @@ test "each near miss is true" (seed: u32) {
       expect command.action == miss.action and needs(command, press)
       attempt = Try.of(replay, command, press) else panic("a near miss has all of its buttons")
       attempt.check(miss.reason)
+    }
+  }
+}
+
+test "one push, or the motion that came out, never counts as missing a step" (seed: u32) {
+  replay = Replay(seed)
+  for press in replay.presses() {
+    for miss in replay.attempts(press).flat_map(attempt => attempt.near_misses) {
+      if miss.reason is not :missed(_) { continue }
+      motion = replay.game.commands[miss.command].motion
+      positions = replay.positions(press.frame - motion.window, press.frame + motion.early)
+      expect positions > max(replay.steps_performed(press), 1)
     }
   }
 }
