@@ -11,6 +11,11 @@ pub type Frames = Size
 // `charge` is `toward`, held for at least this many frames in a row.
 pub type Step = at(Direction) | toward(Direction) | charge(Direction, Frames)
 
+internal fn Step.direction(self) -> Direction {
+  :at(direction) | :toward(direction) | :charge(direction, _) = self
+  direction
+}
+
 Step is Shown {
   fn text(self) -> Text {
     match self {

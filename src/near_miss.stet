@@ -197,17 +197,25 @@ fn Review.slip(
     return :stray_direction
   }
 
-  // What's left without a step has to look like a try at this motion, and not be one position or
-  // part of the motion that came out.
-  if motion.steps.size - 1 <= max(explained, 1) { return none }
   for index, step in motion.steps {
     // Without a button, every motion that's under way would be missing its end.
     if command.buttons.is_empty() and index == motion.steps.size - 1 { continue }
-    steps = motion.steps[..index] + motion.steps[index + 1..]
-    if @would_match(command, Motion { ..motion, steps }, timing) { return :missed(step) }
+    rest = Motion { ..motion, steps: motion.steps[..index] + motion.steps[index + 1..] }
+    if @is_a_try(rest, timing, explained) and @would_match(command, rest, timing) {
+      return :missed(step)
+    }
   }
 
   none
+}
+
+// Whether the player made enough of these steps to have meant them: more than one, and more than
+// the motion that came out has. A resting stick doesn't count, and nor does a step that's skipped.
+fn Review.is_a_try(self, motion: Motion, timing: Timing, explained: Int) -> Bool {
+  pushes = motion.steps.count(step => step.direction() is not :neutral)
+  needed = max(explained, 1)
+  pushes > needed
+    and Motion { ..motion, skips: min(motion.skips, pushes - needed - 1) }.is_made(@trail, timing)
 }
 
 fn Review.mistiming(self, command: Command<Button, Action>, timing: Timing) -> Reason<Action>? {
