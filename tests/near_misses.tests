@@ -52,6 +52,16 @@ test "a mistimed motion says which way, and by how much" {
   expect misses_in("6 5x11 6") == [(:dash, :too_slow(2))]
 }
 
+test "a late press is explained even if it also overran the window" {
+  expect misses_in("4x45 6x2 5x7 5P") == []
+  expect misses_in("4x45 6x2 5x8 5P") == [(:boom, :pressed_late(1))]
+  expect misses_in("4x45 6x3 5x8 5P") == [(:boom, :pressed_late(2))]
+  expect misses_in("2x4 3x4 6x4 5x8 5P") == [(:fireball, :pressed_late(2))]
+
+  // No moment for the press would have saved a roll this slow.
+  expect misses_in("2 3x18 6 5x8 5P") == []
+}
+
 test "an input that was close to two commands is explained for both" {
   expect misses_in("2 3P 3 6")
     == [(:fireball, :pressed_early(2)), (:uppercut, :missed(:at(:forward)))]
