@@ -138,6 +138,13 @@ fn Try.has(self, motion: Motion) -> Bool {
   plain_motion.is_made_for(@command.buttons, motion, @replay.directions, @press)
 }
 
+// Whether the same movements would have made the motion, had the press come this much sooner.
+fn Try.has_sooner(self, motion: Motion, frames: Int) -> Bool {
+  not @command.buttons.is_empty()
+    and frames <= @press
+    and plain_motion.is_made(motion, @replay.directions, @press - frames)
+}
+
 fn Try.is_permitted(self, frame: Int) -> Bool {
   @replay.game.frames.get(frame)?.permitted.has(@command.action) else false
 }
@@ -175,7 +182,11 @@ fn Try.check(self, reason: Reason<Int>) {
   expect was_right or @was_wanted()
   expect not @gave_its_action()
   match reason {
-    :too_slow(by) | :pressed_late(by) | :pressed_early(by) | :short_charge(by) => {
+    :pressed_late(by) => {
+      expect 1 <= by <= margin
+      expect every frames in 1..=by { @has_sooner(motion, frames) == (frames == by) }
+    }
+    :too_slow(by) | :pressed_early(by) | :short_charge(by) => {
       expect 1 <= by <= margin and @has(forgiving(motion, reason, by))
       expect not @has(forgiving(motion, reason, by - 1))
     }
@@ -231,7 +242,8 @@ fn Try.was_close(self) -> Bool {
   slips: List<Reason<Int>> = [:too_slow(0), :pressed_late(0), :pressed_early(0), :short_charge(0)]
   @was_wanted()
     and (@has(Motion { ..motion, is_strict: false })
-      or slips.any(reason => @has(forgiving(motion, reason, margin))))
+      or slips.any(reason => @has(forgiving(motion, reason, margin)))
+      or any frames in 1..=margin { @has_sooner(motion, frames) })
 }
 
 test "the history has what was held on each frame" (seed: u32) {
