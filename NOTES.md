@@ -35,6 +35,8 @@
 - Turning around is never the press for a command that has no button.
 - A near miss has just one thing wrong. A slip isn't reported if the action wasn't permitted during
   the buffer anyway, and a plain punch isn't reported when its press gave something else.
+- A press is n frames too late if it would have made the motion n frames sooner. If only the window
+  was overrun, the motion is too slow instead.
 - A missed step is reported only if the player made at least two of the other steps, and more than
   the motion that came out has. Neutral steps don't count, so walking isn't a missed dash.
 - Clearing the buffer is never a near miss, even if it drops a correct input.

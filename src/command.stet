@@ -51,7 +51,7 @@ internal fn Command.timing(self, press: Size) -> Timing {
 // it again, or sliding from forward to its diagonal would repeat a dash.
 internal fn Command.has_motion(self, trail: Trail, timing: Timing) -> Bool {
   @motion.is_made(trail, timing)
-    and not (@buttons.is_empty() and @motion.is_made(trail, timing.a_frame_earlier()))
+    and not (@buttons.is_empty() and @motion.is_made(trail, timing.earlier_by(1)))
 }
 
 // Whether the command can be performed now, with `last` as the last of its presses.

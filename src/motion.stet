@@ -71,12 +71,12 @@ internal fn Timing.finishing_by(self, frame: Int) -> Timing {
   Timing { ..self, finish_by: min(@finish_by, frame) }
 }
 
-internal fn Timing.a_frame_earlier(self) -> Timing {
+internal fn Timing.earlier_by(self, frames: Frames) -> Timing {
   Timing {
-    press: @press - 1,
-    start_from: @start_from - 1,
-    finish_from: @finish_from - 1,
-    finish_by: @finish_by - 1,
+    press: @press - frames,
+    start_from: @start_from - frames,
+    finish_from: @finish_from - frames,
+    finish_by: @finish_by - frames,
   }
 }
 

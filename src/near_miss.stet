@@ -1,5 +1,5 @@
 // Explains why a press didn't give a command that it came close to. It asks the real matcher again
-// with one allowance widened at a time, so an explanation can't drift from the rules.
+// with one thing changed at a time, so an explanation can't drift from the rules.
 import ./command { Command }
 import ./command_rule { is_pressed_for }
 import ./log { InputLog, Outcome, Record }
@@ -197,6 +197,7 @@ fn Review.slip(
     return :stray_direction
   }
 
+  if @lateness(command, timing) is some(frames) { return :pressed_late(frames) }
   for index, step in motion.steps {
     // Without a button, every motion that's under way would be missing its end.
     if command.buttons.is_empty() and index == motion.steps.size - 1 { continue }
@@ -218,7 +219,12 @@ fn Review.is_a_try(self, motion: Motion, timing: Timing, explained: Int) -> Bool
     and Motion { ..motion, skips: min(motion.skips, pushes - needed - 1) }.is_made(@trail, timing)
 }
 
-fn Review.mistiming(self, command: Command<Button, Action>, timing: Timing) -> Reason<Action>? {
+// This and `lateness` are inline so that the prover can see that their frames don't overflow.
+inline fn Review.mistiming(
+  self,
+  command: Command<Button, Action>,
+  timing: Timing,
+) -> Reason<Action>? {
   slow = fewest(@margin, extra => command.has_motion(@trail, Timing {
     ..timing,
     start_from: timing.start_from - extra,
@@ -232,14 +238,18 @@ fn Review.mistiming(self, command: Command<Button, Action>, timing: Timing) -> R
     finish_by: timing.finish_by + extra,
   }))
 
-  if early is some(frames) { return :pressed_early(frames) }
+  :pressed_early(try early)
+}
 
-  late = fewest(@margin, extra => command.has_motion(@trail, Timing {
-    ..timing,
-    finish_from: timing.finish_from - extra,
-  }))
+// How much sooner the press should have come. Waiting uses up the window as well as `late`, so this
+// moves the press, and doesn't widen either.
+inline fn Review.lateness(self, command: Command<Button, Action>, timing: Timing) -> Frames? {
+  if command.buttons.is_empty() { return none }
+  for frames in 1..=min(@margin, timing.press) {
+    if command.has_motion(@trail, timing.earlier_by(frames)) { return frames }
+  }
 
-  :pressed_late(try late)
+  none
 }
 
 fn Review.would_match(
