@@ -101,3 +101,22 @@ test "a spare press isn't a miss when another gave the same action" {
   play_while_busy(edit player, "5x10")
   expect misses(player) == []
 }
+
+test "a correct input that the game cleared isn't blamed on the player" {
+  (rest, expected) = each(("6", 0), ("3 6", 0), ("3x3 6", 2))
+  var player = new_player()
+  _ = play(edit player, "2 3P", permitted: [:fireball])
+  player.clear_buffer()
+  _ = play(edit player, "{rest} 5x20", permitted: [:fireball])
+  expect misses(player) == if expected == 0 { [] } else { [(:fireball, :pressed_early(expected))] }
+}
+
+test "clearing the buffer doesn't hide that a command's own buffer had run out" {
+  jab = Command<Char, Action> { action: :jab, buttons: ['P'] }
+  other = Command { ..jab, action: :boom, motion: Motion.holding(:up), buffer: each(5, 9) }
+  var player = Player.new([jab, other])
+  play_while_busy(edit player, "5P 5x5")
+  player.clear_buffer()
+  _ = play(edit player, "5x20")
+  expect misses(player) == [(:jab, :buffer_ran_out(1))]
+}
