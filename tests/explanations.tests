@@ -129,9 +129,22 @@ fn Try.deadline(self) -> Int {
   max(deadline, @press)
 }
 
-// The command's motion, which has to be finished by a frame.
-fn Try.motion_by(self, frame: Int) -> Motion {
-  Motion { ..@command.motion, early: min(@command.motion.early, frame - @press) }
+// Whether the game cleared one of the presses while the command could still have used them all.
+fn Try.was_dropped(self) -> Bool {
+  @outcomes.any(
+    outcome => outcome is :cleared(frame) and frame < @expiry and not @was_taken_by(frame)
+  )
+}
+
+fn Try.was_taken_by(self, frame: Int) -> Bool {
+  @outcomes.any(outcome => outcome is :performed(_, when) and when <= frame)
+}
+
+// The command's motion, which has to be finished while the presses last. The player can't foresee a
+// clear, so that takes no time from it.
+fn Try.motion(self) -> Motion {
+  finish_by = if @was_dropped() { max(@expiry, @press) } else { @deadline() }
+  Motion { ..@command.motion, early: min(@command.motion.early, finish_by - @press) }
 }
 
 fn Try.has(self, motion: Motion) -> Bool {
@@ -175,7 +188,7 @@ fn without_step(motion: Motion, index: Int) -> Motion {
 fn Try.check(self, reason: Reason<Int>) {
   margin = @replay.game.settings.near_miss_frames
   deadline = @deadline()
-  motion = @motion_by(deadline)
+  motion = @motion()
   was_right = reason is :buffer_ran_out(_) | :not_permitted | :lost_to(_)
   expect @has(motion) == (was_right or reason is :buttons_apart(_))
   expect (@excess > 0) == (reason is :buttons_apart(_))
@@ -197,13 +210,11 @@ fn Try.check(self, reason: Reason<Int>) {
     :buttons_apart(by) => expect by == @excess and by <= margin
     :buffer_ran_out(by) => {
       expect deadline == @expiry and not @is_permitted(deadline)
-      expect not @outcomes.any(
-        outcome => outcome is :performed(_, frame) | :cleared(frame) and frame <= @expiry
-      )
+      expect not @was_taken_by(@expiry) and not @was_dropped()
       expect 1 <= by <= margin
       expect every extra in 1..=by { @is_permitted(@expiry + extra) == (extra == by) }
     }
-    :not_permitted => expect not @is_permitted(deadline)
+    :not_permitted => expect not @is_permitted(deadline) and not @was_dropped()
     :lost_to(winner) => {
       expect winner != @command.action
       expect any frame in @press..=deadline { @is_permitted(frame) and @lost(frame, winner) }
@@ -227,7 +238,7 @@ fn Try.lost(self, frame: Int, winner: Int) -> Bool {
 fn Try.was_close(self) -> Bool {
   margin = @replay.game.settings.near_miss_frames
   deadline = @deadline()
-  motion = @motion_by(deadline)
+  motion = @motion()
   if @gave_its_action() or @outcomes[0] is :waiting { return false }
   if @outcomes[0] is :performed(_, _) and @command.buttons.size <= 1 and motion.steps.size <= 1 {
     return false
@@ -235,7 +246,7 @@ fn Try.was_close(self) -> Bool {
 
   if @excess > 0 { return @excess <= margin and @has(motion) and @was_wanted() }
   if @has(motion) {
-    return not @outcomes.any(outcome => outcome is :cleared(frame) and frame <= @expiry)
+    return not @was_dropped()
       and not @replay.choices[@press..deadline + 1].any(choice => choice?.action == @command.action)
   }
 
