@@ -39,6 +39,7 @@
   was overrun, the motion is too slow instead.
 - A missed step is reported only if the player made at least two of the other steps, and more than
   the motion that came out has. Neutral steps don't count, so walking isn't a missed dash.
-- Clearing the buffer is never a near miss, even if it drops a correct input.
+- Clearing the buffer is never a near miss, even if it drops a correct input or one that's under way.
+  A clear that comes after a command's buffer has run out doesn't hide that.
 - A press's near misses can change over the next few frames. For example, "not permitted" becomes
   "the buffer ran out" once the action is permitted.

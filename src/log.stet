@@ -22,6 +22,14 @@ internal fn Outcome.frame(self) -> Size? {
   }
 }
 
+// Whether this press was taken from the buffer before another. A clear comes after its frame's
+// action.
+internal fn Outcome.is_before(self, other: Outcome<Action>) -> Bool {
+  gone = @frame() else return false
+  other_gone = other.frame() else return true
+  gone < other_gone or (gone == other_gone and self is :performed(_, _) and other is :cleared(_))
+}
+
 pub data Record<Button: Equal + Copy + Owned, Action: Equal + Copy + Owned> {
   press: Press<Button>,
   outcome: Outcome<Action>,

@@ -120,14 +120,14 @@ fn Review.reason(
     other = try @log.latest(:button(button), pressed - spread - @margin, pressed)
     if other.outcome.action() == command.action { return none }
     first = min(first, other.press.frame)
-    if other.outcome.frame() is some(gone) and gone <= (soonest.frame() else gone) {
-      soonest = other.outcome
-    }
+    if other.outcome.is_before(soonest) { soonest = other.outcome }
   }
 
   if last.outcome.action() == command.action { return none }
   expiry = first + command.buffer
-  deadline = min(expiry, soonest.frame() else expiry)
+
+  // The player can't foresee a clear, so that takes no time from the motion.
+  deadline = if soonest is :performed(_, frame) { min(expiry, frame) } else { expiry }
   timing = command.timing(pressed).finishing_by(max(deadline, pressed))
   is_made = command.has_motion(@trail, timing)
   excess = pressed - first - spread
@@ -148,7 +148,7 @@ fn Review.obstacle(
   outcome: Outcome<Action>,
 ) -> Reason<Action>? {
   proved require 0 <= expiry
-    and (expiry < @trail.end or (outcome.frame() is some(gone) and gone <= expiry))
+    and (expiry < @trail.end or (outcome.frame() is some(gone) and gone < @trail.end))
   proved require expiry <= pressed + command.buffer
   claim never panics
 
@@ -160,7 +160,7 @@ fn Review.obstacle(
     }
   }
 
-  if outcome is :cleared(frame) and frame <= expiry { return none }
+  if outcome is :cleared(frame) and frame < expiry { return none }
   if outcome is :performed(taker, frame) and frame <= expiry {
     when = max(frame, pressed)
     return if @log.was_permitted(command.action, when, when) {
