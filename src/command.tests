@@ -1,3 +1,5 @@
+import sim
+import tasks
 import /tests/keypad { directions }
 
 type Move = Command<Char, Int>
@@ -60,4 +62,17 @@ test "without a button, only the movement that finishes the motion counts" {
   commands = [Move { action: 1, motion: Motion { steps: [:at(:back), :toward(:forward)] } }]
   results = [0, 1, 2].map(frame => chosen(commands, "463", [Press { trigger: :movement, frame }]))
   expect results == [none, 1, none]
+}
+
+// Whether building a command with these buttons panics.
+fn is_refused(buttons: List<Char>) -> Bool {
+  _ = tasks.isolated(() => Move { action: 1, buttons }) catch _ { return true }
+  false
+}
+
+test "a command can't list a button twice" {
+  sim.allow_panics(2)
+  expect not is_refused(['P', 'K'])
+  expect is_refused(['P', 'P'])
+  expect is_refused(['P', 'K', 'P'])
 }
