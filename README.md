@@ -123,4 +123,4 @@ The proofs are checked with Int and with the demo's variants for the buttons and
 
 **Only tested:** the cases named above; everything that the history says, including its near misses and its text; the defaults, and the motions that `Motion.roll` and the like build; the values from `Stick.from_floats`; and that memory doesn't grow. Random games compare each frame's direction and action with a plain model. They use the stick and the pad, every rule for opposites, up to three buttons and `clear_buffer`. They also check that each near miss is true, and that a close try gets one. When a missed step is worth reporting is only tested by examples.
 
-**Checked at run time:** building a Command panics if its delay is longer than its buffer, or if it has neither a button nor a motion that ends with `:at` or `:toward`. So does giving a negative number of frames, or a percent outside 0 to 100.
+**Checked at run time:** building a Command panics if its delay is longer than its buffer, if it lists a button twice, or if it has neither a button nor a motion that ends with `:at` or `:toward`. So does giving a negative number of frames, or a percent outside 0 to 100.

@@ -9,6 +9,7 @@ pub data Command<Button: Equal + Copy + Owned, Action: Equal + Copy + Owned> {
   action: Action,
 
   // The buttons to press together. With none, the movement that finishes the motion is the press.
+  // They have to differ, or one press would count as two and outrank a command that lists it once.
   buttons: List<Button> = [],
   motion: Motion = Motion {},
   priority: Int = 0,
@@ -23,7 +24,9 @@ pub data Command<Button: Equal + Copy + Owned, Action: Equal + Copy + Owned> {
 }
   where delay <= buffer, "the delay can't outlast the buffer",
     not buttons.is_empty() or motion.steps.last() is some(:at(_) | :toward(_)),
-    "a command needs a button, or a motion that ends with a movement"
+    "a command needs a button, or a motion that ends with a movement",
+    every at, button in buttons { not buttons[..at].has(button) },
+    "a command can't list a button twice"
 
 internal fn Command.needs(self, trigger: Trigger<Button>) -> Bool {
   match trigger {
