@@ -76,7 +76,7 @@ Times are in frames, and the defaults suit 60 a second.
 | `motion` | none | See below. |
 | `priority` | 0 | The highest wins, and then the motion with the most steps. |
 | `buffer` | 5 | A press on frame f can be used up to and including frame f + 5. |
-| `delay` | 0 | How long the press waits first. Give a punch a delay of 2, and a kick can still join it for a throw. |
+| `delay` | 0 | How long the press waits first. Give a punch a delay of 2, and a kick can still join it for a throw. Meanwhile, any command with a shorter delay can take the press, whatever its priority. |
 | `spread` | 2 | How far apart several buttons may go down. |
 
 | Motion | For |
@@ -102,7 +102,7 @@ Each entry of the history has its presses as `attempts`, and each of those has `
 They're worked out only when you call `history`. With 120 commands and a player who mashes, that takes about 2 ms, and `update` about 5 µs (bench/main.stet).
 
 ## What's proved
-The proofs are checked with Int and with the demo's variants for the buttons and the actions, which the package only compares and copies.
+The proofs are checked with Int and with the demo's variants for the buttons and the actions, which the package only compares and copies. They don't cover a value that isn't equal to itself, and a NaN as a button panics.
 
 **Presses**
 - A button is pressed only on the frame that it goes down. Every action uses up a press, and no two actions in a game share one.
@@ -110,7 +110,7 @@ The proofs are checked with Int and with the demo's variants for the buttons and
 
 **Commands**
 - An action comes out only if the player entered its command with the presses that it uses. That means all of its buttons within their spread and after the delay, and its motion's steps in order within their allowances. src/command_rule.stet and src/motion_rule.stet state this for the whole game, apart from the code that searches, so the frames that the controller forgets never matter.
-- If the buffered presses enter any permitted command, you get an action, and none of those commands has a higher priority, or the same one and a longer motion. Which of two equal commands you get, and which of several presses it uses, is only tested.
+- If the buffered presses enter any permitted command, you get an action, and none of those commands has a higher priority, or the same one and a longer motion. A command doesn't count until its delay is over. Which of two equal commands you get, and which of several presses it uses, is only tested.
 - A charge move comes out only if its direction was held for all of its frames in a row, ending within the command's window and buffer, and before the next step that wasn't skipped. `charge` gives the exact count.
 
 **Directions**
@@ -121,6 +121,6 @@ The proofs are checked with Int and with the demo's variants for the buttons and
 **Panics**
 - None of the Controller's calls panics, and `update` and `history` always end. The exceptions are running out of memory, and `update` after 2^56 frames. This doesn't cover printing the history.
 
-**Only tested:** the cases named above; everything that the history says, including its near misses and its text; the defaults, and the motions that `Motion.roll` and the like build; the values from `Stick.from_floats`; and that memory doesn't grow. Random games compare each frame's direction and action with a plain model. They use the stick and the pad, every rule for opposites, up to three buttons and `clear_buffer`. They also check that each near miss is true, and that a close try gets one. When a missed step is worth reporting is only tested by examples.
+**Only tested:** the cases named above; everything that the history says, including its near misses and its text; the defaults, and the motions that `Motion.roll` and the like build; the values from `Stick.from_floats`; and that memory doesn't grow. Random games compare each frame's direction and action with a plain model. They use the stick and the pad, every rule for opposites, up to three buttons and `clear_buffer`. They also check that each near miss is true, that a close try gets one, and that a single push isn't called a missed step. That a missed step does get reported is only tested by examples.
 
 **Checked at run time:** building a Command panics if its delay is longer than its buffer, if it lists a button twice, or if it has neither a button nor a motion that ends with `:at` or `:toward`. So does giving a negative number of frames, or a percent outside 0 to 100.
