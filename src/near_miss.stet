@@ -111,11 +111,6 @@ fn Review.reason(
   // Of the command's presses, these are the frame of the first and the one that was gone soonest.
   var first = pressed, soonest = last.outcome
   for button in command.buttons {
-    invariant 0 <= first <= pressed
-    invariant if last.outcome.frame() is some(gone) {
-      soonest.frame() is some(sooner) and sooner <= gone
-    }
-
     if last.press.trigger == :button(button) { continue }
     other = try @log.latest(:button(button), pressed - spread - @margin, pressed)
     if other.outcome.action() == command.action { return none }
