@@ -4,17 +4,17 @@
 - **Which facing counts when a character turns in mid-motion?** Each frame is mirrored by its own
   facing. So a buffered motion survives a turn, and time spent holding forward never becomes a back
   charge. But turning while holding back does count as moving to forward, so a punch then gives a
-  charge move with no movement at all. And a quarter circle that's rolled through a turn gives a jab.
-  The alternative is to mirror the whole motion by the facing at its press.
+  charge move with no movement at all. And a quarter circle that's rolled through a turn gives a
+  jab. The alternative is to mirror the whole motion by the facing at its press.
 - **What makes a motion longer?** More steps in its command, whether or not the player skipped any.
   A charge is one step. The alternative is to count only the steps that the player made.
 - **Does an action use up its motion?** No, only its presses. So a fireball's quarter circle can be
-  half of a super's, and a second press within the window repeats a move, even a charged one, if
-  the game permits it. So one charge can give two moves, and three taps give two dashes. The
-  alternative is to spend a charge or a motion with its action.
-- **Does a command that's waiting out its delay hold back a lesser one?** No. A fireball with a delay
-  always loses to a permitted jab that has none, whatever their priorities, so the game has to give
-  the jab the same delay. The alternative is to keep the press for the better command.
+  half of a super's, and a second press within the window repeats a move, even a charged one, if the
+  game permits it. So one charge can give two moves, and three taps give two dashes. The alternative
+  is to spend a charge or a motion with its action.
+- **Does a command that's waiting out its delay hold back a lesser one?** No. A fireball with a
+  delay always loses to a permitted jab that has none, whatever their priorities, so the game has to
+  give the jab the same delay. The alternative is to keep the press for the better command.
 
 ## Rules that must always hold
 1. One press of a button does at most one thing, however long I hold it.
