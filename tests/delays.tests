@@ -1,0 +1,66 @@
+// What happens to other commands while a better one waits out its delay.
+import motions { Command, Motion }
+import ./fighter { Action, Player, play }
+import ./keypad { directions }
+
+type Move = Command<Char, Action>
+
+const jab = Move { action: :jab, buttons: ['P'] }
+const kick = Move { action: :kick, buttons: ['K'] }
+const throw = Move { action: :throw, buttons: ['P', 'K'] }
+
+const fireball = Move {
+  action: :fireball,
+  buttons: ['P'],
+  motion: Motion.roll(directions("236")),
+  priority: 1,
+  delay: 2,
+}
+
+// Plays one frame for each word, and says what came out on each, as in "- - jab".
+fn timeline(edit player: Player, script: Str, permitted: [Action] = Action.all) -> Text {
+  script.words()
+    .map(word => "{play(edit player, word, permitted).first()?.name else "-"}")
+    .join(" ")
+}
+
+// The history's lines about presses.
+fn notes(player: Player) -> List<Text> {
+  player.history().flat_map(entry => "{entry}".lines()[1..].map(line => "{line.trim()}"))
+}
+
+test "a delay doesn't cost a move its priority" {
+  var player = Player.new([jab, kick, fireball])
+  expect timeline(edit player, "2 3 6P 5 5") == "- - - - fireball"
+  expect play(edit player, "5x20") == []
+}
+
+test "a delayed move that lacks a step holds nothing back" {
+  var player = Player.new([jab, kick, fireball])
+  expect timeline(edit player, "5P") == "jab"
+}
+
+test "a lesser move on another button waits its turn" {
+  var player = Player.new([jab, kick, fireball])
+  expect timeline(edit player, "2 3 6P 5K 5 5") == "- - - - fireball kick"
+  expect play(edit player, "5x20") == []
+}
+
+test "a move whose buffer runs out while it's held back has lost" {
+  var player = Player.new([jab, Move { ..kick, buffer: 0 }, fireball])
+  expect timeline(edit player, "2 3 6P 5K 5") == "- - - - fireball"
+  expect play(edit player, "5x20") == []
+  expect notes(player) == ["P gave fireball", "K expired", "no kick: lost to fireball"]
+}
+
+test "a delayed move holds nothing back once it isn't permitted" {
+  var player = Player.new([jab, kick, fireball])
+  expect timeline(edit player, "2 3 6P") == "- - -"
+  expect timeline(edit player, "5 5 5", permitted: [:jab, :kick]) == "jab - -"
+}
+
+test "a better move can take a press during a lesser one's delay" {
+  var player = Player.new([Move { ..jab, delay: 2 }, Move { ..kick, delay: 2 }, throw])
+  expect timeline(edit player, "5P 5K") == "- throw"
+  expect play(edit player, "5x20") == []
+}
