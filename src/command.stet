@@ -1,5 +1,5 @@
 // A game's commands, and the choice among those that the buffered presses complete.
-import ./command_rule { beats, ends_with, is_entered, is_paid_for }
+import ./command_rule { beats, ends_with, is_entered, is_in_delay, is_paid_for }
 import ./input { Press, Trigger }
 import ./motion { Frames, Motion, Timing }
 import ./trail { Trail }
@@ -65,7 +65,9 @@ internal fn Command.matches(
   trail: Trail,
   now: Size,
 ) -> Bool {
-  claim if @is_remembered(trail, now) { result == ends_with(self, last, waiting, trail.all, now) }
+  claim if @is_remembered(trail, now) {
+    result == (ends_with(self, last, waiting, trail.all, now) and last.frame + @delay <= now)
+  }
 
   // A plain press matches on every frame from the end of its delay to the end of its buffer.
   claim if waiting.has(last)
@@ -116,9 +118,15 @@ pub fn choose<Button: Equal + Copy + Owned, Action: Equal + Copy + Owned>(
   spec is_exact = every command in commands { command.is_remembered(trail, now) }
   claim every command in commands {
     if is_exact and permitted.has(command.action) and is_entered(command, waiting, trail.all, now) {
-      result is some(choice)
-        and choice.command < commands.size
-        and not beats(command, commands[choice.command])
+      if result is some(choice) {
+        choice.command < commands.size and not beats(command, commands[choice.command])
+      } else {
+        any other in commands {
+          permitted.has(other.action)
+            and is_in_delay(other, waiting, trail.all, now)
+            and not beats(command, other)
+        }
+      }
     }
   }
 
@@ -127,7 +135,9 @@ pub fn choose<Button: Equal + Copy + Owned, Action: Equal + Copy + Owned>(
       and command.action == choice.action
       and permitted.has(choice.action)
       and is_paid_for(command, choice.presses, now)
-      and every press in choice.presses { waiting.has(press) }
+      and every press in choice.presses {
+        waiting.has(press) and press.frame + command.delay <= now
+      }
   }
 
   claim if is_exact and is_oldest_first(waiting) and result is some(choice) {

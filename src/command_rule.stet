@@ -7,6 +7,7 @@ import ./motion { Frames, Motion, Timing }
 import ./motion_rule { Trial }
 
 // Whether some of these presses, and the directions around the last of them, make up the command.
+// Its delay needn't be over.
 pub spec fn is_entered<Button: Equal + Copy + Owned, Action: Equal + Copy + Owned>(
   command: Command<Button, Action>,
   presses: [Press<Button>],
@@ -14,6 +15,18 @@ pub spec fn is_entered<Button: Equal + Copy + Owned, Action: Equal + Copy + Owne
   now: Size,
 ) -> Bool {
   any last in presses { ends_with(command, last, presses, all, now) }
+}
+
+// Whether the command was entered so recently that its delay isn't over.
+pub spec fn is_in_delay<Button: Equal + Copy + Owned, Action: Equal + Copy + Owned>(
+  command: Command<Button, Action>,
+  presses: [Press<Button>],
+  all: [Direction],
+  now: Size,
+) -> Bool {
+  any last in presses {
+    ends_with(command, last, presses, all, now) and now < last.frame + command.delay
+  }
 }
 
 pub spec fn ends_with<Button: Equal + Copy + Owned, Action: Equal + Copy + Owned>(
@@ -24,7 +37,7 @@ pub spec fn ends_with<Button: Equal + Copy + Owned, Action: Equal + Copy + Owned
   now: Size,
 ) -> Bool {
   is_pressed_for(command, last.trigger)
-    and last.frame + command.delay <= now <= last.frame + command.buffer
+    and now <= last.frame + command.buffer
     and (every button in command.buttons {
       any press in presses {
         press.trigger == :button(button)

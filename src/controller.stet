@@ -1,7 +1,7 @@
 // One player's controller, which the game updates once on each frame.
 import ./charge_rule { entering_needs_charges, is_charged }
 import ./command { Choice, Command, choose, is_oldest_first }
-import ./command_rule { beats, is_entered, is_paid_for, is_pressed_for }
+import ./command_rule { beats, is_entered, is_in_delay, is_paid_for, is_pressed_for }
 import ./direction { Direction, Facing, seen_by }
 import ./history { Entry, entries }
 import ./input { Input, Press, Reading }
@@ -90,14 +90,15 @@ pub fn Controller.update(
       })
   }
 
-  // An action is permitted, and uses up presses that were really made, haven't expired, and
-  // together with the stick make up its command.
+  // An action is permitted, and uses up presses that were really made, have waited out its delay,
+  // haven't expired, and together with the stick make up its command.
   claim every press in used { offered.has(press) }
   claim if result is some(choice) {
     @commands.get(choice.command) is some(command)
       and command.action == choice.action
       and permitted.has(choice.action)
       and is_paid_for(command, used, frame)
+      and (every press in used { press.frame + command.delay <= frame })
       and is_entered(command, used, @trail.all, frame)
   }
 
@@ -108,12 +109,19 @@ pub fn Controller.update(
     }
   }
 
-  // If a permitted command was entered, there's an action, and that command doesn't beat it.
+  // The player never gets a lesser command than a permitted one that they entered, whatever the
+  // delays. They get nothing only while one that's at least as good waits out its delay.
   claim every command in @commands {
     if permitted.has(command.action) and is_entered(command, offered, @trail.all, frame) {
-      result is some(choice)
-        and @commands.get(choice.command) is some(chosen)
-        and not beats(command, chosen)
+      if result is some(choice) {
+        @commands.get(choice.command) is some(chosen) and not beats(command, chosen)
+      } else {
+        any other in @commands {
+          permitted.has(other.action)
+            and is_in_delay(other, offered, @trail.all, frame)
+            and not beats(command, other)
+        }
+      }
     }
   }
 

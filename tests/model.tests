@@ -17,7 +17,6 @@ fn Past.is_unspent(self, press: Press<Int>) -> Bool {
 // The presses that a command would use on the last frame, if the last of them is at `last`.
 fn Past.presses_for(self, command: Move, last: Int) -> List<Press<Int>>? {
   now = @frames.size - 1
-  if now < last + command.delay { return none }
   var triggers = command.buttons.map(button => Trigger<Int>.button(button))
   var presses = List<Press<Int>>()
   if triggers.is_empty() { triggers.push(:movement) }
@@ -43,7 +42,8 @@ fn Past.has_motion(self, command: Move, press: Int) -> Bool {
   plain_motion.is_made_for(command.buttons, command.motion, held, press)
 }
 
-fn Past.expected_choice(self, commands: [Move]) -> Choice<Int, Int>? {
+// The best permitted command that has been entered, whether or not its delay is over.
+fn Past.best(self, commands: [Move]) -> Choice<Int, Int>? {
   var matches = List<(List<Int>, Choice<Int, Int>)>()
   for index, command in commands {
     if not @frames[@frames.size - 1].permitted.has(command.action) { continue }
@@ -61,6 +61,12 @@ fn Past.expected_choice(self, commands: [Move]) -> Choice<Int, Int>? {
   }
 
   matches.max_by(each => each.0)?.1
+}
+
+fn Past.expected_choice(self, commands: [Move]) -> Choice<Int, Int>? {
+  best = try @best(commands)
+  delay = commands[best.command].delay
+  if best.presses.all(press => press.frame + delay < @frames.size) { best } else { none }
 }
 
 test "every frame's action agrees with the model" (seed: u32) {
