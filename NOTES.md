@@ -12,15 +12,19 @@
   half of a super's, and a second press within the window repeats a move, even a charged one, if the
   game permits it. So one charge can give two moves, and three taps give two dashes. The alternative
   is to spend a charge or a motion with its action.
-- **Does a command that's waiting out its delay hold back a lesser one?** No. A fireball with a
-  delay always loses to a permitted jab that has none, whatever their priorities, so the game has to
-  give the jab the same delay. The alternative is to keep the press for the better command.
+- **Should a command that can't outlast its own delay hold others back?** It does, since it was
+  entered in full. Take a throw with a buffer of 3 and a delay of 2, whose buttons are 2 frames
+  apart. Its first press expires before the delay is over, so the player waits, and then gets the
+  second button's own move. Only a longer buffer could give the throw, so give a command with
+  several buttons a buffer of at least its delay plus its spread.
 
 ## Rules that must always hold
 1. One press of a button does at most one thing, however long I hold it.
-2. A press never comes out after its buffer has run out, and until then it isn't lost.
+2. A press never comes out after its buffer has run out, or before its delay is over. Until its
+   buffer runs out, it isn't lost.
 3. I only get an action that the game permits. If my input fits several, I get the one with the
-   highest priority, and among those the longest motion.
+   highest priority, and among those the longest motion. I never get a lesser one just because the
+   better one has a delay.
 4. A charge counts only once I've held it for its full number of frames.
 5. I'm never reported as holding left and right, or up and down, together.
 6. A stick that rests inside its dead zone doesn't move my character.
@@ -30,7 +34,8 @@
 - A tie in priority and length goes to the command with more buttons, then to the older press, and
   then to the command that's listed first.
 - An action leaves other presses in the buffer, and they can come out from the next frame on.
-- A command that matches comes out at once, without waiting for a better one that's under way.
+- The best command comes out as soon as its delay is over, without waiting for a better one that
+  still lacks a button or a step. One that isn't permitted holds nothing back either.
 - A button that's down on frame 0 is pressed on that frame. Letting go of a button is never a press.
 - Each button of a command has to be within the buffer, but they needn't be down at the same time.
 - The stick and the pad are combined before opposites are resolved. With `:up_wins`, left and right
@@ -45,6 +50,9 @@
   was overrun, the motion is too slow instead.
 - A missed step is reported only if the player made at least two of the other steps, and more than
   the motion that came out has. Neutral steps don't count, so walking isn't a missed dash.
+- If a command's buffer runs out while it's held back, it lost to the action that was holding it
+  back, even if that never comes out. Otherwise it lost to the first action that came out in its
+  place, or else to the last that held it back. It's never said to have lost to its own action.
 - Clearing the buffer is never a near miss, even if it drops a correct input or one that's under
   way. If a command's buffer had already run out, that's still reported.
 - A press's near misses can change over the next few frames. For example, "not permitted" becomes

@@ -76,7 +76,7 @@ Times are in frames, and the defaults suit 60 a second.
 | `motion` | none | See below. |
 | `priority` | 0 | The highest wins, and then the motion with the most steps. |
 | `buffer` | 5 | A press on frame f can be used up to and including frame f + 5. |
-| `delay` | 0 | How long the press waits first. Give a punch a delay of 2, and a kick can still join it for a throw. Meanwhile, any command with a shorter delay can take the press, whatever its priority. |
+| `delay` | 0 | How long the press waits first. Give a punch a delay of 2, and a kick can still join it for a throw. Meanwhile, only a better command can come out. Lesser ones are held back, even on other buttons, and their buffers keep running. |
 | `spread` | 2 | How far apart several buttons may go down. |
 
 | Motion | For |
@@ -106,11 +106,11 @@ The proofs are checked with Int and with the demo's variants for the buttons and
 
 **Presses**
 - A button is pressed only on the frame that it goes down. Every action uses up a press, and no two actions in a game share one.
-- An action is one that you permitted, and none of its presses is older than its command's buffer. `update` keeps a press until it's used, or has expired for every command.
+- An action is one that you permitted. Each of its presses has waited out its command's delay, and none is older than its buffer. `update` keeps a press until it's used, or has expired for every command.
 
 **Commands**
-- An action comes out only if the player entered its command with the presses that it uses. That means all of its buttons within their spread and after the delay, and its motion's steps in order within their allowances. src/command_rule.stet and src/motion_rule.stet state this for the whole game, apart from the code that searches, so the frames that the controller forgets never matter.
-- If the buffered presses enter any permitted command, you get an action, and none of those commands has a higher priority, or the same one and a longer motion. A command doesn't count until its delay is over. Which of two equal commands you get, and which of several presses it uses, is only tested.
+- An action comes out only if the player entered its command with the presses that it uses. That means all of its buttons within their spread, and its motion's steps in order within their allowances. src/command_rule.stet and src/motion_rule.stet state this for the whole game, apart from the code that searches, so the frames that the controller forgets never matter.
+- No permitted command that the buffered presses have entered has a higher priority than the one that you get, or the same one and a longer motion. If they've entered any, you get an action, unless one that none of them beats is waiting out its delay. Which of two equal commands you get or wait for, and which of several presses it uses, is only tested.
 - A charge move comes out only if its direction was held for all of its frames in a row, ending within the command's window and buffer, and before the next step that wasn't skipped. `charge` gives the exact count.
 
 **Directions**

@@ -15,7 +15,8 @@ pub data Command<Button: Equal + Copy + Owned, Action: Equal + Copy + Owned> {
   priority: Int = 0,
 
   // A press on frame f can trigger the action from frame f + delay to frame f + buffer. A delay
-  // gives the player time to finish a better command, such as one with a second button.
+  // gives the player time to finish a better command, such as one with a second button. Lesser
+  // commands are held back meanwhile.
   buffer: Frames = 5,
   delay: Frames = 0,
 
@@ -57,7 +58,8 @@ internal fn Command.has_motion(self, trail: Trail, timing: Timing) -> Bool {
     and not (@buttons.is_empty() and @motion.is_made(trail, timing.earlier_by(1)))
 }
 
-// Whether the command can be performed now, with `last` as the last of its presses.
+// Whether the command has been entered, with `last` as the last of its presses. Its delay needn't
+// be over.
 internal fn Command.matches(
   self,
   last: Press<Button>,
@@ -65,20 +67,17 @@ internal fn Command.matches(
   trail: Trail,
   now: Size,
 ) -> Bool {
-  claim if @is_remembered(trail, now) {
-    result == (ends_with(self, last, waiting, trail.all, now) and last.frame + @delay <= now)
-  }
+  claim if @is_remembered(trail, now) { result == ends_with(self, last, waiting, trail.all, now) }
 
-  // A plain press matches on every frame from the end of its delay to the end of its buffer.
+  // A plain press matches on every frame until the end of its buffer.
   claim if waiting.has(last)
       and last.trigger is :button(button)
       and @buttons == [button]
       and @motion.steps.is_empty() {
-    result == (last.frame + @delay <= now <= last.frame + @buffer)
+    result == (now <= last.frame + @buffer)
   }
 
   @can_use(last, now)
-    and now - last.frame >= @delay
     and @buttons.all(
       button => waiting.any(
         press => press.trigger == :button(button) and @goes_with(press, last, now)
@@ -106,6 +105,12 @@ pub data Choice<Button: Equal + Copy + Owned, Action: Equal + Copy + Owned> {
   presses: List<Press<Button>>,
 }
 
+// With `wait_for`, the best command's delay isn't over, so nothing comes out.
+pub type Decision<Button: Equal + Copy + Owned, Action: Equal + Copy + Owned> =
+  | perform(Choice<Button, Action>)
+  | wait_for(Action)
+  | nothing
+
 // Picks the best permitted command that matches.
 pub fn choose<Button: Equal + Copy + Owned, Action: Equal + Copy + Owned>(
   commands: [Command<Button, Action>],
@@ -113,12 +118,12 @@ pub fn choose<Button: Equal + Copy + Owned, Action: Equal + Copy + Owned>(
   waiting: [Press<Button>],
   trail: Trail,
   now: Size,
-) -> Choice<Button, Action>? {
+) -> Decision<Button, Action> {
   claim never panics
   spec is_exact = every command in commands { command.is_remembered(trail, now) }
   claim every command in commands {
     if is_exact and permitted.has(command.action) and is_entered(command, waiting, trail.all, now) {
-      if result is some(choice) {
+      if result is :perform(choice) {
         choice.command < commands.size and not beats(command, commands[choice.command])
       } else {
         any other in commands {
@@ -130,7 +135,7 @@ pub fn choose<Button: Equal + Copy + Owned, Action: Equal + Copy + Owned>(
     }
   }
 
-  claim if result is some(choice) {
+  claim if result is :perform(choice) {
     commands.get(choice.command) is some(command)
       and command.action == choice.action
       and permitted.has(choice.action)
@@ -140,7 +145,7 @@ pub fn choose<Button: Equal + Copy + Owned, Action: Equal + Copy + Owned>(
       }
   }
 
-  claim if is_exact and is_oldest_first(waiting) and result is some(choice) {
+  claim if is_exact and is_oldest_first(waiting) and result is :perform(choice) {
     commands.get(choice.command) is some(command)
       and is_entered(command, choice.presses, trail.all, now)
   }
@@ -195,10 +200,11 @@ pub fn choose<Button: Equal + Copy + Owned, Action: Equal + Copy + Owned>(
     }
   }
 
-  (index, last) = try best
+  (index, last) = best else return :nothing
   command = commands[index]
+  if now - last.frame < command.delay { return :wait_for(command.action) }
   presses = command.presses_with(last, waiting, now)
-  Choice { action: command.action, command: index, presses }
+  :perform(Choice { action: command.action, command: index, presses })
 }
 
 // The latest press of each of the command's buttons, up to `last`.

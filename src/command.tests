@@ -15,7 +15,8 @@ fn chosen(
 ) -> Int? {
   var recent = Trail()
   for direction in directions(frames) { recent.record(direction) }
-  choose(commands, permitted, waiting, recent, frames.size - 1)?.action
+  :perform(choice) = choose(commands, permitted, waiting, recent, frames.size - 1) else return none
+  choice.action
 }
 
 const short = Move { action: 1, buttons: ['P'], motion: Motion.roll(directions("236")) }

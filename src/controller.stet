@@ -144,8 +144,9 @@ pub fn Controller.update(
   @waiting.append(presses)
   prove is_oldest_first(@waiting)
 
-  best = choose(@commands, permitted, @waiting, @trail, now)
-  if best is some(choice) {
+  decision = choose(@commands, permitted, @waiting, @trail, now)
+  if decision is :wait_for(action) { @log.add_wait(now, action) }
+  if decision is :perform(choice) {
     proof entering_needs_charges(@commands[choice.command], choice.presses, @trail.all, now)
     release(
       edit @waiting,
@@ -162,7 +163,7 @@ pub fn Controller.update(
     :expired,
     press => not @commands.any(command => command.can_use(press, next)),
   )
-  best
+  if decision is :perform(choice) { choice } else { none }
 }
 
 // Drops every buffered press, as when the character is hit. Charges are kept, and a button that's

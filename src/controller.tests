@@ -12,6 +12,15 @@ test "a long game needs no more memory than a short one" {
   expect controller.waiting.size <= 3
 }
 
+test "a long game of delays needs no more memory than a short one" {
+  var controller = Controller<Int, Int>.new([Command { action: 1, buttons: [0], delay: 1 }])
+  for frame in 0..5000 {
+    _ = controller.update(Reading { buttons: [frame % 2] }, :right, [1])
+  }
+
+  expect controller.log.awaited_on(4998) == 1 and controller.log.awaited_on(4000) is none
+}
+
 test "every allowance can be as large as its type" {
   most: Frames = 1 << 56
   motion = Motion {

@@ -45,15 +45,20 @@ pub data Hold<Button: Equal + Copy + Owned> {
 
 data Permission<Action: Equal + Copy + Owned> { frame: Size, actions: List<Action> }
 
+// A frame on which nothing came out, because this action's command was the best and was in its
+// delay.
+data Wait<Action: Equal + Copy + Owned> { frame: Size, action: Action }
+
 // Each of these has its oldest item first.
 pub type InputLog<Button: Equal + Copy + Owned, Action: Equal + Copy + Owned> {
   pub readonly holds: Deque<Hold<Button>>,
   pub readonly records: Deque<Record<Button, Action>>,
   permissions: Deque<Permission<Action>>,
+  waits: Deque<Wait<Action>>,
 }
 
 pub fn InputLog.new() -> InputLog<Button, Action> {
-  InputLog { holds: Deque(), records: Deque(), permissions: Deque() }
+  InputLog { holds: Deque(), records: Deque(), permissions: Deque(), waits: Deque() }
 }
 
 pub fn InputLog.add_frame(
@@ -79,6 +84,10 @@ fn Hold.continues(self, before: Hold<Button>) -> Bool {
     and @facing == before.facing
     and @buttons.all(button => before.buttons.has(button))
     and before.buttons.all(button => @buttons.has(button))
+}
+
+pub fn InputLog.add_wait(edit self, frame: Size, take action: Action) {
+  @waits.push_back(Wait { frame, action })
 }
 
 // Notes why a press left the buffer.
@@ -109,6 +118,7 @@ pub fn InputLog.forget_before(edit self, frame: Int) {
   while @holds.get(1) is some(next) and next.frame <= frame { @holds.pop_front() }
   while @permissions.get(1) is some(next) and next.frame <= frame { @permissions.pop_front() }
   while @records.first() is some(oldest) and oldest.press.frame < frame { @records.pop_front() }
+  while @waits.first() is some(oldest) and oldest.frame < frame { @waits.pop_front() }
 }
 
 // The last press of a trigger in an inclusive range of frames.
@@ -133,6 +143,12 @@ pub fn InputLog.action_on(self, frame: Int) -> Action? {
   }
 
   none
+}
+
+// The action that held the others back on a frame.
+pub fn InputLog.awaited_on(self, frame: Int) -> Action? {
+  latest = try @waits.get(count_until(@waits, frame, wait => wait.frame) - 1)
+  if latest.frame == frame { latest.action } else { none }
 }
 
 // Whether an action was permitted on any frame of an inclusive range, whose start has been logged.

@@ -147,15 +147,27 @@ fn Review.obstacle(
   proved require expiry <= pressed + command.buffer
   claim never panics
 
-  for frame in pressed + command.delay..min(expiry, outcome.frame() else expiry) + 1 {
-    if @log.was_permitted(command.action, frame, frame)
-        and command.has_motion(@trail, command.timing(pressed).finishing_by(frame))
-        and @log.action_on(frame) is some(winner) {
-      return if winner == command.action { none } else { :lost_to(winner) }
+  // A command lost to what held it back as its buffer ran out. Failing that, it lost to the first
+  // action that came out in its place, or else to the last that held it back.
+  last = min(expiry, outcome.frame() else expiry)
+  if last == expiry
+      and @log.awaited_on(last) is some(better)
+      and @was_ready(command, pressed, last) {
+    return loss(command, better)
+  }
+
+  var held_by: Action? = none
+  for frame in pressed + command.delay..last + 1 {
+    if not @was_ready(command, pressed, frame) { continue }
+    if @log.awaited_on(frame) is some(better) {
+      held_by = better
+    } else if @log.action_on(frame) is some(winner) {
+      return loss(command, winner)
     }
   }
 
   if outcome is :cleared(frame) and frame < expiry { return none }
+  if held_by is some(better) { return loss(command, better) }
   if outcome is :performed(taker, frame) and frame <= expiry {
     when = max(frame, pressed)
     return if @log.was_permitted(command.action, when, when) {
@@ -171,6 +183,20 @@ fn Review.obstacle(
     extra => @log.was_permitted(command.action, expiry + 1, expiry + extra),
   )
   if wait is some(frames) { :buffer_ran_out(frames) } else { :not_permitted }
+}
+
+// Whether a command was permitted on a frame, and its motion was finished by then.
+fn Review.was_ready(self, command: Command<Button, Action>, pressed: Size, frame: Int) -> Bool {
+  @log.was_permitted(command.action, frame, frame)
+    and command.has_motion(@trail, command.timing(pressed).finishing_by(frame))
+}
+
+// Losing to another way of asking for the same action isn't a miss.
+fn loss<Button: Equal + Copy + Owned, Action: Equal + Copy + Owned>(
+  command: Command<Button, Action>,
+  winner: Action,
+) -> Reason<Action>? {
+  if winner == command.action { none } else { :lost_to(winner) }
 }
 
 // What was wrong with a motion, if it was just one thing. `explained` is the length of the motion

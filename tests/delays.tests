@@ -1,6 +1,6 @@
 // What happens to other commands while a better one waits out its delay.
 import motions { Command, Motion }
-import ./fighter { Action, Player, play }
+import ./fighter { Action, Player, play, play_while_busy }
 import ./keypad { directions }
 
 type Move = Command<Char, Action>
@@ -63,4 +63,43 @@ test "a better move can take a press during a lesser one's delay" {
   var player = Player.new([Move { ..jab, delay: 2 }, Move { ..kick, delay: 2 }, throw])
   expect timeline(edit player, "5P 5K") == "- throw"
   expect play(edit player, "5x20") == []
+}
+
+test "a move loses to what held it back, even if that never comes out" {
+  var player = Player.new([Move { ..kick, buffer: each(0, 5) }, fireball])
+  expect timeline(edit player, "2 3 6P 5K") == "- - - -"
+  play_while_busy(edit player, "5x20")
+  expect notes(player)
+    == ["P expired", "no fireball: not permitted", "K expired", "no kick: lost to fireball"]
+}
+
+test "a move loses to what held it back at the end, and not to an earlier action" {
+  var player = Player.new([jab, Move { ..kick, buffer: 3 }, fireball])
+  expect timeline(edit player, "5PK", permitted: [:jab, :kick]) == "jab"
+  play_while_busy(edit player, "2 3")
+  expect timeline(edit player, "6P 5 5") == "- - fireball"
+  expect notes(player).has("no kick: lost to fireball")
+}
+
+test "a move that's held back and then cleared isn't a near miss" {
+  var player = Player.new([kick, fireball])
+  expect timeline(edit player, "2 3 6P 5K") == "- - - -"
+  player.clear_buffer()
+  expect play(edit player, "5x20") == []
+  expect notes(player) == ["P was cleared", "K was cleared"]
+}
+
+test "a tie goes to the older press, even if that's the one with a delay" {
+  var player = Player.new([jab, Move { ..kick, delay: 2 }])
+  expect timeline(edit player, "5K 5P 5 5") == "- - kick jab"
+}
+
+test "pressing again doesn't start a delay again" {
+  var player = Player.new([Move { ..jab, delay: 3 }])
+  expect timeline(edit player, "5P 5 5P 5 5 5") == "- - - jab - jab"
+}
+
+test "a move whose first button won't outlast its delay holds others back until then" {
+  var player = Player.new([kick, Move { ..throw, buffer: 3, delay: 2 }])
+  expect timeline(edit player, "5P 5 5K 5 5 5") == "- - - - kick -"
 }

@@ -2,6 +2,7 @@
 import motions {
   Attempt, Choice, Direction, Entry, Motion, Outcome, Press, Reason, Settings, Step, Trigger,
 }
+import ./plain_choice { Past }
 import ./plain_input { Held, held_in, is_pressed }
 import ./plain_motion
 import ./random_game { Game, Move, Player }
@@ -72,6 +73,14 @@ fn Replay.outcome(self, press: Press<Int>) -> Outcome<Int> {
   }
 
   :waiting
+}
+
+// The action that was in its delay on a frame, if that's why nothing came out.
+fn Replay.awaited(self, frame: Int) -> Int? {
+  if @choices[frame] is not none { return none }
+  used = @choices[..frame].flat_map(choice => choice?.presses else [])
+  past = Past { frames: @game.frames[..frame + 1], held: @held[..frame + 1], used }
+  past.best(@game.commands)?.action
 }
 
 // The length of the motion that came out, if this was the last of its presses.
@@ -166,6 +175,26 @@ fn Try.was_wanted(self) -> Bool {
   any frame in @press..=@press + @command.buffer { @is_permitted(frame) }
 }
 
+// The frames on which only a better command could have kept this one from coming out.
+fn Try.chances(self) -> List<Int> {
+  var chances = List<Int>()
+  for frame in @press + @command.delay..=@deadline() {
+    motion = Motion { ..@command.motion, early: min(@command.motion.early, frame - @press) }
+    if @is_permitted(frame) and @has(motion) and not @was_gone_before(frame) { chances.push(frame) }
+  }
+
+  chances
+}
+
+fn Try.was_gone_before(self, frame: Int) -> Bool {
+  @outcomes.any(outcome => outcome is :performed(_, when) | :cleared(when) and when < frame)
+}
+
+// The action that was holding the command back when its buffer ran out.
+fn Try.outlasted_by(self) -> Int? {
+  if @chances().has(@expiry) { @replay.awaited(@expiry) } else { none }
+}
+
 // The motion that would have been made if a miss by `frames` had been forgiven.
 fn forgiving(motion: Motion, reason: Reason<Int>, frames: Int) -> Motion {
   match reason {
@@ -194,6 +223,7 @@ fn Try.check(self, reason: Reason<Int>) {
   expect (@excess > 0) == (reason is :buttons_apart(_))
   expect was_right or @was_wanted()
   expect not @gave_its_action()
+  expect reason is :lost_to(_) or not was_right or @chances().is_empty()
   match reason {
     :pressed_late(by) => {
       expect 1 <= by <= margin
@@ -217,7 +247,9 @@ fn Try.check(self, reason: Reason<Int>) {
     :not_permitted => expect not @is_permitted(deadline) and not @was_dropped()
     :lost_to(winner) => {
       expect winner != @command.action
-      expect any frame in @press..=deadline { @is_permitted(frame) and @lost(frame, winner) }
+      expect (any frame in @press..=deadline { @is_permitted(frame) and @lost(frame, winner) })
+        or @chances().any(frame => @replay.awaited(frame) == winner)
+      expect (@outlasted_by() else winner) == winner
     }
   }
 }
@@ -246,7 +278,9 @@ fn Try.was_close(self) -> Bool {
 
   if @excess > 0 { return @excess <= margin and @has(motion) and @was_wanted() }
   if @has(motion) {
+    if @outlasted_by() is some(better) { return better != @command.action }
     return not @was_dropped()
+      and not @chances().any(frame => @replay.awaited(frame) == @command.action)
       and not @replay.choices[@press..deadline + 1].any(choice => choice?.action == @command.action)
   }
 
@@ -337,6 +371,21 @@ test "the random games have every reason, for commands with no button, one and s
     expect found.has(:pressed_late(1)) == (buttons > 0)
     expect found.has(:buttons_apart(1)) == (buttons > 1)
   }
+}
+
+test "the random games have commands whose buffer ran out while they were held back" {
+  var outlasted = 0
+  for seed in 0..500 {
+    replay = Replay(u32(seed))
+    for press in replay.presses() {
+      for miss in replay.attempts(press).flat_map(attempt => attempt.near_misses) {
+        attempt = Try.of(replay, replay.game.commands[miss.command], press) else continue
+        if miss.reason is :lost_to(_) and attempt.outlasted_by() is not none { outlasted += 1 }
+      }
+    }
+  }
+
+  expect outlasted >= 10
 }
 
 test "a short history explains its presses as a long one does" (seed: u32) {

@@ -83,7 +83,7 @@ fn any_command(edit rng: Rng, directions: [Direction], choices: [Int]) -> Move {
   }
 
   buffer = rng.below(5)
-  delay = if rng.below(4) == 0 { rng.below(buffer + 1) } else { 0 }
+  delay = if rng.below(2) == 0 { rng.below(buffer + 1) } else { 0 }
   Command {
     action: rng.below(actions.size),
     buttons,
