@@ -1,4 +1,4 @@
-import motions { Outcome, Reason, Settings }
+import motions { Command, Outcome, Reason, Settings }
 import ./fighter { Action, Player, new_player, play, play_while_busy }
 
 fn outcomes(player: Player) -> List<Outcome<Action>> {
@@ -14,6 +14,14 @@ test "each entry is a run of frames on which nothing changed" {
   expect history.map(entry => entry.direction) == [:neutral, :down, :down, :forward]
   expect history[2].buttons == ['P', 'K']
   expect history[2].attempts.map(attempt => attempt.trigger) == [:button('P'), :button('K')]
+}
+
+test "a button that a reading lists twice is shown once" {
+  var player = Player.new([Command { action: :jab, buttons: ['P'] }])
+  expect play(edit player, "5PKP") == [:jab]
+  expect player.history()[0].buttons == ['P', 'K']
+  expect "{player.history()[0]}" == "  1 · P K\n      P gave jab\n      K expired"
+  expect play(edit player, "5x10") == []
 }
 
 test "turning around starts a new entry, even if the direction is the same" {
