@@ -296,7 +296,13 @@ test "the history has what was held on each frame" (seed: u32) {
   by_frame = replay.history.flat_map(entry => List.filled(entry.frames, entry))
   expect by_frame.map(entry => entry.direction) == replay.directions
   expect by_frame.map(entry => (entry.facing, entry.buttons.sorted()))
-    == replay.game.frames.map(frame => (frame.facing, frame.buttons.sorted()))
+    == replay.game.frames.map(frame => (frame.facing, Set.of(frame.buttons).keys().sorted()))
+
+  // An entry has each button once, in the order in which its reading first lists them.
+  for entry in replay.history {
+    listed = replay.game.frames[entry.frame].buttons
+    expect entry.buttons.sorted_by(button => listed.find(button) else -1) == entry.buttons
+  }
 }
 
 test "the history has each press once, with what became of it" (seed: u32) {

@@ -45,6 +45,12 @@ pub fn Game.new(seed: u32) -> Game {
     // Three buttons seldom go down together by chance.
     if rng.below(8) == 0 { frame.buttons = buttons.list() }
     if rng.below(3) == 0 { frame.permitted = actions.filter(_ => rng.below(2) == 0) }
+
+    // A game may map two keys to one button.
+    if rng.below(8) == 0 {
+      frame.buttons += frame.buttons.filter(_ => rng.below(2) == 0)
+    }
+
     rng.shuffle(edit frame.buttons)
     frame.is_hit = rng.below(25) == 0
     frame
