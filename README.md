@@ -57,7 +57,7 @@ demo/main.stet is a small training mode, with an analog stick and several near m
 | `clear_buffer()` | Drops the buffered presses, as when the character is hit. |
 | `history()` | Recent inputs, oldest first, with each press's outcome and near misses. |
 
-A `Reading` has a `stick`, a `pad` and all the `buttons` that are down. The stick's axes are 16-bit, or use `Stick.from_floats(x, y)`. **Up is positive,** so negate y if your device has it the other way. A Controller is an ordinary value that reads no clock, so rollback can save and restore a copy.
+A `Reading` has a `stick`, a `pad` and all the `buttons` that are down. A button that's listed twice counts once, in the history too. The stick's axes are 16-bit, or use `Stick.from_floats(x, y)`. **Up is positive,** so negate y if your device has it the other way. A Controller is an ordinary value that reads no clock, so rollback can save and restore a copy.
 
 | Setting | Default | Meaning |
 |-|-|-|

@@ -10,6 +10,8 @@ pub data Entry<Button: Equal + Copy + Owned, Action: Equal + Copy + Owned> {
   frames: Int,
   direction: Direction,
   facing: Facing,
+
+  // Each button that's down, once, in the order in which the reading first lists them.
   buttons: List<Button>,
   attempts: List<Attempt<Button, Action>>,
 }
@@ -76,7 +78,9 @@ internal fn entries<Button: Equal + Copy + Owned, Action: Equal + Copy + Owned>(
 
     until = log.holds.get(at + 1)?.frame else review.trail.end
     if until <= start { continue }
-    Hold { frame, direction, facing, buttons } = hold
+    Hold { frame, direction, facing, .. } = hold
+    var buttons = List<Button>()
+    for button in hold.buttons { buttons.push_unique(button) }
     listed.push(Entry { frame, frames: until - frame, direction, facing, buttons, attempts })
   }
 
