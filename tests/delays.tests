@@ -1,6 +1,6 @@
 // What happens to other commands while a better one waits out its delay.
 import motions { Command, Motion }
-import ./fighter { Action, Player, play, play_while_busy }
+import ./fighter { Action, Player, notes, play, play_while_busy }
 import ./keypad { directions }
 
 type Move = Command<Char, Action>
@@ -22,11 +22,6 @@ fn timeline(edit player: Player, script: Str, permitted: [Action] = Action.all) 
   script.words()
     .map(word => "{play(edit player, word, permitted).first()?.name else "-"}")
     .join(" ")
-}
-
-// The history's lines about presses.
-fn notes(player: Player) -> List<Text> {
-  player.history().flat_map(entry => "{entry}".lines()[1..].map(line => "{line.trim()}"))
 }
 
 test "a delay doesn't cost a move its priority" {

@@ -266,7 +266,32 @@ fn Try.lost(self, frame: Int, winner: Int) -> Bool {
     )
 }
 
-// Whether the player is owed a reason. It leaves out missed steps, which are a judgment.
+// Whether the motion lacks only one step, and the player plainly tried it. That takes two pushes,
+// and more than the action that came out needed.
+fn Try.lacks_a_step(self) -> Bool {
+  motion = @motion()
+  needed = max(@steps_rewarded(), 1)
+  any index in 0..motion.steps.size - (if @command.buttons.is_empty() { 1 } else { 0 }) {
+    rest = without_step(motion, index)
+    pushes =
+      rest.steps.count(step => step is not :at(:neutral) | :toward(:neutral) | :charge(:neutral, _))
+    @has(rest)
+      and any skips in 0..=rest.skips { pushes - skips > needed and @has(Motion { ..rest, skips }) }
+  }
+}
+
+// The length of the longest motion that the player made for the action that the press gave.
+fn Try.steps_rewarded(self) -> Int {
+  :performed(action, _) = @outcomes[0] else return 0
+  made = @replay.game.commands.filter(
+    other => other.action == action
+      and plain_motion.is_made_for(other.buttons, other.motion, @replay.directions, @press)
+  )
+
+  made.map(other => other.motion.steps.size).max() else 0
+}
+
+// Whether the player is owed a reason.
 fn Try.was_close(self) -> Bool {
   margin = @replay.game.settings.near_miss_frames
   deadline = @deadline()
@@ -287,6 +312,7 @@ fn Try.was_close(self) -> Bool {
   slips: List<Reason<Int>> = [:too_slow(0), :pressed_late(0), :pressed_early(0), :short_charge(0)]
   @was_wanted()
     and (@has(Motion { ..motion, is_strict: false })
+      or @lacks_a_step()
       or slips.any(reason => @has(forgiving(motion, reason, margin)))
       or any frames in 1..=margin { @has_sooner(motion, frames) })
 }

@@ -2,7 +2,7 @@
 import motions { Command, Controller, Facing, Motion, Pad, Reading, Settings }
 import ./keypad { directions }
 
-pub type Action = jab | kick | throw | fireball | uppercut | boom | dash
+pub type Action = jab | kick | throw | fireball | uppercut | boom | dash | super | spin
 pub type Player = Controller<Char, Action>
 
 pub fn moves() -> List<Command<Char, Action>> {
@@ -50,4 +50,9 @@ pub fn play(
 // Plays frames on which nothing is permitted.
 pub fn play_while_busy(edit player: Player, script: Str) {
   expect play(edit player, script, permitted: []).is_empty()
+}
+
+// The history's lines about presses.
+pub fn notes(player: Player) -> List<Text> {
+  player.history().flat_map(entry => "{entry}".lines()[1..].map(line => "{line.trim()}"))
 }

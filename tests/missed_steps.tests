@@ -1,0 +1,53 @@
+// A try that lacks only one step is told which. These tests start from a motion and leave steps
+// out, so they know the answer without searching for it.
+import motions { Command, Motion, Step }
+import ./fighter { Action, Player, notes, play }
+import ./keypad { directions }
+
+type Move = Command<Char, Action>
+
+const jab = Move { action: :jab, buttons: ['P'] }
+const fireball = Move { ..jab, action: :fireball, motion: Motion.roll(directions("236")) }
+const half_circle = Motion.roll(directions("41236"), skips: 1)
+
+test "a roll that stops short is told its last step" {
+  var player = Player.new([jab, fireball])
+  expect play(edit player, "2x2 3 3P") == [:jab]
+  expect play(edit player, "3x20 5x20") == []
+  expect notes(player) == ["P gave jab", "no fireball: missed →"]
+}
+
+test "a missed super is explained when the press gave a fireball" {
+  motion = Motion.roll(directions("236236"), window: 25)
+  var player = Player.new([jab, fireball, Move { ..jab, action: :super, motion }])
+  expect play(edit player, "2 6 2 3 6P") == [:fireball]
+  expect play(edit player, "5x20") == []
+  expect notes(player) == ["P gave fireball", "no super: missed ↘"]
+}
+
+test "a motion that forgives a step is explained when two are missed" {
+  var player = Player.new([jab, Move { ..jab, action: :spin, motion: half_circle }])
+  expect play(edit player, "4 2 6P") == [:jab]
+  expect play(edit player, "5x20") == []
+  expect notes(player) == ["P gave jab", "no spin: missed ↙"]
+}
+
+// The steps that the history says a spin missed.
+fn missed_steps(player: Player) -> List<Step> {
+  misses = player.history().flat_map(entry => entry.attempts).flat_map(each => each.near_misses)
+  misses.filter_map(miss => if miss.action is :spin and miss.reason is :missed(step) {
+    step
+  } else {
+    none
+  })
+}
+
+test "each step of a well-known motion is named when it's the one that's missed" {
+  path = each("236", "214", "623", "421", "41236", "63214", "236236", "632146", "6321478")
+  at = each(0..path.size)
+  motion = Motion.roll(directions(path))
+  var player = Player.new([jab, Move { ..jab, action: :spin, motion }])
+  made = (path[..at] + path[at + 1..]).char_list().map(digit => "{digit}")
+  expect play(edit player, "{made.join(" ")}P") == [:jab]
+  expect missed_steps(player) == [motion.steps[at]]
+}
