@@ -32,6 +32,13 @@ test "a motion that forgives a step is explained when two are missed" {
   expect notes(player) == ["P gave jab", "no spin: missed ↙"]
 }
 
+test "a missed first or last step is explained when the one beside it was forgiven" {
+  (script, expected) = each(("2 3 6P", "no spin: missed ←"), ("4 1 2P", "no spin: missed →"))
+  var player = Player.new([jab, Move { ..jab, action: :spin, motion: half_circle }])
+  expect play(edit player, "{script} 5x20") == [:jab]
+  expect notes(player) == ["P gave jab", expected]
+}
+
 // The steps that the history says a spin missed.
 fn missed_steps(player: Player) -> List<Step> {
   misses = player.history().flat_map(entry => entry.attempts).flat_map(each => each.near_misses)
