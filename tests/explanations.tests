@@ -209,8 +209,21 @@ fn shortened(step: Step, less: Int) -> Step {
   if step is :charge(direction, frames) { :charge(direction, max(frames - less, 0)) } else { step }
 }
 
-fn without_step(motion: Motion, index: Int) -> Motion {
-  Motion { ..motion, steps: motion.steps[..index] + motion.steps[index + 1..] }
+// What a player may have made if this step is all that they lack. Beside a missed end, they may
+// also have skipped steps that the motion forgives.
+fn without_step(motion: Motion, index: Int) -> List<Motion> {
+  var rest = Motion { ..motion, steps: motion.steps[..index] + motion.steps[index + 1..] }
+  var ways: List<Motion> = [rest]
+  while (index == 0 or index == motion.steps.size - 1) and rest.skips > 0 and rest.steps.size > 1 {
+    if rest.steps.remove(if index == 0 { 0 } else { rest.steps.size - 1 }) is :charge(_, _) {
+      break
+    }
+
+    rest.skips -= 1
+    ways.push(rest)
+  }
+
+  ways
 }
 
 // Checks that a reason is true, and that nothing else was wrong.
@@ -234,7 +247,7 @@ fn Try.check(self, reason: Reason<Int>) {
       expect not @has(forgiving(motion, reason, by - 1))
     }
     :missed(step) => expect any index, each in motion.steps {
-      each == step and @has(without_step(motion, index))
+      each == step and without_step(motion, index).any(rest => @has(rest))
     }
     :stray_direction => expect @has(Motion { ..motion, is_strict: false })
     :buttons_apart(by) => expect by == @excess and by <= margin
@@ -266,17 +279,20 @@ fn Try.lost(self, frame: Int, winner: Int) -> Bool {
     )
 }
 
-// Whether the motion lacks only one step, and the player plainly tried it. That takes two pushes,
-// and more than the action that came out needed.
+// Whether the player plainly tried the motion, and lacks only one step.
 fn Try.lacks_a_step(self) -> Bool {
   motion = @motion()
-  needed = max(@steps_rewarded(), 1)
   any index in 0..motion.steps.size - (if @command.buttons.is_empty() { 1 } else { 0 }) {
-    rest = without_step(motion, index)
-    pushes =
-      rest.steps.count(step => step is not :at(:neutral) | :toward(:neutral) | :charge(:neutral, _))
-    @has(rest)
-      and any skips in 0..=rest.skips { pushes - skips > needed and @has(Motion { ..rest, skips }) }
+    without_step(motion, index).any(rest => @has(rest) and @is_plain(rest))
+  }
+}
+
+// A plain try has two pushes, and more than the action that came out needed.
+fn Try.is_plain(self, made: Motion) -> Bool {
+  pushes =
+    made.steps.count(step => step is not :at(:neutral) | :toward(:neutral) | :charge(:neutral, _))
+  any skips in 0..=made.skips {
+    pushes - skips > max(@steps_rewarded(), 1) and @has(Motion { ..made, skips })
   }
 }
 

@@ -15,3 +15,7 @@ const layout: [Direction; 9] = [
 ]
 
 pub fn directions(digits: Str) -> List<Direction> { digits.bytes.map(digit => layout[digit - '1']) }
+
+pub fn digit_of(direction: Direction) -> Int {
+  1 + (layout.find(direction) else panic("the keypad has every direction"))
+}

@@ -1,8 +1,9 @@
 // A try that lacks only one step is told which. These tests start from a motion and leave steps
 // out, so they know the answer without searching for it.
-import motions { Command, Motion, Step }
+import motions { Command, Direction, Motion, Step }
+import random
 import ./fighter { Action, Player, notes, play }
-import ./keypad { directions }
+import ./keypad { digit_of, directions }
 
 type Move = Command<Char, Action>
 
@@ -57,4 +58,40 @@ test "each step of a well-known motion is named when it's the one that's missed"
   made = (path[..at] + path[at + 1..]).char_list().map(digit => "{digit}")
   expect play(edit player, "{made.join(" ")}P") == [:jab]
   expect missed_steps(player) == [motion.steps[at]]
+}
+
+test "a roll that lacks one more step than it forgives is told which" (seed: u32) {
+  var rng = random.new(seed), path = Direction.all.filter(direction => direction is not :neutral)
+  rng.shuffle(edit path)
+  path.truncate(3 + rng.below(6))
+  buttons = "PK".first_bytes(rng.below(3))
+  skips = rng.below(path.size - 2)
+
+  // Any step can be the one too many, except that with no button the last is the press.
+  missed = path[rng.below(if buttons == "" { path.size - 1 } else { path.size })]
+  var left_out = path[1..path.size - 1].filter(direction => direction != missed)
+  rng.shuffle(edit left_out)
+  left_out.truncate(skips)
+  left_out.push(missed)
+  made = path.filter(direction => not left_out.has(direction))
+
+  // An end is never forgiven. Any of the others would have done, and the first is named.
+  is_an_end = missed == path[0] or missed == path[path.size - 1]
+  expected = if is_an_end { missed } else { path.filter(direction => left_out.has(direction))[0] }
+
+  // The press gives a lesser move, whose motion is the end of what the player made, or nothing.
+  motion = Motion { ..Motion.roll(path, window: 30, skips), is_strict: rng.below(4) == 0 }
+  lesser = Motion.roll(made.last_items(rng.below(made.size)))
+  var commands: List<Move> = [Move { action: :spin, buttons: buttons.char_list(), motion }]
+  if rng.below(4) > 0 and (buttons != "" or not lesser.steps.is_empty()) {
+    commands.push(Move { action: :fireball, buttons: buttons.char_list(), motion: lesser })
+  }
+
+  var player = Player.new(commands), script = "5x3"
+  for direction in made { script.add(" {digit_of(direction)}x{1 + rng.below(3)}") }
+  script.add(" {digit_of(made[made.size - 1])}{buttons}x20")
+  expect play(edit player, script) == commands[1..].map(command => command.action)
+
+  // Each of the command's presses has the near miss.
+  expect missed_steps(player) == List.filled(max(buttons.size, 1), Step.at(expected))
 }
