@@ -29,6 +29,7 @@
 5. I'm never reported as holding left and right, or up and down, together.
 6. A stick that rests inside its dead zone doesn't move my character.
 7. My moves work the same whichever way I face.
+8. If I miss just one step of a motion that I plainly tried, the history tells me which.
 
 ## Other rules
 - A tie in priority and length goes to the command with more buttons, then to the older press, and
@@ -48,8 +49,12 @@
   the buffer anyway, and a plain punch isn't reported when its press gave something else.
 - A press is n frames too late if it would have made the motion n frames sooner. If only the window
   was overrun, the motion is too slow instead.
-- A missed step is reported only if the player made at least two of the other steps, and more than
-  the motion that came out has. Neutral steps don't count, so walking isn't a missed dash.
+- A motion was plainly tried if the player made at least two of its steps, and more than the longest
+  motion that they made for the action that came out. Neutral steps don't count, so walking isn't a
+  missed dash, and skipping one counts against the try.
+- A missed step is one beyond those that the motion forgives. If any of several would have done, the
+  first is named. If the timing or a stray direction explains the miss too, that's given instead. A
+  command with no button never misses its last step, since that's its press.
 - If a command's buffer runs out while it's held back, it lost to the action that was holding it
   back, even if that never comes out. Otherwise it lost to the first action that came out in its
   place, or else to the last that held it back. It's never said to have lost to its own action.

@@ -219,12 +219,14 @@ fn Review.slip(
   }
 
   if @lateness(command, timing) is some(frames) { return :pressed_late(frames) }
-  for index, step in motion.steps {
-    // Without a button, every motion that's under way would be missing its end.
-    if command.buttons.is_empty() and index == motion.steps.size - 1 { continue }
-    rest = Motion { ..motion, steps: motion.steps[..index] + motion.steps[index + 1..] }
-    if @is_a_try(rest, timing, explained) and @would_match(command, rest, timing) {
-      return :missed(step)
+  for forgiven in 0..min(motion.skips + 1, motion.steps.size) {
+    for index, step in motion.steps {
+      // Without a button, every motion that's under way would be missing its end.
+      if command.buttons.is_empty() and index == motion.steps.size - 1 { continue }
+      rest = without_step(motion, index, forgiven) else continue
+      if @is_a_try(rest, timing, explained) and @would_match(command, rest, timing) {
+        return :missed(step)
+      }
     }
   }
 
@@ -280,6 +282,20 @@ fn Review.would_match(
   timing: Timing,
 ) -> Bool {
   Command { ..command, motion }.has_motion(@trail, timing)
+}
+
+// What's left of a motion if the step at `index` is missed. Taking off an end makes an end of its
+// neighbor, which the matcher then can't skip, so this also takes off `forgiven` steps beside it.
+// Returns none if one of those is a charge, or if there's no missed end for them to be beside.
+fn without_step(motion: Motion, index: Size, forgiven: Size) -> Motion? {
+  require index < motion.steps.size and forgiven < motion.steps.size and forgiven <= motion.skips
+
+  if forgiven > 0 and 0 < index < motion.steps.size - 1 { return none }
+  first = max(index - forgiven, 0)
+  end = first + forgiven + 1
+  if any at in first..end { at != index and motion.steps[at] is :charge(_, _) } { return none }
+  steps = motion.steps[..first] + motion.steps[end..]
+  Motion { ..motion, steps, skips: motion.skips - forgiven }
 }
 
 fn with_shorter_charges(motion: Motion, less: Frames) -> Motion {

@@ -40,6 +40,13 @@ test "a missed first or last step is explained when the one beside it was forgiv
   expect notes(player) == ["P gave jab", expected]
 }
 
+test "a charge beside a missed first step isn't forgiven" {
+  steps: List<Step> = [:at(:up), :charge(:back, 45), :at(:down), :at(:forward)]
+  var player = Player.new([jab, Move { ..jab, action: :spin, motion: Motion { steps, skips: 1 } }])
+  expect play(edit player, "2 6P 5x20") == [:jab]
+  expect notes(player) == ["P gave jab"]
+}
+
 // The steps that the history says a spin missed.
 fn missed_steps(player: Player) -> List<Step> {
   misses = player.history().flat_map(entry => entry.attempts).flat_map(each => each.near_misses)
