@@ -1,17 +1,6 @@
 # Notes
 
 ## Open questions about the spec
-- **Which facing counts when a character turns in mid-motion?** Each frame is mirrored by its own
-  facing. So a buffered motion survives a turn, and time spent holding forward never becomes a back
-  charge. But turning while holding back does count as moving to forward, so a punch then gives a
-  charge move with no movement at all. And a quarter circle that's rolled through a turn gives a
-  jab. The alternative is to mirror the whole motion by the facing at its press.
-- **What makes a motion longer?** More steps in its command, whether or not the player skipped any.
-  A charge is one step. The alternative is to count only the steps that the player made.
-- **Does an action use up its motion?** No, only its presses. So a fireball's quarter circle can be
-  half of a super's, and a second press within the window repeats a move, even a charged one, if the
-  game permits it. So one charge can give two moves, and three taps give two dashes. The alternative
-  is to spend a charge or a motion with its action.
 - **Should a command that can't outlast its own delay hold others back?** It does, since it was
   entered in full. Take a throw with a buffer of 3 and a delay of 2, whose buttons are 2 frames
   apart. Its first press expires before the delay is over, so the player waits, and then gets the
@@ -32,6 +21,10 @@
 8. If I miss just one step of a motion that I plainly tried, the history tells me which.
 
 ## Other rules
+- Each frame is mirrored by its own facing, even if the character turns in mid-motion.
+- The longer motion is the one with more steps in its command. A charge is one step.
+- An action uses up its presses, and not its motion or its charge, since a super has to be able to
+  build on the special before it.
 - A tie in priority and length goes to the command with more buttons, then to the older press, and
   then to the command that's listed first.
 - An action leaves other presses in the buffer, and they can come out from the next frame on.

@@ -96,6 +96,13 @@ Times are in frames, and the defaults suit 60 a second.
 
 Change one with `Motion { ..quarter_circle, late: 4 }`.
 
+## What to allow for in your game
+- **Each frame is mirrored by its own facing.** A finished motion that's in the buffer survives a turn. But turning around while holding back counts as moving to forward, so a punch then gives a charge move with no movement of the stick. And a roll through a turn can fail.
+- **The longer motion is the one with more steps in its command,** whether or not the player skipped any. A charge is one step, however long it is, so a quarter circle beats a charge move. Use `priority` to have it otherwise.
+- **An action uses up its presses, and not its motion or its charge.** So a fireball's roll can be the first half of a super. But a second press within the window repeats a move, three taps give two dashes, and one charge can give two moves.
+- **To keep one charge from giving two moves,** leave every move that uses it out of `permitted` for that move's `window` plus its `buffer`, once one has come out. That's the next 15 frames with the defaults, which a move's recovery often covers. The window alone isn't enough, since a press near its end is buffered. A player who never lets go of the charged direction still has the charge.
+- **A delay holds back lesser commands for as long as its own is permitted.** Their presses can expire meanwhile, so give them a buffer that's longer than the delay if they should follow it.
+
 ## Near misses
 Each entry of the history has its presses as `attempts`, and each of those has `near_misses`. Print them, or match on a `reason` to use your own words: `:short_charge(n)`, `:too_slow(n)`, `:pressed_early(n)`, `:pressed_late(n)`, `:buttons_apart(n)` and `:buffer_ran_out(n)` say by how many frames, and the others are `:missed(step)`, `:stray_direction`, `:not_permitted` and `:lost_to(action)`.
 
@@ -121,6 +128,6 @@ The proofs are checked with Int and with the demo's variants for the buttons and
 **Panics**
 - None of the Controller's calls panics, and `update` and `history` always end. The exceptions are running out of memory, and `update` after 2^56 frames. This doesn't cover printing the history.
 
-**Only tested:** the cases named above; everything that the history says, including its near misses and its text; the defaults, and the motions that `Motion.roll` and the like build; the values from `Stick.from_floats`; and that memory doesn't grow. Random games compare each frame's direction and action with a plain model. They use the stick and the pad, every rule for opposites, up to three buttons and `clear_buffer`. They also check that each near miss is true, that a close try gets one, and that a single push isn't called a missed step. That a missed step does get reported is only tested by examples.
+**Only tested:** the cases named above; everything that the history says, including its near misses and its text; the defaults, and the motions that `Motion.roll` and the like build; the values from `Stick.from_floats`; and that memory doesn't grow. Random games compare each frame's direction and action with a plain model. They use the stick and the pad, every rule for opposites, up to three buttons and `clear_buffer`. They also check that each near miss is true, that a close try gets one, even if it lacks a step or was held back by a delay, and that a single push isn't called a missed step. Random rolls with steps left out check that the right step is named.
 
 **Checked at run time:** building a Command panics if its delay is longer than its buffer, if it lists a button twice, or if it has neither a button nor a motion that ends with `:at` or `:toward`. So does giving a negative number of frames, or a percent outside 0 to 100.

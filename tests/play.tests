@@ -2,6 +2,7 @@ import motions {
   Choice, Command, DeadZone, Motion, Opposites, Pad, Press, Reading, Settings, Stick,
 }
 import ./fighter { Action, Player, new_player, play, play_while_busy }
+import ./keypad { directions }
 
 fn actions(script: Str) -> List<Action> {
   var player = new_player()
@@ -60,6 +61,48 @@ test "turning around doesn't rewrite a motion or a charge" {
   expect play(edit player, "6", facing: :left) == [:fireball]
   play_while_busy(edit player, "6x60")
   expect play(edit player, "6 4P", facing: :left) == [:jab]
+}
+
+test "turning around while holding back is a move to forward" {
+  var player = new_player()
+  play_while_busy(edit player, "4x45")
+  expect play(edit player, "4P", facing: :left) == [:boom]
+}
+
+test "a roll through a turn fails" {
+  var player = new_player()
+  play_while_busy(edit player, "2 3")
+  expect play(edit player, "6P", facing: :left) == [:jab]
+}
+
+test "a motion's length includes the steps that the player skipped" {
+  var player = Player.new([
+    Command { action: :fireball, buttons: ['P'], motion: Motion.roll(directions("4236")) },
+    Command { action: :spin, buttons: ['P'], motion: Motion.roll(directions("41236"), skips: 1) },
+  ])
+
+  expect play(edit player, "4 2 3 6P") == [:spin]
+}
+
+test "an action doesn't use up its motion or its charge" {
+  expect actions("2 3 6P 6 6P") == [:fireball, :fireball]
+  expect actions("4x45 6P 6 6P") == [:boom, :boom]
+  expect actions("6 5 6 5 6") == [:dash, :dash]
+}
+
+test "a charge gives one move if that's then not permitted for its window and its buffer" {
+  var player = new_player()
+  expect play(edit player, "4x45 6P") == [:boom]
+  wait = each(1..15)
+  play_while_busy(edit player, "6x{wait} 6P 6x{14 - wait}")
+  expect not play(edit player, "6 6P 6x20").has(:boom)
+}
+
+test "the window alone isn't long enough for that" {
+  var player = new_player()
+  expect play(edit player, "4x45 6P") == [:boom]
+  play_while_busy(edit player, "6x8 6P 6")
+  expect play(edit player, "6") == [:boom]
 }
 
 test "a charge can be read while it's held" {
