@@ -88,7 +88,7 @@ test "a roll that lacks one more step than it forgives is told which" (seed: u32
 
   // The press gives a lesser move, whose motion is the end of what the player made, or nothing.
   motion = Motion { ..Motion.roll(path, window: 30, skips), is_strict: rng.below(4) == 0 }
-  lesser = Motion.roll(made.last_items(rng.below(made.size)))
+  lesser = Motion.roll(made.last_items(rng.below(made.size)), window: 30)
   var commands: List<Move> = [Move { action: :spin, buttons: buttons.char_list(), motion }]
   if rng.below(4) > 0 and (buttons != "" or not lesser.steps.is_empty()) {
     commands.push(Move { action: :fireball, buttons: buttons.char_list(), motion: lesser })
