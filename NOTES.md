@@ -6,6 +6,9 @@
   apart. Its first press expires before the delay is over, so the player waits, and then gets the
   second button's own move. Only a longer buffer could give the throw, so give a command with
   several buttons a buffer of at least its delay plus its spread.
+- **Is a missed turning point one step or two?** Two, so it isn't explained. In ↓ ↙ ← ↙ ↓ ↘ →, a
+  player who never reaches ← is at ↙ only once, and so lacks the second ↙ too. Counting it as one
+  would explain that, but would also call ← → a try at ← → ← →.
 
 ## Rules that must always hold
 1. One press of a button does at most one thing, however long I hold it.
@@ -47,7 +50,8 @@
   missed dash, and skipping one counts against the try.
 - A missed step is one beyond those that the motion forgives. If any of several would have done, the
   first is named. If the timing or a stray direction explains the miss too, that's given instead. A
-  command with no button never misses its last step, since that's its press.
+  command with no button never misses its last step, since that's its press. In a strict motion, a
+  step that's made out of order isn't called missed.
 - If a command's buffer runs out while it's held back, it lost to the action that was holding it
   back, even if that never comes out. Otherwise it lost to the first action that came out in its
   place, or else to the last that held it back. It's never said to have lost to its own action.
