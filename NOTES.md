@@ -1,19 +1,16 @@
 # Notes
 
 ## Open questions about the spec
-- **Should a command that can't outlast its own delay hold others back?** It does, since it was
-  entered in full. Take a throw with a buffer of 3 and a delay of 2, whose buttons are 2 frames
-  apart. Its first press expires before the delay is over, so the player waits, and then gets the
-  second button's own move. Only a longer buffer could give the throw, so give a command with
-  several buttons a buffer of at least its delay plus its spread.
-- **Is a missed turning point one step or two?** Two, so it isn't explained. In ↓ ↙ ← ↙ ↓ ↘ →, a
-  player who never reaches ← is at ↙ only once, and so lacks the second ↙ too. Counting it as one
-  would explain that, but would also call ← → a try at ← → ← →.
+- **May memory grow for as long as a freeze is within an allowance?** It does, since each press has
+  to be kept, with its motion, until then. It stops at the longest freeze allowance, which is one
+  second by default, however long the freeze goes on. But an allowance of an hour keeps an hour of
+  mashing. Only a limit on the allowance would prevent that.
 
 ## Rules that must always hold
 1. One press of a button does at most one thing, however long I hold it.
-2. A press never comes out after its buffer has run out, or before its delay is over. Until its
-   buffer runs out, it isn't lost.
+2. A press never comes out once its age is beyond its buffer, or before its delay is over, and a
+   freeze never brings one back. Until its buffer runs out, it isn't lost, except to a clear or to
+   rule 10.
 3. I only get an action that the game permits. If my input fits several, I get the one with the
    highest priority, and among those the longest motion. I never get a lesser one just because the
    better one has a delay.
@@ -22,6 +19,9 @@
 6. A stick that rests inside its dead zone doesn't move my character.
 7. My moves work the same whichever way I face.
 8. If I miss just one step of a motion that I plainly tried, the history tells me which.
+9. Nothing comes out during a freeze, and freezes within a command's allowance cost my press none of
+   its buffer.
+10. However often I press a button during one freeze, those presses give at most one action.
 
 ## Other rules
 - Each frame is mirrored by its own facing, even if the character turns in mid-motion.
@@ -33,6 +33,13 @@
 - An action leaves other presses in the buffer, and they can come out from the next frame on.
 - The best command comes out as soon as its delay is over, without waiting for a better one that
   still lacks a button or a step. One that isn't permitted holds nothing back either.
+- A command that can't outlast its own delay still holds others back, until its first press expires.
+- A freeze is an unbroken run of frozen frames. Nothing is permitted on one, whatever the game lists.
+- For a command, a press's age is the frames since the press, less the frozen ones or its freeze
+  allowance, whichever is less. The press's own frame counts, and the present one doesn't. Charges,
+  delays, spreads and a motion's allowances count every frame, and so does the history's length.
+- An action that uses a press from a freeze drops that button's other waiting presses from the same
+  freeze. All movements count as one button.
 - A button that's down on frame 0 is pressed on that frame. Letting go of a button is never a press.
 - Each button of a command has to be within the buffer, but they needn't be down at the same time.
 - The stick and the pad are combined before opposites are resolved. With `:up_wins`, left and right
@@ -52,6 +59,14 @@
   first is named. If the timing or a stray direction explains the miss too, that's given instead. A
   command with no button never misses its last step, since that's its press. In a strict motion, a
   step that's made out of order isn't called missed.
+- A missed turning point, such as the ← of ↓ ↙ ← ↙ ↓ ↘ →, counts as two steps, so it isn't explained.
+- A dropped press counts as used by the action that it was dropped for, both in its own near misses
+  and in those of another button that went with it. A dropped movement is shown only if it has one.
+- Near misses go by the buffer as freezes have stretched it, even freezes after the press was used.
+  It ran out n frames too soon if a buffer n frames longer would have lasted until the action was
+  permitted.
+- Buttons are n frames too far apart if the last had to come n frames sooner, to be within the spread
+  and for the first to outlast the delay.
 - If a command's buffer runs out while it's held back, it lost to the action that was holding it
   back, even if that never comes out. Otherwise it lost to the first action that came out in its
   place, or else to the last that held it back. It's never said to have lost to its own action.
