@@ -65,12 +65,14 @@ pub fn Controller.new(
   }
 }
 
-// Advances by one frame, and returns the action to perform on it, if any.
+// Advances by one frame, and returns the action to perform on it, if any. A frozen frame, as in
+// hit-stop, is read like any other, but nothing is permitted on it, whatever `permitted` has.
 pub fn Controller.update(
   edit self,
   reading: Reading<Button>,
   facing: Facing,
   permitted: [Action],
+  is_frozen: Bool = false,
 ) -> Choice<Button, Action>? {
   spec frame = old @trail.end
   spec offered = old @waiting + (old @input).after(reading).presses_since(old @input, frame)
@@ -81,6 +83,9 @@ pub fn Controller.update(
   claim @trail.all == old @trail.all + [seen_by(facing, @input.right, @input.up)]
   claim @trail.end == frame + 1 and @commands == old @commands and @settings == old @settings
   claim identical(@input, (old @input).after(reading)) and @input.ignores_resting_stick(reading)
+
+  // Nothing comes out during a freeze.
+  claim if is_frozen { result is none }
 
   // A press stays in the buffer exactly until it's used or it expires.
   claim every press: Press<Button> {
@@ -112,7 +117,9 @@ pub fn Controller.update(
   // The player never gets a lesser command than a permitted one that they entered, whatever the
   // delays. They get nothing only while one that's at least as good waits out its delay.
   claim every command in @commands {
-    if permitted.has(command.action) and is_entered(command, offered, @trail.all, frame) {
+    if not is_frozen
+        and permitted.has(command.action)
+        and is_entered(command, offered, @trail.all, frame) {
       if result is some(choice) {
         @commands.get(choice.command) is some(chosen) and not beats(command, chosen)
       } else {
@@ -133,9 +140,9 @@ pub fn Controller.update(
   @trail.record(direction)
   @trail.forget_before(now - @memory)
   @log.add_frame(
-    Hold { frame: now, direction, facing, buttons: reading.buttons },
+    Hold { frame: now, direction, facing, buttons: reading.buttons, is_frozen },
     presses,
-    permitted,
+    if is_frozen { [] } else { permitted },
   )
   @log.forget_before(now - @memory)
 
@@ -144,7 +151,7 @@ pub fn Controller.update(
   @waiting.append(presses)
   prove is_oldest_first(@waiting)
 
-  decision = choose(@commands, permitted, @waiting, @trail, now)
+  decision = if is_frozen { :nothing } else { choose(@commands, permitted, @waiting, @trail, now) }
   if decision is :wait_for(action) { @log.add_wait(now, action) }
   if decision is :perform(choice) {
     proof entering_needs_charges(@commands[choice.command], choice.presses, @trail.all, now)

@@ -10,6 +10,7 @@ pub data Entry<Button: Equal + Copy + Owned, Action: Equal + Copy + Owned> {
   frames: Int,
   direction: Direction,
   facing: Facing,
+  is_frozen: Bool = false,
 
   // Each button that's down, once, in the order in which the reading first lists them.
   buttons: List<Button>,
@@ -28,6 +29,7 @@ Entry<Button: Shown + Equal + Copy + Owned, Action: Shown + Equal + Copy + Owned
   fn text(self) -> Text {
     var text = "{"{@frames}".pad_start(3)} {@direction.arrow}"
     for button in @buttons { text.add(" {button}") }
+    if @is_frozen { text.add(" (frozen)") }
     for attempt in @attempts {
       text.add(match attempt.trigger {
         :button(button) => "\n      {button}"
@@ -78,10 +80,11 @@ internal fn entries<Button: Equal + Copy + Owned, Action: Equal + Copy + Owned>(
 
     until = log.holds.get(at + 1)?.frame else review.trail.end
     if until <= start { continue }
-    Hold { frame, direction, facing, .. } = hold
+    Hold { frame, direction, facing, is_frozen, .. } = hold
     var buttons = List<Button>()
     for button in hold.buttons { buttons.push_unique(button) }
-    listed.push(Entry { frame, frames: until - frame, direction, facing, buttons, attempts })
+    frames = until - frame
+    listed.push(Entry { frame, frames, direction, facing, is_frozen, buttons, attempts })
   }
 
   listed

@@ -41,6 +41,7 @@ pub data Hold<Button: Equal + Copy + Owned> {
   direction: Direction,
   facing: Facing,
   buttons: List<Button>,
+  is_frozen: Bool = false,
 }
 
 data Permission<Action: Equal + Copy + Owned> { frame: Size, actions: List<Action> }
@@ -82,6 +83,7 @@ pub fn InputLog.add_frame(
 fn Hold.continues(self, before: Hold<Button>) -> Bool {
   @direction == before.direction
     and @facing == before.facing
+    and @is_frozen == before.is_frozen
     and @buttons.all(button => before.buttons.has(button))
     and before.buttons.all(button => @buttons.has(button))
 }

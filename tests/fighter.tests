@@ -1,5 +1,5 @@
 // A small fighting game for the tests to play.
-import motions { Command, Controller, Facing, Motion, Pad, Reading, Settings }
+import motions { Choice, Command, Controller, Facing, Motion, Pad, Reading, Settings }
 import ./keypad { directions }
 
 pub type Action = jab | kick | throw | fireball | uppercut | boom | dash | super | spin
@@ -25,26 +25,38 @@ pub fn moves() -> List<Command<Char, Action>> {
 pub fn new_player(settings: Settings = Settings {}) -> Player { Player.new(moves(), settings) }
 
 // Plays frames such as "4x45 6P", which is 45 frames of back and then one of forward with P held.
-// The digits are directions on the screen, so 6 is right. Returns the actions that came out.
+// The digits are directions on the screen, so 6 is right. A word that begins with * is frozen.
+// Returns the actions that came out.
 pub fn play(
   edit player: Player,
   script: Str,
   permitted: [Action] = Action.all,
   facing: Facing = :right,
 ) -> List<Action> {
-  var actions = List<Action>()
+  choices(edit player, script, permitted, facing).filter_map(choice => choice?.action)
+}
+
+// Plays the same way, and returns what came out on each frame.
+pub fn choices(
+  edit player: Player,
+  script: Str,
+  permitted: [Action] = Action.all,
+  facing: Facing = :right,
+) -> List<Choice<Char, Action>?> {
+  var results = List<Choice<Char, Action>?>()
   for word in script.words() {
-    (held, count) = word.cut('x')
+    is_frozen = word.starts_with("*")
+    (held, count) = word.trim_prefix("*").cut('x')
     way = directions(held[..1])[0]
     pad = Pad { left: way.x < 0, right: way.x > 0, down: way.y < 0, up: way.y > 0 }
     reading = Reading { pad, buttons: held[1..].char_list() }
     frames = (count else "1").to_int() else panic("x needs a number")
     for _ in 0..frames {
-      if player.update(reading, facing, permitted) is some(choice) { actions.push(choice.action) }
+      results.push(player.update(reading, facing, permitted, is_frozen))
     }
   }
 
-  actions
+  results
 }
 
 // Plays frames on which nothing is permitted.
