@@ -32,16 +32,20 @@ pub proof fn entering_needs_charges<Button: Equal + Copy + Owned, Action: Equal 
   command: Command<Button, Action>,
   presses: [Press<Button>],
   all: [Direction],
+  frozen: [Bool],
   now: Size,
 ) {
-  require is_entered(command, presses, all, now)
+  require is_entered(command, presses, all, frozen, now)
 
   spec motion = command.motion
-  claim every index in 0..motion.steps.size {
-    is_charged(motion, index, all, now - command.buffer - motion.window)
+  claim any press in presses {
+    every index in 0..motion.steps.size {
+      is_charged(motion, index, all, press.frame - motion.window)
+    }
   }
 
-  if presses.first_where(press => ends_with(command, press, presses, all, now)) is some(last) {
+  if presses.first_where(press => ends_with(command, press, presses, all, frozen, now))
+      is some(last) {
     spec (late, early) = if command.buttons.size > 0 { (motion.late, motion.early) } else { (0, 0) }
     prove every index in 0..motion.steps.size {
       is_charged(motion, index, all, last.frame - motion.window)

@@ -1,5 +1,7 @@
 // A game's commands, and the choice among those that the buffered presses complete.
-import ./command_rule { beats, ends_with, is_entered, is_in_delay, is_paid_for }
+import ./command_rule {
+  age_of, beats, ends_with, is_entered, is_in_buffer, is_in_delay, is_paid_for,
+}
 import ./input { Press, Trigger }
 import ./motion { Frames, Motion, Timing }
 import ./trail { Trail }
@@ -22,6 +24,9 @@ pub data Command<Button: Equal + Copy + Owned, Action: Equal + Copy + Owned> {
 
   // How far apart the first and the last of several buttons may go down.
   spread: Frames = 2,
+
+  // How many frozen frames a press can wait through before they count against its buffer.
+  freeze_allowance: Frames = 60,
 }
   where delay <= buffer, "the delay can't outlast the buffer",
     not buttons.is_empty() or motion.steps.last() is some(:at(_) | :toward(_)),
@@ -36,9 +41,21 @@ internal fn Command.needs(self, trigger: Trigger<Button>) -> Bool {
   }
 }
 
-// Whether a press is one that this command needs, and is still within its buffer.
-internal fn Command.can_use(self, press: Press<Button>, now: Size) -> Bool {
-  @needs(press.trigger) and now - press.frame <= @buffer
+// Whether a press is one that this command needs, and is still within its buffer. This runs for
+// each pair of a press and a command, so it's inline, and only counts frozen frames when it has to.
+internal inline fn Command.can_use(self, press: Press<Button>, trail: Trail, now: Size) -> Bool {
+  proved require trail.start <= press.frame <= now
+
+  @needs(press.trigger)
+    and (now - press.frame <= @buffer or @age(press.frame, trail, now) <= @buffer)
+}
+
+// How much of its buffer a press has used up by the frame `now`.
+internal fn Command.age(self, pressed: Size, trail: Trail, now: Int) -> Int {
+  proved require trail.start <= pressed <= now
+  claim result == age_of(pressed, @freeze_allowance, trail.frozen, now)
+
+  now - pressed - min(trail.frozen_in(pressed, now), @freeze_allowance)
 }
 
 // When the motion has to happen, if the last of the command's presses was on this frame.
@@ -67,30 +84,39 @@ internal fn Command.matches(
   trail: Trail,
   now: Size,
 ) -> Bool {
-  claim if @is_remembered(trail, now) { result == ends_with(self, last, waiting, trail.all, now) }
-
-  // A plain press matches on every frame until the end of its buffer.
-  claim if waiting.has(last)
-      and last.trigger is :button(button)
-      and @buttons == [button]
-      and @motion.steps.is_empty() {
-    result == (now <= last.frame + @buffer)
+  proved require waiting.has(last) and are_on_trail(waiting, trail, now)
+  claim if @is_remembered(trail, now) {
+    result == ends_with(self, last, waiting, trail.all, trail.frozen, now)
   }
 
-  @can_use(last, now)
+  // A plain press matches on every frame until the end of its buffer.
+  claim if last.trigger is :button(button) and @buttons == [button] and @motion.steps.is_empty() {
+    result == is_in_buffer(self, last, trail.frozen, now)
+  }
+
+  @can_use(last, trail, now)
     and @buttons.all(
-      button => waiting.any(
-        press => press.trigger == :button(button) and @goes_with(press, last, now)
-      )
+      button => last.trigger == :button(button)
+        or waiting.any(
+          press => press.trigger == :button(button) and @goes_with(press, last, trail, now)
+        )
     )
     and @has_motion(trail, @timing(last.frame))
 }
 
-fn Command.goes_with(self, press: Press<Button>, last: Press<Button>, now: Size) -> Bool {
-  @can_use(press, now) and 0 <= last.frame - press.frame <= @spread
+fn Command.goes_with(
+  self,
+  press: Press<Button>,
+  last: Press<Button>,
+  trail: Trail,
+  now: Size,
+) -> Bool {
+  proved require trail.start <= press.frame <= now
+
+  @can_use(press, trail, now) and 0 <= last.frame - press.frame <= @spread
 }
 
-// How many frames back a match can look. The extra one is for `has_motion`.
+// How many frames back a match can look, apart from freezes. The extra one is for `has_motion`.
 internal fn Command.reach(self) -> Int { @buffer + @motion.window + 1 }
 
 // Higher is better. `index` is the command's position in the list.
@@ -119,16 +145,19 @@ pub fn choose<Button: Equal + Copy + Owned, Action: Equal + Copy + Owned>(
   trail: Trail,
   now: Size,
 ) -> Decision<Button, Action> {
+  proved require are_on_trail(waiting, trail, now)
   claim never panics
   spec is_exact = every command in commands { command.is_remembered(trail, now) }
   claim every command in commands {
-    if is_exact and permitted.has(command.action) and is_entered(command, waiting, trail.all, now) {
+    if is_exact
+        and permitted.has(command.action)
+        and is_entered(command, waiting, trail.all, trail.frozen, now) {
       if result is :perform(choice) {
         choice.command < commands.size and not beats(command, commands[choice.command])
       } else {
         any other in commands {
           permitted.has(other.action)
-            and is_in_delay(other, waiting, trail.all, now)
+            and is_in_delay(other, waiting, trail.all, trail.frozen, now)
             and not beats(command, other)
         }
       }
@@ -139,7 +168,7 @@ pub fn choose<Button: Equal + Copy + Owned, Action: Equal + Copy + Owned>(
     commands.get(choice.command) is some(command)
       and command.action == choice.action
       and permitted.has(choice.action)
-      and is_paid_for(command, choice.presses, now)
+      and is_paid_for(command, choice.presses, trail.frozen, now)
       and every press in choice.presses {
         waiting.has(press) and press.frame + command.delay <= now
       }
@@ -147,7 +176,7 @@ pub fn choose<Button: Equal + Copy + Owned, Action: Equal + Copy + Owned>(
 
   claim if is_exact and is_oldest_first(waiting) and result is :perform(choice) {
     commands.get(choice.command) is some(command)
-      and is_entered(command, choice.presses, trail.all, now)
+      and is_entered(command, choice.presses, trail.all, trail.frozen, now)
   }
 
   var best: (Size, Press<Button>)? = none
@@ -163,7 +192,7 @@ pub fn choose<Button: Equal + Copy + Owned, Action: Equal + Copy + Owned>(
       every command in commands {
         if is_exact
             and permitted.has(command.action)
-            and ends_with(command, press, waiting, trail.all, now) {
+            and ends_with(command, press, waiting, trail.all, trail.frozen, now) {
           best is some((leader, _))
             and leader < commands.size
             and not beats(command, commands[leader])
@@ -182,7 +211,7 @@ pub fn choose<Button: Equal + Copy + Owned, Action: Equal + Copy + Owned>(
       invariant every other in commands[..index] {
         if is_exact
             and permitted.has(other.action)
-            and ends_with(other, last, waiting, trail.all, now) {
+            and ends_with(other, last, waiting, trail.all, trail.frozen, now) {
           best is some((leader, _))
             and leader < commands.size
             and not beats(other, commands[leader])
@@ -203,7 +232,7 @@ pub fn choose<Button: Equal + Copy + Owned, Action: Equal + Copy + Owned>(
   (index, last) = best else return :nothing
   command = commands[index]
   if now - last.frame < command.delay { return :wait_for(command.action) }
-  presses = command.presses_with(last, waiting, now)
+  presses = command.presses_with(last, waiting, trail, now)
   :perform(Choice { action: command.action, command: index, presses })
 }
 
@@ -212,25 +241,28 @@ fn Command.presses_with(
   self,
   last: Press<Button>,
   waiting: [Press<Button>],
+  trail: Trail,
   now: Size,
 ) -> List<Press<Button>> {
-  require waiting.has(last) and @can_use(last, now)
+  proved require are_on_trail(waiting, trail, now)
+  proved require waiting.has(last) and @can_use(last, trail, now)
   proved require every button in @buttons {
     any press in waiting {
-      press.trigger == :button(button) and @goes_with(press, last, now)
+      press.trigger == :button(button) and @goes_with(press, last, trail, now)
     }
   }
 
   claim never panics
-  claim is_paid_for(self, result, now)
-  claim every press in result { waiting.has(press) and @goes_with(press, last, now) }
+  claim is_paid_for(self, result, trail.frozen, now)
+  claim every press in result { waiting.has(press) and @goes_with(press, last, trail, now) }
   claim if is_oldest_first(waiting) { result.has(last) }
 
   if @buttons.is_empty() { return [last] }
   var presses = List<Press<Button>>()
   for button in @buttons {
-    found =
-      waiting.last_where(press => press.trigger == :button(button) and @goes_with(press, last, now))
+    found = waiting.last_where(
+      press => press.trigger == :button(button) and @goes_with(press, last, trail, now)
+    )
     presses.push(found else panic("a command that matches has a press of each button"))
   }
 
@@ -239,7 +271,16 @@ fn Command.presses_with(
 
 // Whether the trail goes back to the frame before the earliest that a match could start on.
 internal spec fn Command.is_remembered(self, trail: Trail, now: Size) -> Bool {
-  trail.start <= max(now - @buffer - @motion.window - 1, 0)
+  trail.start == 0
+    or age_of(trail.start, @freeze_allowance, trail.frozen, now) > @buffer + @motion.window
+}
+
+spec fn are_on_trail<Button: Equal + Copy + Owned>(
+  presses: [Press<Button>],
+  trail: Trail,
+  now: Size,
+) -> Bool {
+  every press in presses { trail.start <= press.frame <= now }
 }
 
 pub spec fn is_oldest_first<Button: Equal + Copy + Owned>(presses: [Press<Button>]) -> Bool {

@@ -1,10 +1,12 @@
 // When a command counts as entered, and which of two is better. Only claims use this, and it shares
-// no code with command.stet. `all` has the direction on every frame of the game.
+// no code with command.stet. `all` has the direction on every frame of the game, and `frozen` says
+// which of those frames were frozen.
 import ./command { Command }
 import ./direction { Direction }
 import ./input { Press, Trigger }
 import ./motion { Frames, Motion, Timing }
 import ./motion_rule { Trial }
+import ./trail { count_frozen }
 
 // Whether some of these presses, and the directions around the last of them, make up the command.
 // Its delay needn't be over.
@@ -12,9 +14,10 @@ pub spec fn is_entered<Button: Equal + Copy + Owned, Action: Equal + Copy + Owne
   command: Command<Button, Action>,
   presses: [Press<Button>],
   all: [Direction],
+  frozen: [Bool],
   now: Size,
 ) -> Bool {
-  any last in presses { ends_with(command, last, presses, all, now) }
+  any last in presses { ends_with(command, last, presses, all, frozen, now) }
 }
 
 // Whether the command was entered so recently that its delay isn't over.
@@ -22,10 +25,11 @@ pub spec fn is_in_delay<Button: Equal + Copy + Owned, Action: Equal + Copy + Own
   command: Command<Button, Action>,
   presses: [Press<Button>],
   all: [Direction],
+  frozen: [Bool],
   now: Size,
 ) -> Bool {
   any last in presses {
-    ends_with(command, last, presses, all, now) and now < last.frame + command.delay
+    ends_with(command, last, presses, all, frozen, now) and now < last.frame + command.delay
   }
 }
 
@@ -34,18 +38,33 @@ pub spec fn ends_with<Button: Equal + Copy + Owned, Action: Equal + Copy + Owned
   last: Press<Button>,
   presses: [Press<Button>],
   all: [Direction],
+  frozen: [Bool],
   now: Size,
 ) -> Bool {
   is_pressed_for(command, last.trigger)
-    and now <= last.frame + command.buffer
+    and is_in_buffer(command, last, frozen, now)
     and (every button in command.buttons {
       any press in presses {
         press.trigger == :button(button)
           and last.frame - command.spread <= press.frame <= last.frame
-          and now <= press.frame + command.buffer
+          and is_in_buffer(command, press, frozen, now)
       }
     })
     and is_motion_made(command, all, last.frame)
+}
+
+pub spec fn is_in_buffer<Button: Equal + Copy + Owned, Action: Equal + Copy + Owned>(
+  command: Command<Button, Action>,
+  press: Press<Button>,
+  frozen: [Bool],
+  now: Int,
+) -> Bool {
+  age_of(press.frame, command.freeze_allowance, frozen, now) <= command.buffer
+}
+
+// The frames since a press, minus the frozen ones or the allowance, whichever is less.
+pub spec fn age_of(pressed: Int, allowance: Int, frozen: [Bool], now: Int) -> Int {
+  now - pressed - min(count_frozen(frozen, now) - count_frozen(frozen, pressed), allowance)
 }
 
 pub spec fn is_pressed_for<Button: Equal + Copy + Owned, Action: Equal + Copy + Owned>(
@@ -101,9 +120,10 @@ pub spec fn beats<Button: Equal + Copy + Owned, Action: Equal + Copy + Owned>(
 pub spec fn is_paid_for<Button: Equal + Copy + Owned, Action: Equal + Copy + Owned>(
   command: Command<Button, Action>,
   presses: [Press<Button>],
+  frozen: [Bool],
   now: Size,
 ) -> Bool {
   presses.size == max(command.buttons.size, 1)
     and (every at, button in command.buttons { presses[at].trigger == :button(button) })
-    and every press in presses { now <= press.frame + command.buffer }
+    and every press in presses { is_in_buffer(command, press, frozen, now) }
 }

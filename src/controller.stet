@@ -1,7 +1,9 @@
 // One player's controller, which the game updates once on each frame.
 import ./charge_rule { entering_needs_charges, is_charged }
 import ./command { Choice, Command, choose, is_oldest_first }
-import ./command_rule { beats, is_entered, is_in_delay, is_paid_for, is_pressed_for }
+import ./command_rule {
+  age_of, beats, is_entered, is_in_buffer, is_in_delay, is_paid_for, is_pressed_for,
+}
 import ./direction { Direction, Facing, seen_by }
 import ./history { Entry, entries }
 import ./input { Input, Press, Reading }
@@ -27,8 +29,10 @@ pub type Controller<Button: Equal + Copy + Owned, Action: Equal + Copy + Owned> 
   commands: Frozen<List<Command<Button, Action>>>,
   settings: Settings,
 
-  // How many frames before the current one can still matter.
+  // How many frames before the current one can still matter. Each frozen one adds another, up to
+  // the longest of the commands' allowances, so a game that never freezes doesn't pay for those.
   memory: Int,
+  freeze_allowance: Frames,
   input: Input<Button>,
   trail: Trail,
   log: InputLog<Button, Action>,
@@ -40,9 +44,18 @@ pub type Controller<Button: Equal + Copy + Owned, Action: Equal + Copy + Owned> 
   claim is_oldest_first(@waiting) and every press in @waiting { press.frame < @trail.end }
 
   // It forgets old frames, but none that a command or a buffered press still needs.
-  claim @trail.start == max(@trail.end - 1 - @memory, 0)
-  claim every command in @commands { command.buffer + command.motion.window < @memory }
-  claim every press in @waiting { press.frame >= @trail.end - @memory and @log.has(press) }
+  claim @trail.start >= @trail.end - 1 - @memory - @freeze_allowance
+  claim @trail.start == 0
+    or age_of(@trail.start, @freeze_allowance, @trail.frozen, @trail.end - 1) >= @memory
+  claim every command in @commands {
+    command.buffer + command.motion.window < @memory
+      and command.freeze_allowance <= @freeze_allowance
+  }
+  claim every press in @waiting {
+    press.frame >= @trail.start
+      and age_of(press.frame, @freeze_allowance, @trail.frozen, @trail.end) <= @memory
+      and @log.has(press)
+  }
   claim every record in @log.records.items() { has_happened(record, @commands, @trail.end) }
 
 pub fn Controller.new(
@@ -56,6 +69,7 @@ pub fn Controller.new(
   reach = commands.map(command => command.reach()).max() else 0
   Controller {
     memory: settings.history_frames + settings.near_miss_frames + reach,
+    freeze_allowance: commands.map(command => command.freeze_allowance).max() else 0,
     commands: Frozen.of(commands),
     settings,
     input: Input.new(settings.dead_zone, settings.opposites),
@@ -81,6 +95,7 @@ pub fn Controller.update(
   claim never panics except [out_of_frames]
   claim terminates
   claim @trail.all == old @trail.all + [seen_by(facing, @input.right, @input.up)]
+  claim @trail.frozen == old @trail.frozen + [is_frozen]
   claim @trail.end == frame + 1 and @commands == old @commands and @settings == old @settings
   claim identical(@input, (old @input).after(reading)) and @input.ignores_resting_stick(reading)
 
@@ -91,7 +106,8 @@ pub fn Controller.update(
   claim every press: Press<Button> {
     @waiting.has(press)
       == (offered.has(press) and not used.has(press) and any command in @commands {
-        is_pressed_for(command, press.trigger) and frame < press.frame + command.buffer
+        is_pressed_for(command, press.trigger)
+          and is_in_buffer(command, press, @trail.frozen, frame + 1)
       })
   }
 
@@ -102,15 +118,17 @@ pub fn Controller.update(
     @commands.get(choice.command) is some(command)
       and command.action == choice.action
       and permitted.has(choice.action)
-      and is_paid_for(command, used, frame)
+      and is_paid_for(command, used, @trail.frozen, frame)
       and (every press in used { press.frame + command.delay <= frame })
-      and is_entered(command, used, @trail.all, frame)
+      and is_entered(command, used, @trail.all, @trail.frozen, frame)
   }
 
   // Each of its charges was held in full, recently enough, and before the step that came next.
   claim if result is some(choice) and @commands.get(choice.command) is some(command) {
-    every index in 0..command.motion.steps.size {
-      is_charged(command.motion, index, @trail.all, frame - command.buffer - command.motion.window)
+    any press in used {
+      every index in 0..command.motion.steps.size {
+        is_charged(command.motion, index, @trail.all, press.frame - command.motion.window)
+      }
     }
   }
 
@@ -119,13 +137,13 @@ pub fn Controller.update(
   claim every command in @commands {
     if not is_frozen
         and permitted.has(command.action)
-        and is_entered(command, offered, @trail.all, frame) {
+        and is_entered(command, offered, @trail.all, @trail.frozen, frame) {
       if result is some(choice) {
         @commands.get(choice.command) is some(chosen) and not beats(command, chosen)
       } else {
         any other in @commands {
           permitted.has(other.action)
-            and is_in_delay(other, offered, @trail.all, frame)
+            and is_in_delay(other, offered, @trail.all, @trail.frozen, frame)
             and not beats(command, other)
         }
       }
@@ -137,14 +155,15 @@ pub fn Controller.update(
   presses = held.presses_since(@input, now)
   direction = seen_by(facing, held.right, held.up)
   @input = held
-  @trail.record(direction)
-  @trail.forget_before(now - @memory)
+  @trail.record(direction, is_frozen)
+  oldest = now - @memory - min(@trail.frozen_in(@trail.start, now), @freeze_allowance)
+  @trail.forget_before(oldest)
   @log.add_frame(
     Hold { frame: now, direction, facing, buttons: reading.buttons, is_frozen },
     presses,
     if is_frozen { [] } else { permitted },
   )
-  @log.forget_before(now - @memory)
+  @log.forget_before(oldest)
 
   // The new presses are all on this frame, so the buffer stays in order.
   prove every press in presses { press.frame == now }
@@ -154,7 +173,13 @@ pub fn Controller.update(
   decision = if is_frozen { :nothing } else { choose(@commands, permitted, @waiting, @trail, now) }
   if decision is :wait_for(action) { @log.add_wait(now, action) }
   if decision is :perform(choice) {
-    proof entering_needs_charges(@commands[choice.command], choice.presses, @trail.all, now)
+    proof entering_needs_charges(
+      @commands[choice.command],
+      choice.presses,
+      @trail.all,
+      @trail.frozen,
+      now,
+    )
     release(
       edit @waiting,
       edit @log,
@@ -168,7 +193,7 @@ pub fn Controller.update(
     edit @waiting,
     edit @log,
     :expired,
-    press => not @commands.any(command => command.can_use(press, next)),
+    press => not @commands.any(command => command.can_use(press, @trail, next)),
   )
   if decision is :perform(choice) { choice } else { none }
 }

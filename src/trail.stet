@@ -1,32 +1,47 @@
-// The directions of the last few frames, and how long each had been held. Frames count from 0.
+// The directions of the last few frames, how long each had been held, and which frames were frozen.
+// Frames count from 0.
 import ./direction { Direction }
 
 // Each sample says on which frame each axis last moved, so a charge can be longer than the trail.
-type Sample { direction: Direction, x_since: Size, y_since: Size }
+type Sample { direction: Direction, x_since: Size, y_since: Size, frozen_before: Size }
 
 pub type Trail {
   // The oldest frame that's remembered, and the frame that will be recorded next.
   pub readonly start: Size,
   pub readonly end: Size,
   samples: Deque<Sample>,
+  frozen_total: Size,
 
-  // Every direction since frame 0. Only claims read this, so it's never stored.
+  // Every frame's direction since frame 0, and whether it was frozen. Only claims read these, so
+  // they're never stored.
   pub readonly all: ProofOnly<List<Direction>>,
+  pub readonly frozen: ProofOnly<List<Bool>>,
 } where start + samples.size == end
   claim @all.size == @end and (@end == 0 or @start < @end)
   claim every frame in @start..@end { is_accurate(@samples[frame - @start], frame, @all) }
+  claim @frozen.size == @end and @frozen_total == count_frozen(@frozen, @end)
+  claim every frame in @start..@end {
+    @samples[frame - @start].frozen_before == count_frozen(@frozen, frame)
+  }
 
 pub fn Trail.new() -> Trail {
   claim result.end == 0
 
-  Trail { start: 0, end: 0, samples: Deque(), all: proof_only([]) }
+  Trail {
+    start: 0,
+    end: 0,
+    samples: Deque(),
+    frozen_total: 0,
+    all: proof_only([]),
+    frozen: proof_only([]),
+  }
 }
 
-pub fn Trail.record(edit self, direction: Direction) {
-  claim @all == old @all + [direction]
+pub fn Trail.record(edit self, direction: Direction, is_frozen: Bool = false) {
+  claim @all == old @all + [direction] and @frozen == old @frozen + [is_frozen]
   claim @start == old @start and @end == old @end + 1
 
-  var sample = Sample { direction, x_since: @end, y_since: @end }
+  var sample = Sample { direction, x_since: @end, y_since: @end, frozen_before: @frozen_total }
   if @samples.last() is some(before) {
     if before.direction.x == direction.x { sample.x_since = before.x_since }
     if before.direction.y == direction.y { sample.y_since = before.y_since }
@@ -34,7 +49,9 @@ pub fn Trail.record(edit self, direction: Direction) {
 
   @samples.push_back(sample)
   @end = Size.of(@end + 1) else out_of_frames()
+  if is_frozen { @frozen_total += 1 }
   @all = proof_only(@all + [direction])
+  @frozen = proof_only(@frozen + [is_frozen])
 }
 
 pub fn out_of_frames() -> never { panic("a game can't last for more than 2^56 frames") }
@@ -42,7 +59,7 @@ pub fn out_of_frames() -> never { panic("a game can't last for more than 2^56 fr
 // The newest frame has to stay, since the next one continues its charges.
 pub fn Trail.forget_before(edit self, frame: Int) {
   require frame < @end
-  claim @all == old @all and @end == old @end
+  claim @all == old @all and @frozen == old @frozen and @end == old @end
   claim @start == max(old @start, frame)
 
   while @start < frame {
@@ -82,6 +99,30 @@ pub fn Trail.charge(self, toward: Direction, frame: Int) -> Int {
   }
 
   frame - since + 1
+}
+
+// How many frames were frozen, from `first` to the one before `end`. Any that are still to come
+// count as not frozen.
+pub fn Trail.frozen_in(self, first: Int, end: Int) -> Int {
+  require @start <= first <= end
+  claim result == count_frozen(@frozen, end) - count_frozen(@frozen, first)
+
+  @frozen_before(end) - @frozen_before(first)
+}
+
+fn Trail.frozen_before(self, frame: Int) -> Size {
+  require @start <= frame
+
+  if frame < @end { @samples[frame - @start].frozen_before } else { @frozen_total }
+}
+
+// How many of the frames before `end` were frozen.
+pub spec fn count_frozen(frozen: [Bool], end: Int) -> Int {
+  decreases max(end, 0)
+  claim 0 <= result <= max(end, 0)
+
+  if end <= 0 { return 0 }
+  count_frozen(frozen, end - 1) + (if end <= frozen.size and frozen[end - 1] { 1 } else { 0 })
 }
 
 // Whether a direction was held on each of this many frames, the last of which is `last`.

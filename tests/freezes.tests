@@ -1,10 +1,16 @@
 // Presses through hit-stop. In a script, a word that begins with * is frozen.
-import motions { Command }
-import ./fighter { Action, Player, choices, notes, play }
+import motions { Command, Motion, Settings }
+import ./fighter { Action, Player, choices, notes, play, play_while_busy }
+import ./keypad { directions }
 
 type Move = Command<Char, Action>
 
 const jab = Move { action: :jab, buttons: ['P'] }
+const kick = Move { action: :kick, buttons: ['K'] }
+const throw = Move { action: :throw, buttons: ['P', 'K'] }
+const fireball = Move { action: :fireball, buttons: ['P'], motion: Motion.roll(directions("236")) }
+const boom = Move { action: :boom, buttons: ['P'], motion: Motion.charge(:back, 45, :forward) }
+const parry = Move { action: :parry, buttons: ['P'], priority: 1, buffer: 2, freeze_allowance: 0 }
 
 // Plays a script, and lists its actions as in "jab on 4".
 fn timeline(edit player: Player, script: Str) -> List<Text> {
@@ -34,4 +40,71 @@ test "directions and charges are read during a freeze" {
   var player = Player.new([jab])
   expect play(edit player, "6x3 *3x4", facing: :left) == []
   expect player.direction() == :down_back and player.charge(:back) == 7
+}
+
+test "a move that's entered during a freeze comes out after it" {
+  var player = Player.new([jab, fireball])
+  expect play(edit player, "*2 *3 *6P *5x9") == []
+  [some(choice)] = choices(edit player, "5") else panic("nothing came out on frame 12")
+  expect choice.action == :fireball and choice.presses.map(press => press.frame) == [2]
+  expect play(edit player, "5x20") == []
+}
+
+test "a press has all of its buffer left after a freeze, and no more" {
+  (busy, is_in_time) = each((5, true), (6, false))
+  var player = Player.new([jab, fireball])
+  play_while_busy(edit player, "*2 *3 *6P *5x9 5x{busy}")
+  expect timeline(edit player, "5x20") == if is_in_time { ["fireball on 0"] } else { [] }
+}
+
+test "the buffer can be cleared during a freeze" {
+  var player = Player.new([jab, fireball])
+  expect play(edit player, "*2 *3 *6P *5x3") == []
+  player.clear_buffer()
+  expect play(edit player, "*5x6 5x20") == []
+  expect notes(player) == ["P was cleared"]
+}
+
+test "a press waits through several freezes, and ages between them" {
+  (busy, is_in_time) = each((2, true), (3, false))
+  var player = Player.new([jab])
+  play_while_busy(edit player, "5P 5 *5x10 5 *5x10 5x{busy}")
+  expect timeline(edit player, "5x20") == if is_in_time { ["jab on 0"] } else { [] }
+}
+
+test "a freeze doesn't bring back a press" {
+  var player = Player.new([jab])
+  play_while_busy(edit player, "5P 5x5 *5x20")
+  expect play(edit player, "5x20") == []
+}
+
+fn after_long_freeze(pressed: Int) -> List<Text> {
+  var player = Player.new([jab, parry])
+  timeline(edit player, "*5x{pressed} *5P *5x{99 - pressed} 5x20")
+}
+
+test "each command waits for as long as its own allowance" {
+  expect after_long_freeze(98) == ["parry on 100"]
+  expect after_long_freeze(each(97, 35)) == ["jab on 100"]
+  expect after_long_freeze(34) == []
+}
+
+const grappler = [Move { ..jab, delay: 2 }, Move { ..kick, delay: 2 }, throw]
+
+fn grapple(script: Str) -> List<Text> {
+  var player = Player.new(grappler)
+  timeline(edit player, "{script} 5x20")
+}
+
+test "delays and spreads count frozen frames" {
+  expect grapple("*5x3 *5P *5 *5K *5x6") == ["throw on 12"]
+  expect grapple("*5x3 *5P *5x2 *5K *5x5") == ["jab on 12", "kick on 13"]
+  expect grapple("*5x11 *5P") == ["jab on 13"]
+}
+
+test "a charge counts frozen frames, and lasts as long as its press, even with no history" {
+  settings = each(Settings {}, Settings { history_frames: 0, near_miss_frames: 0 })
+  (start, expected) = each(("4", "boom on 60"), ("5", "jab on 60"))
+  var player = Player.new([jab, boom], settings)
+  expect timeline(edit player, "{start} 4x29 *4x15 *6P *5x14 5x20") == [expected]
 }
