@@ -58,6 +58,17 @@ internal fn Command.age(self, pressed: Size, trail: Trail, now: Int) -> Int {
   now - pressed - min(trail.frozen_in(pressed, now), @freeze_allowance)
 }
 
+// The last frame on which a press can be used, with a buffer that's `extra` frames longer. If that
+// frame is still to come, another freeze may put it off.
+internal fn Command.expiry(self, pressed: Size, trail: Trail, extra: Frames = 0) -> Int {
+  proved require trail.start <= pressed
+
+  buffer = @buffer + extra
+  var last = pressed + buffer
+  while @age(pressed, trail, last + 1) <= buffer { last += 1 }
+  last
+}
+
 // When the motion has to happen, if the last of the command's presses was on this frame.
 internal fn Command.timing(self, press: Size) -> Timing {
   timing = @motion.timing(press)

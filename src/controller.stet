@@ -56,7 +56,7 @@ pub type Controller<Button: Equal + Copy + Owned, Action: Equal + Copy + Owned> 
       and age_of(press.frame, @freeze_allowance, @trail.frozen, @trail.end) <= @memory
       and @log.has(press)
   }
-  claim every record in @log.records.items() { has_happened(record, @commands, @trail.end) }
+  claim every record in @log.records.items() { has_happened(record, @commands, @trail) }
 
 pub fn Controller.new(
   take commands: List<Command<Button, Action>>,

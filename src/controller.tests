@@ -1,4 +1,5 @@
 import ./motion { Motion }
+import ./near_miss { Reason }
 
 test "a long game needs no more memory than a short one" {
   var controller = Controller<Int, Int>.new([Command { action: 1, buttons: [0] }])
@@ -79,6 +80,8 @@ test "every allowance can be as large as its type" {
     1, 2, 3,
   ])?.action == 1
 
+  // A freeze lets the first press outlast the second command's delay.
+  delayed: Reason<Int> = if is_frozen { :lost_to(1) } else { :buttons_apart(500) }
   reasons = controller.history()[1].attempts[0].near_misses.map(miss => miss.reason)
-  expect reasons == [:buttons_apart(500), :short_charge(most - 500)]
+  expect reasons == [delayed, :short_charge(most - 500)]
 }

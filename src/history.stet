@@ -56,7 +56,7 @@ internal fn entries<Button: Equal + Copy + Owned, Action: Equal + Copy + Owned>(
   start: Int,
 ) -> List<Entry<Button, Action>> {
   proved require every record in review.log.records.items() {
-    has_happened(record, review.commands, review.trail.end)
+    has_happened(record, review.commands, review.trail)
   }
 
   claim never panics

@@ -1,7 +1,7 @@
 // Explains why a press didn't give a command that it came close to. It asks the real matcher again
 // with one thing changed at a time, so an explanation can't drift from the rules.
 import ./command { Command }
-import ./command_rule { is_pressed_for }
+import ./command_rule { is_in_buffer, is_pressed_for }
 import ./log { InputLog, Outcome, Record }
 import ./motion { Frames, Motion, Step, Timing }
 import ./trail { Trail }
@@ -52,7 +52,7 @@ pub data Review<Button: Equal + Copy + Owned, Action: Equal + Copy + Owned> {
 }
 
 internal fn Review.near_misses(self, record: Record<Button, Action>) -> List<NearMiss<Action>> {
-  proved require has_happened(record, @commands, @trail.end)
+  proved require has_happened(record, @commands, @trail)
   claim never panics
   claim terminates
 
@@ -100,51 +100,60 @@ fn Review.reason(
   proved require if last.outcome.frame() is some(gone) {
     gone < @trail.end
   } else {
-    last.press.frame + command.buffer < @trail.end
+    not is_in_buffer(command, last.press, @trail.frozen, @trail.end)
   }
 
   claim never panics
 
   pressed = last.press.frame
-  spread = min(command.spread, command.buffer - command.delay)
+  widest = min(command.spread, command.buffer + command.freeze_allowance)
 
   // Of the command's presses, these are the frame of the first and the one that was gone soonest.
   var first = pressed, soonest = last.outcome
   for button in command.buttons {
     if last.press.trigger == :button(button) { continue }
-    other = try @log.latest(:button(button), pressed - spread - @margin, pressed)
+    other = try @log.latest(:button(button), pressed - widest - @margin, pressed)
     if other.outcome.action() == command.action { return none }
     first = min(first, other.press.frame)
     if other.outcome.is_before(soonest) { soonest = other.outcome }
   }
 
   if last.outcome.action() == command.action { return none }
-  expiry = first + command.buffer
+  expiry = command.expiry(first, @trail)
+
+  // The first press has to be within the spread of the last, and to outlast its delay.
+  excess = pressed - min(first + command.spread, expiry - command.delay)
+  if excess > @margin { return none }
 
   // The player can't foresee a clear, so that takes no time from the motion.
   deadline = if soonest is :performed(_, frame) { min(expiry, frame) } else { expiry }
   timing = command.timing(pressed).finishing_by(max(deadline, pressed))
   is_made = command.has_motion(@trail, timing)
-  excess = pressed - first - spread
-  if is_made and excess <= 0 { return @obstacle(command, pressed, expiry, soonest) }
+  if is_made and excess <= 0 { return @obstacle(command, first, pressed, expiry, soonest) }
 
   // A better input wouldn't have helped if the action wasn't permitted.
-  if not @log.was_permitted(command.action, pressed, pressed + command.buffer) { return none }
+  if not @log.was_permitted(command.action, pressed, command.expiry(pressed, @trail)) {
+    return none
+  }
+
   if is_made { return :buttons_apart(excess) }
   if excess > 0 { none } else { @slip(command, timing, explained) }
 }
 
-// Why a correct input didn't give its action. `outcome` is that of the press that was gone soonest.
+// Why a correct input didn't give its action. Its presses were on the frames from `first` to
+// `pressed`, and `outcome` is that of the one that was gone soonest.
 fn Review.obstacle(
   self,
   command: Command<Button, Action>,
+  first: Size,
   pressed: Size,
   expiry: Int,
   outcome: Outcome<Action>,
 ) -> Reason<Action>? {
   proved require 0 <= expiry
     and (expiry < @trail.end or (outcome.frame() is some(gone) and gone < @trail.end))
-  proved require expiry <= pressed + command.buffer
+  proved require @trail.start <= first
+    and expiry <= pressed + command.buffer + command.freeze_allowance
   claim never panics
 
   // A command lost to what held it back as its buffer ran out. Failing that, it lost to the first
@@ -180,7 +189,7 @@ fn Review.obstacle(
   since_expiry = @trail.end - 1 - expiry
   wait = fewest(
     min(@margin, since_expiry),
-    extra => @log.was_permitted(command.action, expiry + 1, expiry + extra),
+    extra => @log.was_permitted(command.action, expiry + 1, command.expiry(first, @trail, extra)),
   )
   if wait is some(frames) { :buffer_ran_out(frames) } else { :not_permitted }
 }
@@ -320,18 +329,19 @@ fn fewest(limit: Frames, is_enough: fn(Frames) -> Bool) -> Frames? {
   enough
 }
 
-// Whether a press's outcome came about before the frame `end`. It expires only once the buffer of
-// each command that needs it has run out.
+// Whether a press's outcome came about on a frame that's been recorded. It expires only once the
+// buffer of each command that needs it has run out.
 pub spec fn has_happened<Button: Equal + Copy + Owned, Action: Equal + Copy + Owned>(
   record: Record<Button, Action>,
   commands: [Command<Button, Action>],
-  end: Size,
+  trail: Trail,
 ) -> Bool {
   match record.outcome {
     :waiting => true
-    :performed(_, frame) | :cleared(frame) => frame < end
+    :performed(_, frame) | :cleared(frame) => frame < trail.end
     :expired => every command in commands {
-      not is_pressed_for(command, record.press.trigger) or record.press.frame + command.buffer < end
+      not is_pressed_for(command, record.press.trigger)
+        or not is_in_buffer(command, record.press, trail.frozen, trail.end)
     }
   }
 }

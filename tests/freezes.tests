@@ -55,6 +55,7 @@ test "a press has all of its buffer left after a freeze, and no more" {
   var player = Player.new([jab, fireball])
   play_while_busy(edit player, "*2 *3 *6P *5x9 5x{busy}")
   expect timeline(edit player, "5x20") == if is_in_time { ["fireball on 0"] } else { [] }
+  expect notes(player).has("no fireball: the buffer ran out 1 frame too soon") == not is_in_time
 }
 
 test "the buffer can be cleared during a freeze" {
@@ -76,6 +77,7 @@ test "a freeze doesn't bring back a press" {
   var player = Player.new([jab])
   play_while_busy(edit player, "5P 5x5 *5x20")
   expect play(edit player, "5x20") == []
+  expect notes(player) == ["P expired", "no jab: the buffer ran out 1 frame too soon"]
 }
 
 fn after_long_freeze(pressed: Int) -> List<Text> {
@@ -107,4 +109,46 @@ test "a charge counts frozen frames, and lasts as long as its press, even with n
   (start, expected) = each(("4", "boom on 60"), ("5", "jab on 60"))
   var player = Player.new([jab, boom], settings)
   expect timeline(edit player, "{start} 4x29 *4x15 *6P *5x14 5x20") == [expected]
+}
+
+fn notes_after(commands: [Move], script: Str) -> List<Text> {
+  var player = Player.new(commands)
+  _ = play(edit player, "{script} 5x20")
+  notes(player)
+}
+
+test "a slip in a freeze is explained, since the buffer lasts until the move is permitted" {
+  expect notes_after(grappler, "*5x3 *5P *5x2 *5K *5x5")
+    == ["P gave jab", "K gave kick", "no throw: buttons 1 frame too far apart"]
+  expect notes_after([jab, boom], "5 4x29 *4x15 *6P *5x14")
+    == ["P gave jab", "no boom: charged 1 frame too little"]
+}
+
+test "a motion's window counts frozen frames" {
+  var player = Player.new([jab, fireball])
+  expect timeline(edit player, "*2 *3x15 *6P *5x13 5x20") == ["jab on 30"]
+  expect notes(player) == ["P gave jab", "no fireball: 1 frame too slow"]
+}
+
+test "a motion's early and late allowances count frozen frames" {
+  expect notes_after([fireball], each("*2 *3P *3 *6 *5x20", "*2 *3 *6 *5x7 *5P *5x20"))
+    == ["P gave fireball"]
+  expect notes_after([fireball], "*2 *3P *3x2 *6 *5x20")
+    == ["P expired", "no fireball: pressed 1 frame too early"]
+  expect notes_after([fireball], "*2 *3 *6 *5x8 *5P *5x20")
+    == ["P expired", "no fireball: pressed 1 frame too late"]
+}
+
+test "the setting for near misses limits how much longer the buffer had to be" {
+  expect notes_after([jab], "*5P *5x74")
+    == ["P expired", "no jab: the buffer ran out 10 frames too soon"]
+  expect notes_after([jab], "*5P *5x75") == ["P expired", "no jab: not permitted"]
+}
+
+test "buttons aren't too far apart if a freeze lets the first outlast the delay" {
+  slow_throw = Move { ..throw, buffer: 3, delay: 2 }
+  commands = [slow_throw, Move { ..kick, priority: 1 }]
+  expect notes_after(commands, "5P 5 5K").last() == "no throw: buttons 1 frame too far apart"
+  expect notes_after(commands, "*5P *5 5K").last() == "no throw: lost to kick"
+  expect notes_after([slow_throw], "*5P *5 5K") == ["P gave throw", "K gave throw"]
 }
