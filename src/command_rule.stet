@@ -6,7 +6,7 @@ import ./direction { Direction }
 import ./input { Press, Trigger }
 import ./motion { Frames, Motion, Timing }
 import ./motion_rule { Trial }
-import ./trail { count_frozen }
+import ./trail { are_frozen, count_frozen }
 
 // Whether some of these presses, and the directions around the last of them, make up the command.
 // Its delay needn't be over.
@@ -65,6 +65,15 @@ pub spec fn is_in_buffer<Button: Equal + Copy + Owned, Action: Equal + Copy + Ow
 // The frames since a press, minus the frozen ones or the allowance, whichever is less.
 pub spec fn age_of(pressed: Int, allowance: Int, frozen: [Bool], now: Int) -> Int {
   now - pressed - min(count_frozen(frozen, now) - count_frozen(frozen, pressed), allowance)
+}
+
+// Whether two presses are of one button, or are both movements, and were made during one freeze.
+pub spec fn are_mashed<Button: Equal + Copy + Owned>(
+  a: Press<Button>,
+  b: Press<Button>,
+  frozen: [Bool],
+) -> Bool {
+  a.trigger == b.trigger and are_frozen(frozen, min(a.frame, b.frame), max(a.frame, b.frame) + 1)
 }
 
 pub spec fn is_pressed_for<Button: Equal + Copy + Owned, Action: Equal + Copy + Owned>(

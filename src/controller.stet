@@ -2,7 +2,7 @@
 import ./charge_rule { entering_needs_charges, is_charged }
 import ./command { Choice, Command, choose, is_oldest_first }
 import ./command_rule {
-  age_of, beats, is_entered, is_in_buffer, is_in_delay, is_paid_for, is_pressed_for,
+  age_of, are_mashed, beats, is_entered, is_in_buffer, is_in_delay, is_paid_for, is_pressed_for,
 }
 import ./direction { Direction, Facing, seen_by }
 import ./history { Entry, entries }
@@ -102,13 +102,16 @@ pub fn Controller.update(
   // Nothing comes out during a freeze.
   claim if is_frozen { result is none }
 
-  // A press stays in the buffer exactly until it's used or it expires.
+  // A press stays in the buffer exactly until it's used, it's dropped or it expires.
   claim every press: Press<Button> {
     @waiting.has(press)
-      == (offered.has(press) and not used.has(press) and any command in @commands {
-        is_pressed_for(command, press.trigger)
-          and is_in_buffer(command, press, @trail.frozen, frame + 1)
-      })
+      == (offered.has(press)
+        and not used.has(press)
+        and (every other in used { not are_mashed(press, other, @trail.frozen) })
+        and any command in @commands {
+          is_pressed_for(command, press.trigger)
+            and is_in_buffer(command, press, @trail.frozen, frame + 1)
+        })
   }
 
   // An action is permitted, and uses up presses that were really made, have waited out its delay,
@@ -185,6 +188,16 @@ pub fn Controller.update(
       edit @log,
       :performed(choice.action, now),
       press => choice.presses.has(press),
+    )
+
+    // Mashing a button during a freeze gives one move.
+    release(
+      edit @waiting,
+      edit @log,
+      :dropped(choice.action, now),
+      press => choice.presses.any(
+        other => other.trigger == press.trigger and @trail.is_one_freeze(press.frame, other.frame)
+      ),
     )
   }
 

@@ -41,6 +41,7 @@ Entry<Button: Shown + Equal + Copy + Owned, Action: Shown + Equal + Copy + Owned
         :performed(action, _) => " gave {action}"
         :expired => " expired"
         :cleared(_) => " was cleared"
+        :dropped(action, _) => " was dropped for {action}"
       })
 
       for miss in attempt.near_misses { text.add("\n      no {miss.action}: {miss.reason}") }

@@ -3,21 +3,24 @@ import ./direction { Direction, Facing }
 import ./input { Press, Trigger }
 
 // What became of a press. `performed` has the frame on which the action came out, and `cleared`
-// has the last frame before the game cleared the buffer.
+// has the last frame before the game cleared the buffer. `dropped` is like `performed`, but the
+// action used another press of the same button from the same freeze.
 pub type Outcome<Action: Equal + Copy + Owned> =
   | waiting
   | performed(Action, Size)
   | expired
   | cleared(Size)
+  | dropped(Action, Size)
 
+// Near misses take a dropped press as if its action had used it.
 internal fn Outcome.action(self) -> Action? {
-  if self is :performed(action, _) { action } else { none }
+  if self is :performed(action, _) | :dropped(action, _) { action } else { none }
 }
 
 // The frame on which the press was taken from the buffer, unless it was left to expire.
 internal fn Outcome.frame(self) -> Size? {
   match self {
-    :performed(_, frame) | :cleared(frame) => frame
+    :performed(_, frame) | :dropped(_, frame) | :cleared(frame) => frame
     :waiting | :expired => none
   }
 }
@@ -27,7 +30,7 @@ internal fn Outcome.frame(self) -> Size? {
 internal fn Outcome.is_before(self, other: Outcome<Action>) -> Bool {
   gone = @frame() else return false
   other_gone = other.frame() else return true
-  gone < other_gone or (gone == other_gone and self is :performed(_, _) and other is :cleared(_))
+  gone < other_gone or (gone == other_gone and @action() is not none and other is :cleared(_))
 }
 
 pub data Record<Button: Equal + Copy + Owned, Action: Equal + Copy + Owned> {

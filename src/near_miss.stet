@@ -79,7 +79,7 @@ internal fn Review.near_misses(self, record: Record<Button, Action>) -> List<Nea
 
 // If the press gave an action, the length of the longest motion for it that the player made.
 fn Review.steps_performed(self, record: Record<Button, Action>) -> Int? {
-  :performed(action, _) = record.outcome else return none
+  action = try record.outcome.action()
   var longest = 0
   for command in @commands {
     if command.action == action and command.has_motion(@trail, command.timing(record.press.frame)) {
@@ -126,7 +126,12 @@ fn Review.reason(
   if excess > @margin { return none }
 
   // The player can't foresee a clear, so that takes no time from the motion.
-  deadline = if soonest is :performed(_, frame) { min(expiry, frame) } else { expiry }
+  deadline = if soonest is :performed(_, frame) | :dropped(_, frame) {
+    min(expiry, frame)
+  } else {
+    expiry
+  }
+
   timing = command.timing(pressed).finishing_by(max(deadline, pressed))
   is_made = command.has_motion(@trail, timing)
   if is_made and excess <= 0 { return @obstacle(command, first, pressed, expiry, soonest) }
@@ -177,7 +182,7 @@ fn Review.obstacle(
 
   if outcome is :cleared(frame) and frame < expiry { return none }
   if held_by is some(better) { return loss(command, better) }
-  if outcome is :performed(taker, frame) and frame <= expiry {
+  if outcome is :performed(taker, frame) | :dropped(taker, frame) and frame <= expiry {
     when = max(frame, pressed)
     return if @log.was_permitted(command.action, when, when) {
       :lost_to(taker)
@@ -338,7 +343,7 @@ pub spec fn has_happened<Button: Equal + Copy + Owned, Action: Equal + Copy + Ow
 ) -> Bool {
   match record.outcome {
     :waiting => true
-    :performed(_, frame) | :cleared(frame) => frame < trail.end
+    :performed(_, frame) | :dropped(_, frame) | :cleared(frame) => frame < trail.end
     :expired => every command in commands {
       not is_pressed_for(command, record.press.trigger)
         or not is_in_buffer(command, record.press, trail.frozen, trail.end)

@@ -110,6 +110,14 @@ pub fn Trail.frozen_in(self, first: Int, end: Int) -> Int {
   @frozen_before(end) - @frozen_before(first)
 }
 
+// Whether two frames are in the same freeze.
+pub fn Trail.is_one_freeze(self, a: Size, b: Size) -> Bool {
+  require @start <= a and @start <= b
+
+  (first, end) = (min(a, b), max(a, b) + 1)
+  @frozen_in(first, end) == end - first
+}
+
 fn Trail.frozen_before(self, frame: Int) -> Size {
   require @start <= frame
 
@@ -123,6 +131,10 @@ pub spec fn count_frozen(frozen: [Bool], end: Int) -> Int {
 
   if end <= 0 { return 0 }
   count_frozen(frozen, end - 1) + (if end <= frozen.size and frozen[end - 1] { 1 } else { 0 })
+}
+
+pub spec fn are_frozen(frozen: [Bool], first: Int, end: Int) -> Bool {
+  0 <= first and end <= frozen.size and every frame in first..end { frozen[frame] }
 }
 
 // Whether a direction was held on each of this many frames, the last of which is `last`.

@@ -10,6 +10,7 @@ const kick = Move { action: :kick, buttons: ['K'] }
 const throw = Move { action: :throw, buttons: ['P', 'K'] }
 const fireball = Move { action: :fireball, buttons: ['P'], motion: Motion.roll(directions("236")) }
 const boom = Move { action: :boom, buttons: ['P'], motion: Motion.charge(:back, 45, :forward) }
+const dash = Move { action: :dash, motion: Motion.double_tap(:forward) }
 const parry = Move { action: :parry, buttons: ['P'], priority: 1, buffer: 2, freeze_allowance: 0 }
 
 // Plays a script, and lists its actions as in "jab on 4".
@@ -151,4 +152,58 @@ test "buttons aren't too far apart if a freeze lets the first outlast the delay"
   expect notes_after(commands, "5P 5 5K").last() == "no throw: buttons 1 frame too far apart"
   expect notes_after(commands, "*5P *5 5K").last() == "no throw: lost to kick"
   expect notes_after([slow_throw], "*5P *5 5K") == ["P gave throw", "K gave throw"]
+}
+
+// Punches on 0, 4 and 6, a roll that ends on 4, and a kick on 8, in a freeze of 12 frames.
+const mashing = "*5P *5 *2 *3 *6P *5 *5P *5 *5K *5x3"
+
+test "mashing gives one move, and leaves other buttons alone" {
+  var player = Player.new([jab, kick, fireball])
+  expect timeline(edit player, "{mashing} 5x20") == ["fireball on 12", "kick on 13"]
+  expect notes(player) == [
+    "P was dropped for fireball",
+    "P gave fireball",
+    "P was dropped for fireball",
+    "K gave kick",
+  ]
+  expect player.history()[0].attempts[0].outcome == :dropped(:fireball, 12)
+}
+
+test "a press from outside the freeze isn't dropped" {
+  (script, expected) = each(
+    ("{mashing} 5 5P", "fireball on 12, kick on 13, jab on 14"),
+    ("*5P *5 5P", "jab on 2, jab on 3"),
+    ("*5K *5P 5 *5P *5 *5P", "kick on 2, jab on 6, jab on 7"),
+  )
+
+  var player = Player.new([jab, kick, fireball])
+  expect timeline(edit player, "{script} 5x20").join(", ") == expected
+}
+
+test "a press from just before a freeze drops nothing" {
+  var player = Player.new([jab])
+  play_while_busy(edit player, "5P")
+  expect play(edit player, "*5 *5P *5 *5P 5x20") == [:jab, :jab]
+}
+
+test "all movements count as one button" {
+  var player = Player.new([dash])
+  expect timeline(edit player, "*6 *5 *6 *5 *6 *5x7 5x20") == ["dash on 12"]
+  expect notes(player) == ["the movement gave dash"]
+}
+
+test "a move with two buttons drops the other presses of both" {
+  expect grapple("*5PK *5x3 *5P *5x3 *5K *5x3") == ["throw on 12"]
+}
+
+test "a dropped press has its near misses" {
+  var player = Player.new([jab, fireball])
+  expect timeline(edit player, "*5P *5 *2 *6P *5x26 5x20") == ["jab on 30"]
+  expect notes(player) == ["P gave jab", "P was dropped for jab", "no fireball: missed ↘"]
+}
+
+test "a dropped movement is shown if it has a near miss" {
+  spin = Move { action: :spin, motion: Motion.double_tap(:back) }
+  expect notes_after([dash, spin], "*6 *5 *6 *4 *5 *4 *5")
+    == ["the movement gave dash", "the movement was dropped for dash", "no spin: lost to dash"]
 }
