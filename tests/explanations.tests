@@ -2,7 +2,7 @@
 import motions {
   Attempt, Choice, Direction, Entry, Motion, Outcome, Press, Reason, Settings, Step, Trigger,
 }
-import ./plain_choice { Past }
+import ./plain_choice { Past, age, mashed_with }
 import ./plain_input { Held, held_in, is_pressed }
 import ./plain_motion
 import ./random_game { Game, Move, Player }
@@ -16,8 +16,8 @@ data Replay {
   history: List<Entry<Int, Int>>,
 }
 
-fn Replay.new(seed: u32) -> Replay {
-  game = Game(seed)
+fn Replay.new(seed: u32, has_freezes: Bool) -> Replay {
+  game = Game(seed, has_freezes)
   held = held_in(game)
   var player = game.new_player()
   choices = game.frames.map(frame => game.play(edit player, frame))
@@ -62,24 +62,42 @@ fn Replay.attempts(self, press: Press<Int>) -> List<Attempt<Int, Int>> {
 
 // What really became of a press.
 fn Replay.outcome(self, press: Press<Int>) -> Outcome<Int> {
-  buffers = @game.commands.filter(command => needs(command, press)).map(command => command.buffer)
+  users = @game.commands.filter(command => needs(command, press))
   for frame in press.frame..@held.size {
     if frame > press.frame and @game.frames[frame].is_hit { return :cleared(frame - 1) }
     if @choices[frame] is some(choice) and choice.presses.has(press) {
       return :performed(choice.action, frame)
     }
 
-    if frame == press.frame + (buffers.max() else 0) { return :expired }
+    if @choices[frame] is some(choice) and mashed_with(choice.presses, @game.frames).has(press) {
+      return :dropped(choice.action, frame)
+    }
+
+    if users.all(command => @expiry(command, press.frame) <= frame) { return :expired }
   }
 
   :waiting
+}
+
+// A dropped press is explained as if the action had used it.
+fn Replay.outcome_as_judged(self, press: Press<Int>) -> Outcome<Int> {
+  outcome = @outcome(press)
+  if outcome is :dropped(action, frame) { :performed(action, frame) } else { outcome }
+}
+
+// The last frame on which a press is within a command's buffer.
+fn Replay.expiry(self, command: Move, pressed: Int) -> Int {
+  var now = pressed
+  while age(command, @game.frames, pressed, now) <= command.buffer { now += 1 }
+  now - 1
 }
 
 // The action that was in its delay on a frame, if that's why nothing came out.
 fn Replay.awaited(self, frame: Int) -> Int? {
   if @choices[frame] is not none { return none }
   used = @choices[..frame].flat_map(choice => choice?.presses else [])
-  past = Past { frames: @game.frames[..frame + 1], held: @held[..frame + 1], used }
+  gone = used + mashed_with(used, @game.frames)
+  past = Past { frames: @game.frames[..frame + 1], held: @held[..frame + 1], used: gone }
   past.best(@game.commands)?.action
 }
 
@@ -107,6 +125,7 @@ data Try {
   replay: read Replay,
   command: read Move,
   press: Int,
+  first_press: Int,
   outcomes: List<Outcome<Int>>,
 
   // By how much the buttons were too far apart, and the end of the first one's buffer.
@@ -116,16 +135,17 @@ data Try {
 
 // Returns none if one of the command's other buttons hadn't been pressed yet.
 fn Try.of(replay: Replay, command: Move, last: Press<Int>) -> Try? {
-  var first = last.frame, outcomes: List<Outcome<Int>> = [replay.outcome(last)]
+  var first = last.frame, outcomes: List<Outcome<Int>> = [replay.outcome_as_judged(last)]
   for button in command.buttons {
     press = try replay.latest(:button(button), last.frame)
     first = min(first, press.frame)
-    outcomes.push(replay.outcome(press))
+    outcomes.push(replay.outcome_as_judged(press))
   }
 
   // The first press also has to outlast the delay of the last.
-  excess = last.frame - first - min(command.spread, command.buffer - command.delay)
-  Try { replay, command, press: last.frame, outcomes, excess, expiry: first + command.buffer }
+  expiry = replay.expiry(command, first)
+  excess = last.frame - first - min(command.spread, expiry - first - command.delay)
+  Try { replay, command, press: last.frame, first_press: first, outcomes, excess, expiry }
 }
 
 // The last frame on which all of the presses were in the buffer, or else that of the last press.
@@ -168,11 +188,17 @@ fn Try.has_sooner(self, motion: Motion, frames: Int) -> Bool {
 }
 
 fn Try.is_permitted(self, frame: Int) -> Bool {
-  @replay.game.frames.get(frame)?.permitted.has(@command.action) else false
+  @replay.game.frames.get(frame)?.permits(@command.action) else false
 }
 
 fn Try.was_wanted(self) -> Bool {
-  any frame in @press..=@press + @command.buffer { @is_permitted(frame) }
+  any frame in @press..=@replay.expiry(@command, @press) { @is_permitted(frame) }
+}
+
+// Whether a buffer that's this much longer would have lasted until the action was permitted.
+fn Try.would_have_lasted(self, extra: Int) -> Bool {
+  longer = Move { ..@command, buffer: @command.buffer + extra }
+  any frame in @expiry + 1..=@replay.expiry(longer, @first_press) { @is_permitted(frame) }
 }
 
 // The frames on which only a better command could have kept this one from coming out.
@@ -255,7 +281,7 @@ fn Try.check(self, reason: Reason<Int>) {
       expect deadline == @expiry and not @is_permitted(deadline)
       expect not @was_taken_by(@expiry) and not @was_dropped()
       expect 1 <= by <= margin
-      expect every extra in 1..=by { @is_permitted(@expiry + extra) == (extra == by) }
+      expect every extra in 1..=by { @would_have_lasted(extra) == (extra == by) }
     }
     :not_permitted => expect not @is_permitted(deadline) and not @was_dropped()
     :lost_to(winner) => {
@@ -334,9 +360,10 @@ fn Try.was_close(self) -> Bool {
 }
 
 test "the history has what was held on each frame" (seed: u32) {
-  replay = Replay(seed)
+  replay = Replay(seed, has_freezes: each(false, true))
   by_frame = replay.history.flat_map(entry => List.filled(entry.frames, entry))
   expect by_frame.map(entry => entry.direction) == replay.directions
+  expect by_frame.map(entry => entry.is_frozen) == replay.game.frames.map(frame => frame.is_frozen)
   expect by_frame.map(entry => (entry.facing, entry.buttons.sorted()))
     == replay.game.frames.map(frame => (frame.facing, Set.of(frame.buttons).keys().sorted()))
 
@@ -348,7 +375,7 @@ test "the history has what was held on each frame" (seed: u32) {
 }
 
 test "the history has each press once, with what became of it" (seed: u32) {
-  replay = Replay(seed)
+  replay = Replay(seed, has_freezes: each(false, true))
   for entry in replay.history {
     expect entry.attempts.all(attempt => replay.is_pressed(attempt.trigger, entry.frame))
   }
@@ -362,7 +389,7 @@ test "the history has each press once, with what became of it" (seed: u32) {
 }
 
 test "each near miss is true" (seed: u32) {
-  replay = Replay(seed)
+  replay = Replay(seed, has_freezes: each(false, true))
   for press in replay.presses() {
     for miss in replay.attempts(press).flat_map(attempt => attempt.near_misses) {
       command = replay.game.commands[miss.command]
@@ -374,7 +401,7 @@ test "each near miss is true" (seed: u32) {
 }
 
 test "one push, or the motion that came out, never counts as missing a step" (seed: u32) {
-  replay = Replay(seed)
+  replay = Replay(seed, has_freezes: each(false, true))
   for press in replay.presses() {
     for miss in replay.attempts(press).flat_map(attempt => attempt.near_misses) {
       if miss.reason is not :missed(_) { continue }
@@ -386,7 +413,7 @@ test "one push, or the motion that came out, never counts as missing a step" (se
 }
 
 test "each close try has a near miss" (seed: u32) {
-  replay = Replay(seed)
+  replay = Replay(seed, has_freezes: each(false, true))
   for press in replay.presses() {
     misses = replay.attempts(press).flat_map(attempt => attempt.near_misses)
     for index, command in replay.game.commands {
@@ -401,9 +428,10 @@ test "each close try has a near miss" (seed: u32) {
 
 // The tests above would pass on games that had no near misses.
 test "the random games have every reason, for commands with no button, one and several" {
+  has_freezes = each(false, true)
   var reasons = List.filled(4, List<Reason<Int>>())
   for seed in 0..1000 {
-    replay = Replay(u32(seed))
+    replay = Replay(u32(seed), has_freezes)
     for attempt in replay.history.flat_map(entry => entry.attempts) {
       for miss in attempt.near_misses {
         reasons[replay.game.commands[miss.command].buttons.size].push(miss.reason)
@@ -422,9 +450,10 @@ test "the random games have every reason, for commands with no button, one and s
 }
 
 test "the random games have commands whose buffer ran out while they were held back" {
+  has_freezes = each(false, true)
   var outlasted = 0
   for seed in 0..500 {
-    replay = Replay(u32(seed))
+    replay = Replay(u32(seed), has_freezes)
     for press in replay.presses() {
       for miss in replay.attempts(press).flat_map(attempt => attempt.near_misses) {
         attempt = Try.of(replay, replay.game.commands[miss.command], press) else continue
@@ -436,8 +465,23 @@ test "the random games have commands whose buffer ran out while they were held b
   expect outlasted >= 10
 }
 
+test "the random games have presses that a freeze kept, and ones that were dropped" {
+  var kept = 0, dropped = 0
+  for seed in 0..100 {
+    replay = Replay(u32(seed), has_freezes: true)
+    dropped += replay.presses().count(press => replay.outcome(press) is :dropped(_, _))
+    for now, result in replay.choices {
+      choice = result else continue
+      buffer = replay.game.commands[choice.command].buffer
+      kept += choice.presses.count(press => now > press.frame + buffer)
+    }
+  }
+
+  expect kept >= 30 and dropped >= 30
+}
+
 test "a short history explains its presses as a long one does" (seed: u32) {
-  game = Game(seed)
+  game = Game(seed, has_freezes: each(false, true))
   history_frames = each(1, 8)
   var short = Player.new(game.commands, Settings { ..game.settings, history_frames })
   var long = game.new_player()

@@ -5,13 +5,33 @@ import ./plain_input { Held, is_pressed }
 import ./plain_motion
 import ./random_game { Frame, Move }
 
-// A game up to and including the current frame, and the presses that its actions have used.
+// A game up to and including the current frame, and the presses that its actions have used or
+// dropped.
 pub data Past { frames: [Frame], held: [Held], used: [Press<Int>] }
 
 fn Past.is_unspent(self, press: Press<Int>) -> Bool {
   is_pressed(press.trigger, press.frame, @frames, @held)
     and not @used.has(press)
     and not @frames[press.frame + 1..].any(frame => frame.is_hit)
+}
+
+// How much of a command's buffer a press has used up by `now`. Frames after the game aren't frozen.
+pub fn age(command: Move, frames: [Frame], pressed: Int, now: Int) -> Int {
+  frozen = frames[pressed..min(now, frames.size)].count(frame => frame.is_frozen)
+  now - pressed - min(frozen, command.freeze_allowance)
+}
+
+// Every press that could have been made in the same freeze as one of these, with the same button.
+pub fn mashed_with(presses: [Press<Int>], frames: [Frame]) -> List<Press<Int>> {
+  var mashed = List<Press<Int>>()
+  for press in presses {
+    for frame in 0..frames.size {
+      between = frames[min(frame, press.frame)..max(frame, press.frame) + 1]
+      if between.all(each => each.is_frozen) { mashed.push(Press { ..press, frame }) }
+    }
+  }
+
+  mashed
 }
 
 // The presses that a command would use on the last frame, if the last of them is at `last`.
@@ -22,9 +42,11 @@ fn Past.presses_for(self, command: Move, last: Int) -> List<Press<Int>>? {
   if triggers.is_empty() { triggers.push(:movement) }
   for trigger in triggers {
     var latest: Press<Int>? = none
-    for frame in max(0, max(last - command.spread, now - command.buffer))..last + 1 {
+    for frame in max(0, last - command.spread)..last + 1 {
       press = Press { trigger, frame }
-      if @is_unspent(press) { latest = press }
+      if age(command, @frames, frame, now) <= command.buffer and @is_unspent(press) {
+        latest = press
+      }
     }
 
     presses.push(try latest)
@@ -46,7 +68,7 @@ fn Past.has_motion(self, command: Move, press: Int) -> Bool {
 pub fn Past.best(self, commands: [Move]) -> Choice<Int, Int>? {
   var matches = List<(List<Int>, Choice<Int, Int>)>()
   for index, command in commands {
-    if not @frames[@frames.size - 1].permitted.has(command.action) { continue }
+    if not @frames[@frames.size - 1].permits(command.action) { continue }
     for last in 0..@frames.size {
       presses = @presses_for(command, last) else continue
       score: List<Int> = [

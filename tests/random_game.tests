@@ -18,16 +18,19 @@ pub data Frame {
   buttons: List<Int> = [],
   facing: Facing = :right,
   permitted: List<Int> = [],
+  is_frozen: Bool = false,
 
   // Whether the game clears the buffer just before this frame.
   is_hit: Bool = false,
 }
 
+pub fn Frame.permits(self, action: Int) -> Bool { not @is_frozen and @permitted.has(action) }
+
 pub data Game { commands: List<Move>, settings: Settings, frames: List<Frame> }
 
 const actions = [0, 1, 2, 3]
 
-pub fn Game.new(seed: u32) -> Game {
+pub fn Game.new(seed: u32, has_freezes: Bool) -> Game {
   var rng = random.new(seed)
   directions = List.filled_by(3 + rng.below(4), _ => one_of(edit rng, Direction.all))
   buttons = [0, 1, 2].first_items(2 + rng.below(2))
@@ -56,7 +59,23 @@ pub fn Game.new(seed: u32) -> Game {
     frame
   })
 
-  Game { commands, settings, frames }
+  var game = Game { commands, settings, frames }
+  if has_freezes { game.add_freezes(edit rng) }
+  game
+}
+
+// Some freezes are within an allowance and some outlast it, and a press can wait through several.
+fn Game.add_freezes(edit self, edit rng: Rng) {
+  for edit command in @commands {
+    command.freeze_allowance = one_of(edit rng, [0, 1, 2, 4, 8, 60])
+  }
+
+  typical_length = one_of(edit rng, [2, 5, 12])
+  var is_frozen = false
+  for edit frame in @frames {
+    if rng.below(if is_frozen { typical_length } else { 5 }) == 0 { is_frozen = not is_frozen }
+    frame.is_frozen = is_frozen
+  }
 }
 
 fn one_of<Item: Copy + Owned>(edit rng: Rng, items: [Item]) -> Item { items[rng.below(items.size)] }
@@ -165,7 +184,7 @@ pub fn Game.play(self, edit player: Player, frame: Frame) -> Choice<Int, Int>? {
 
   if frame.is_hit { player.clear_buffer() }
   reading = Reading { stick, pad: frame.pad, buttons: frame.buttons }
-  player.update(reading, frame.facing, frame.permitted)
+  player.update(reading, frame.facing, frame.permitted, frame.is_frozen)
 }
 
 fn share_of_full_tilt(percent: Int, part: F64) -> i16 {
