@@ -1,10 +1,10 @@
 // A game's commands, and the choice among those that the buffered presses complete.
 import ./command_rule {
-  age_of, beats, ends_with, is_entered, is_in_buffer, is_in_delay, is_paid_for,
+  age_of, beats, ends_with, is_entered, is_in_buffer, is_in_delay, is_paid_for, is_pressed_for,
 }
 import ./input { Press, Trigger }
 import ./motion { Frames, Motion, Timing }
-import ./trail { Trail }
+import ./trail { Trail, counts_between }
 
 // One way to ask for an action. Several commands may share an action.
 pub data Command<Button: Equal + Copy + Owned, Action: Equal + Copy + Owned> {
@@ -44,15 +44,18 @@ internal fn Command.needs(self, trigger: Trigger<Button>) -> Bool {
 // Whether a press is one that this command needs, and is still within its buffer. This runs for
 // each pair of a press and a command, so it's inline, and only counts frozen frames when it has to.
 internal inline fn Command.can_use(self, press: Press<Button>, trail: Trail, now: Size) -> Bool {
-  proved require trail.start <= press.frame <= now
+  require trail.start <= press.frame <= now
+  claim result
+    == (is_pressed_for(self, press.trigger) and is_in_buffer(self, press, trail.frozen, now))
 
+  proof counts_between(trail.frozen, press.frame, now)
   @needs(press.trigger)
     and (now - press.frame <= @buffer or @age(press.frame, trail, now) <= @buffer)
 }
 
 // How much of its buffer a press has used up by the frame `now`.
 internal fn Command.age(self, pressed: Size, trail: Trail, now: Int) -> Int {
-  proved require trail.start <= pressed <= now
+  require trail.start <= pressed <= now
   claim result == age_of(pressed, @freeze_allowance, trail.frozen, now)
 
   now - pressed - min(trail.frozen_in(pressed, now), @freeze_allowance)
@@ -61,11 +64,30 @@ internal fn Command.age(self, pressed: Size, trail: Trail, now: Int) -> Int {
 // The last frame on which a press can be used, with a buffer that's `extra` frames longer. If that
 // frame is still to come, another freeze may put it off.
 internal fn Command.expiry(self, pressed: Size, trail: Trail, extra: Frames = 0) -> Int {
-  proved require trail.start <= pressed
+  require trail.start <= pressed
+  claim 0 <= result - pressed - @buffer - extra <= @freeze_allowance
+  claim every now in pressed..result + 2 {
+    (age_of(pressed, @freeze_allowance, trail.frozen, now) <= @buffer + extra) == (now <= result)
+  }
 
   buffer = @buffer + extra
   var last = pressed + buffer
-  while @age(pressed, trail, last + 1) <= buffer { last += 1 }
+  prove every now in pressed..last + 1 {
+    age_of(pressed, @freeze_allowance, trail.frozen, now) <= buffer
+  } by {
+    counts_between(trail.frozen, pressed, now)
+  }
+
+  while @age(pressed, trail, last + 1) <= buffer {
+    decreases pressed + buffer + @freeze_allowance - last
+    invariant 0 <= last - pressed - buffer <= @freeze_allowance
+    invariant every now in pressed..last + 1 {
+      age_of(pressed, @freeze_allowance, trail.frozen, now) <= buffer
+    }
+
+    last += 1
+  }
+
   last
 }
 
@@ -100,11 +122,21 @@ internal fn Command.matches(
     result == ends_with(self, last, waiting, trail.all, trail.frozen, now)
   }
 
+  claim if result {
+    every button in @buttons {
+      any press in waiting {
+        press.trigger == :button(button) and @goes_with(press, last, trail, now)
+      }
+    }
+  }
+
   // A plain press matches on every frame until the end of its buffer.
   claim if last.trigger is :button(button) and @buttons == [button] and @motion.steps.is_empty() {
     result == is_in_buffer(self, last, trail.frozen, now)
   }
 
+  proof counts_between(trail.frozen, trail.start, last.frame)
+  prove any press in waiting { press.trigger == last.trigger and press.frame == last.frame }
   @can_use(last, trail, now)
     and @buttons.all(
       button => last.trigger == :button(button)
@@ -122,8 +154,6 @@ fn Command.goes_with(
   trail: Trail,
   now: Size,
 ) -> Bool {
-  proved require trail.start <= press.frame <= now
-
   @can_use(press, trail, now) and 0 <= last.frame - press.frame <= @spread
 }
 
@@ -270,10 +300,17 @@ fn Command.presses_with(
 
   if @buttons.is_empty() { return [last] }
   var presses = List<Press<Button>>()
-  for button in @buttons {
+  for at, button in @buttons {
+    invariant if is_oldest_first(waiting)
+        and last.trigger is :button(own)
+        and @buttons[..at].has(own) {
+      presses.has(last)
+    }
+
     found = waiting.last_where(
       press => press.trigger == :button(button) and @goes_with(press, last, trail, now)
     )
+    prove if is_oldest_first(waiting) and last.trigger == :button(button) { found == last }
     presses.push(found else panic("a command that matches has a press of each button"))
   }
 
@@ -286,7 +323,7 @@ internal spec fn Command.is_remembered(self, trail: Trail, now: Size) -> Bool {
     or age_of(trail.start, @freeze_allowance, trail.frozen, now) > @buffer + @motion.window
 }
 
-spec fn are_on_trail<Button: Equal + Copy + Owned>(
+pub spec fn are_on_trail<Button: Equal + Copy + Owned>(
   presses: [Press<Button>],
   trail: Trail,
   now: Size,

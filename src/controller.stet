@@ -1,6 +1,6 @@
 // One player's controller, which the game updates once on each frame.
 import ./charge_rule { entering_needs_charges, is_charged }
-import ./command { Choice, Command, choose, is_oldest_first }
+import ./command { Choice, Command, are_on_trail, choose, is_oldest_first }
 import ./command_rule {
   age_of, are_mashed, beats, is_entered, is_in_buffer, is_in_delay, is_paid_for, is_pressed_for,
 }
@@ -12,7 +12,7 @@ import ./motion { Frames }
 import ./near_miss { Review, has_happened }
 import ./pad { Opposites, Pad, is_faithful }
 import ./stick { DeadZone }
-import ./trail { Trail, out_of_frames, was_held }
+import ./trail { Trail, counts_between, out_of_frames, was_held }
 
 pub data Settings {
   dead_zone: DeadZone = DeadZone {},
@@ -160,7 +160,12 @@ pub fn Controller.update(
   @input = held
   @trail.record(direction, is_frozen)
   oldest = now - @memory - min(@trail.frozen_in(@trail.start, now), @freeze_allowance)
+  prove every press in @waiting { press.frame >= oldest } by {
+    counts_between(@trail.frozen, @trail.start, press.frame)
+  }
+
   @trail.forget_before(oldest)
+  proof counts_between(@trail.frozen, old @trail.start, @trail.start)
   @log.add_frame(
     Hold { frame: now, direction, facing, buttons: reading.buttons, is_frozen },
     presses,
@@ -173,6 +178,10 @@ pub fn Controller.update(
   @waiting.append(presses)
   prove is_oldest_first(@waiting)
 
+  // Nothing that a command needs was forgotten, and a press that had expired still has.
+  prove every command in @commands { command.is_remembered(@trail, now) }
+  prove every record in @log.records.items() { has_happened(record, @commands, @trail) }
+
   decision = if is_frozen { :nothing } else { choose(@commands, permitted, @waiting, @trail, now) }
   if decision is :wait_for(action) { @log.add_wait(now, action) }
   if decision is :perform(choice) {
@@ -183,31 +192,16 @@ pub fn Controller.update(
       @trail.frozen,
       now,
     )
-    release(
-      edit @waiting,
-      edit @log,
-      :performed(choice.action, now),
-      press => choice.presses.has(press),
-    )
-
-    // Mashing a button during a freeze gives one move.
-    release(
-      edit @waiting,
-      edit @log,
-      :dropped(choice.action, now),
-      press => choice.presses.any(
-        other => other.trigger == press.trigger and @trail.is_one_freeze(press.frame, other.frame)
-      ),
-    )
+    release(edit @waiting, edit @log, :performed(choice.action, now), choice.presses)
+    prove every press in @waiting { offered.has(press) and @trail.start <= press.frame <= now }
+    mashed = mashed_with(choice.presses, @waiting, @trail)
+    prove every press in mashed { @waiting.has(press) }
+    prove every press in @waiting { @log.has(press) }
+    release(edit @waiting, edit @log, :dropped(choice.action, now), mashed)
   }
 
-  next = @trail.end
-  release(
-    edit @waiting,
-    edit @log,
-    :expired,
-    press => not @commands.any(command => command.can_use(press, @trail, next)),
-  )
+  prove every record in @log.records.items() { has_happened(record, @commands, @trail) }
+  release(edit @waiting, edit @log, :expired, expiring(@commands, @waiting, @trail))
   if decision is :perform(choice) { choice } else { none }
 }
 
@@ -219,7 +213,46 @@ pub fn Controller.clear_buffer(edit self) {
   claim identical(self, Controller { ..old self, waiting: @waiting, log: @log })
 
   if @waiting.is_empty() { return }
-  release(edit @waiting, edit @log, :cleared(@trail.end - 1), _ => true)
+  release(edit @waiting, edit @log, :cleared(@trail.end - 1), @waiting)
+}
+
+// The waiting presses that share a button and a freeze with one that was used.
+fn mashed_with<Button: Equal + Copy + Owned>(
+  used: [Press<Button>],
+  waiting: [Press<Button>],
+  trail: Trail,
+) -> List<Press<Button>> {
+  proved require are_on_trail(used, trail, trail.end) and are_on_trail(waiting, trail, trail.end)
+  claim never panics
+  claim every press: Press<Button> {
+    result.has(press)
+      == (waiting.has(press) and any other in used { are_mashed(press, other, trail.frozen) })
+  }
+
+  waiting.filter(
+    press => used.any(
+      other => other.trigger == press.trigger and trail.is_one_freeze(press.frame, other.frame)
+    )
+  )
+}
+
+// The waiting presses that no command can use on the next frame.
+fn expiring<Button: Equal + Copy + Owned, Action: Equal + Copy + Owned>(
+  commands: [Command<Button, Action>],
+  waiting: [Press<Button>],
+  trail: Trail,
+) -> List<Press<Button>> {
+  proved require are_on_trail(waiting, trail, trail.end)
+  claim never panics
+  claim every press: Press<Button> {
+    result.has(press)
+      == (waiting.has(press) and not any command in commands {
+        is_pressed_for(command, press.trigger)
+          and is_in_buffer(command, press, trail.frozen, trail.end)
+      })
+  }
+
+  waiting.filter(press => not commands.any(command => command.can_use(press, trail, trail.end)))
 }
 
 // Takes presses out of the buffer, and logs why.
@@ -227,25 +260,24 @@ fn release<Button: Equal + Copy + Owned, Action: Equal + Copy + Owned>(
   edit waiting: List<Press<Button>>,
   edit log: InputLog<Button, Action>,
   outcome: Outcome<Action>,
-  is_over: pure fn(Press<Button>) -> Bool,
+  presses: [Press<Button>],
 ) {
-  proved require every press in waiting { log.has(press) }
+  proved require every press in presses { log.has(press) }
   claim every press: Press<Button> { log.has(press) == (old log).has(press) }
   claim every record in log.records.items() {
-    (old log.records.items()).has(record) or (record.outcome == outcome and is_over(record.press))
+    (old log.records.items()).has(record)
+      or (record.outcome == outcome and presses.has(record.press))
   }
 
   claim every press: Press<Button> {
-    waiting.has(press) == ((old waiting).has(press) and not is_over(press))
+    waiting.has(press) == ((old waiting).has(press) and not presses.has(press))
   }
 
+  claim every press in waiting { (old waiting).has(press) }
   claim if is_oldest_first(old waiting) { is_oldest_first(waiting) }
 
-  for press in waiting {
-    if is_over(press) { log.settle(press, outcome) }
-  }
-
-  waiting.retain(press => not is_over(press))
+  for press in presses { log.settle(press, outcome) }
+  waiting.retain(press => not presses.has(press))
 }
 
 // What was held and pressed on recent frames, oldest first.

@@ -60,6 +60,9 @@ pub type InputLog<Button: Equal + Copy + Owned, Action: Equal + Copy + Owned> {
   permissions: Deque<Permission<Action>>,
   waits: Deque<Wait<Action>>,
 }
+  claim every at, record in @records.items() {
+    every earlier in 0..at { @records.items()[earlier].press.frame <= record.press.frame }
+  }
 
 pub fn InputLog.new() -> InputLog<Button, Action> {
   InputLog { holds: Deque(), records: Deque(), permissions: Deque(), waits: Deque() }
@@ -71,6 +74,8 @@ pub fn InputLog.add_frame(
   presses: [Press<Button>],
   permitted: [Action],
 ) {
+  proved require every record in @records.items() { record.press.frame <= hold.frame }
+  proved require every press in presses { press.frame == hold.frame }
   claim @records.items()
     == old @records.items()
       + presses.map(press => Record<Button, Action> { press, outcome: :waiting })
@@ -118,7 +123,9 @@ pub fn InputLog.forget_before(edit self, frame: Int) {
     if (old self).has(press) and press.frame >= frame { @has(press) }
   }
 
-  claim every record in @records.items() { (old @records.items()).has(record) }
+  claim every record in @records.items() {
+    (old @records.items()).has(record) and record.press.frame >= frame
+  }
 
   while @holds.get(1) is some(next) and next.frame <= frame { @holds.pop_front() }
   while @permissions.get(1) is some(next) and next.frame <= frame { @permissions.pop_front() }
@@ -133,6 +140,8 @@ pub fn InputLog.latest(
   first: Int,
   last: Int,
 ) -> Record<Button, Action>? {
+  claim if result is some(record) { @records.items().has(record) }
+
   for at in reverse 0..count_until(@records, last, record => record.press.frame) {
     if @records[at].press.frame < first { break }
     if @records[at].press.trigger == trigger { return @records[at] }

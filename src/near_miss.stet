@@ -4,7 +4,7 @@ import ./command { Command }
 import ./command_rule { is_in_buffer, is_pressed_for }
 import ./log { InputLog, Outcome, Record }
 import ./motion { Frames, Motion, Step, Timing }
-import ./trail { Trail }
+import ./trail { Trail, counts_between }
 
 // Each number is by how many frames the player missed.
 pub type Reason<Action: Equal + Copy + Owned> =
@@ -53,6 +53,7 @@ pub data Review<Button: Equal + Copy + Owned, Action: Equal + Copy + Owned> {
 
 internal fn Review.near_misses(self, record: Record<Button, Action>) -> List<NearMiss<Action>> {
   proved require has_happened(record, @commands, @trail)
+  proved require every other in @log.records.items() { @trail.start <= other.press.frame }
   claim never panics
   claim terminates
 
@@ -97,6 +98,8 @@ fn Review.reason(
   last: Record<Button, Action>,
   explained: Int,
 ) -> Reason<Action>? {
+  proved require @trail.start <= last.press.frame < @trail.end
+  proved require every other in @log.records.items() { @trail.start <= other.press.frame }
   proved require if last.outcome.frame() is some(gone) {
     gone < @trail.end
   } else {
@@ -111,6 +114,11 @@ fn Review.reason(
   // Of the command's presses, these are the frame of the first and the one that was gone soonest.
   var first = pressed, soonest = last.outcome
   for button in command.buttons {
+    invariant @trail.start <= first <= pressed
+    invariant if last.outcome.frame() is not none {
+      soonest.frame() is some(gone) and gone < @trail.end
+    }
+
     if last.press.trigger == :button(button) { continue }
     other = try @log.latest(:button(button), pressed - widest - @margin, pressed)
     if other.outcome.action() == command.action { return none }
@@ -120,6 +128,7 @@ fn Review.reason(
 
   if last.outcome.action() == command.action { return none }
   expiry = command.expiry(first, @trail)
+  proof counts_between(@trail.frozen, first, pressed)
 
   // The first press has to be within the spread of the last, and to outlast its delay.
   excess = pressed - min(first + command.spread, expiry - command.delay)
@@ -334,14 +343,14 @@ fn fewest(limit: Frames, is_enough: fn(Frames) -> Bool) -> Frames? {
   enough
 }
 
-// Whether a press's outcome came about on a frame that's been recorded. It expires only once the
-// buffer of each command that needs it has run out.
+// Whether a press is on the trail, and its outcome came about before the trail's end. It expires
+// only once the buffer of each command that needs it has run out.
 pub spec fn has_happened<Button: Equal + Copy + Owned, Action: Equal + Copy + Owned>(
   record: Record<Button, Action>,
   commands: [Command<Button, Action>],
   trail: Trail,
 ) -> Bool {
-  match record.outcome {
+  trail.start <= record.press.frame < trail.end and match record.outcome {
     :waiting => true
     :performed(_, frame) | :dropped(_, frame) | :cleared(frame) => frame < trail.end
     :expired => every command in commands {

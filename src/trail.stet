@@ -40,6 +40,9 @@ pub fn Trail.new() -> Trail {
 pub fn Trail.record(edit self, direction: Direction, is_frozen: Bool = false) {
   claim @all == old @all + [direction] and @frozen == old @frozen + [is_frozen]
   claim @start == old @start and @end == old @end + 1
+  claim every frame in 0..@end {
+    count_frozen(@frozen, frame) == count_frozen(old @frozen, frame)
+  }
 
   var sample = Sample { direction, x_since: @end, y_since: @end, frozen_before: @frozen_total }
   if @samples.last() is some(before) {
@@ -52,6 +55,11 @@ pub fn Trail.record(edit self, direction: Direction, is_frozen: Bool = false) {
   if is_frozen { @frozen_total += 1 }
   @all = proof_only(@all + [direction])
   @frozen = proof_only(@frozen + [is_frozen])
+  prove every frame in 0..@end {
+    count_frozen(@frozen, frame) == count_frozen(old @frozen, frame)
+  } by {
+    past_counts_stay(old @frozen, is_frozen, frame)
+  }
 }
 
 pub fn out_of_frames() -> never { panic("a game can't last for more than 2^56 frames") }
@@ -106,15 +114,19 @@ pub fn Trail.charge(self, toward: Direction, frame: Int) -> Int {
 pub fn Trail.frozen_in(self, first: Int, end: Int) -> Int {
   require @start <= first <= end
   claim result == count_frozen(@frozen, end) - count_frozen(@frozen, first)
+  claim 0 <= result <= end - first
 
+  proof counts_between(@frozen, first, end)
   @frozen_before(end) - @frozen_before(first)
 }
 
 // Whether two frames are in the same freeze.
 pub fn Trail.is_one_freeze(self, a: Size, b: Size) -> Bool {
   require @start <= a and @start <= b
+  claim result == are_frozen(@frozen, min(a, b), max(a, b) + 1)
 
   (first, end) = (min(a, b), max(a, b) + 1)
+  proof counts_between(@frozen, first, end)
   @frozen_in(first, end) == end - first
 }
 
@@ -135,6 +147,25 @@ pub spec fn count_frozen(frozen: [Bool], end: Int) -> Int {
 
 pub spec fn are_frozen(frozen: [Bool], first: Int, end: Int) -> Bool {
   0 <= first and end <= frozen.size and every frame in first..end { frozen[frame] }
+}
+
+pub proof fn counts_between(frozen: [Bool], first: Int, end: Int) {
+  require 0 <= first <= end
+  decreases end - first
+
+  spec count = count_frozen(frozen, end) - count_frozen(frozen, first)
+  claim 0 <= count <= end - first
+  claim if first < end { (count == end - first) == are_frozen(frozen, first, end) }
+
+  if first < end { counts_between(frozen, first, end - 1) }
+}
+
+proof fn past_counts_stay(frozen: [Bool], is_frozen: Bool, end: Int) {
+  require 0 <= end <= frozen.size
+  decreases end
+  claim count_frozen(frozen + [is_frozen], end) == count_frozen(frozen, end)
+
+  if end > 0 { past_counts_stay(frozen, is_frozen, end - 1) }
 }
 
 // Whether a direction was held on each of this many frames, the last of which is `last`.
