@@ -1,15 +1,27 @@
 // Laws about several calls. This file is only here for their proofs, and users can't import it.
-import ./motions { Controller, DeadZone, Direction, Facing, Opposites, Pad, Press, Reading, Stick }
+import ./motions {
+  Choice, Command, Controller, DeadZone, Direction, Facing, Opposites, Pad, Press, Reading, Stick,
+}
+import ./src/command_rule { are_mashed, is_in_buffer }
 import ./src/direction { seen_by }
 import ./src/input { Input }
 import ./src/pad { HeldFor }
 import ./src/stick { is_on_edge, is_within }
+import ./src/trail { count_frozen, counts_between }
 
-pub data Frame { reading: Reading<Int>, facing: Facing, permitted: List<Int>, is_hit: Bool }
+pub data Frame {
+  reading: Reading<Int>,
+  facing: Facing,
+  permitted: List<Int>,
+  is_frozen: Bool,
+  is_hit: Bool,
+}
 
-// Returns the presses behind each action. Every action has one, and no two actions share one.
+// Returns the presses behind each action. Every action has one, and no two actions share one. Nor
+// do two of them come from pressing one button during one freeze.
 pub fn play(edit player: Controller<Int, Int>, frames: [Frame]) -> List<List<Press<Int>>> {
   claim never_share_a_press(result)
+  claim never_share_a_mash(result, player.frozen_frames())
 
   var actions = List<List<Press<Int>>>()
   for frame in frames {
@@ -18,13 +30,45 @@ pub fn play(edit player: Controller<Int, Int>, frames: [Frame]) -> List<List<Pre
       every press in presses { player.is_done_with(press) }
     }
 
-    if frame.is_hit { player.clear_buffer() }
-    if player.update(frame.reading, frame.facing, frame.permitted) is some(choice) {
-      actions.push(choice.presses)
+    invariant never_share_a_mash(actions, player.frozen_frames())
+    invariant every presses in actions {
+      every press in presses { player.is_done_with_freeze_of(press) }
     }
+
+    if frame.is_hit { player.clear_buffer() }
+    proof past_freezes_stay(player.frozen_frames(), frame.is_frozen)
+    if play_frame(edit player, frame) is some(choice) { actions.push(choice.presses) }
   }
 
   actions
+}
+
+// An action finishes with the freezes that its presses were made in, and no later frame reopens
+// one.
+fn play_frame(edit player: Controller<Int, Int>, frame: Frame) -> Choice<Int, Int>? {
+  spec used = if result is some(choice) { choice.presses } else { [] }
+  claim player.frozen_frames() == (old player).frozen_frames() + [frame.is_frozen]
+  claim every press in used { player.is_done_with_freeze_of(press) }
+  claim every other: Press<Int> {
+    if (old player).is_done_with_freeze_of(other) {
+      player.is_done_with_freeze_of(other)
+        and every press in used { not are_mashed(press, other, player.frozen_frames()) }
+    }
+  }
+
+  proof past_freezes_stay(player.frozen_frames(), frame.is_frozen)
+  player.update(frame.reading, frame.facing, frame.permitted, frame.is_frozen)
+}
+
+proof fn past_freezes_stay(frozen: [Bool], is_frozen: Bool) {
+  claim every other: Press<Int> {
+    every press: Press<Int> {
+      if are_mashed(press, other, frozen + [is_frozen])
+          and any frame in other.frame..frozen.size { not frozen[frame] } {
+        are_mashed(press, other, frozen)
+      }
+    }
+  }
 }
 
 spec fn never_share_a_press(actions: [List<Press<Int>>]) -> Bool {
@@ -33,6 +77,61 @@ spec fn never_share_a_press(actions: [List<Press<Int>>]) -> Bool {
       every press in presses { not actions[earlier].has(press) }
     }
   }
+}
+
+spec fn never_share_a_mash(actions: [List<Press<Int>>], frozen: [Bool]) -> Bool {
+  every at, presses in actions {
+    every earlier in 0..at {
+      every press in presses {
+        every other in actions[earlier] { not are_mashed(press, other, frozen) }
+      }
+    }
+  }
+}
+
+// Freezes within the allowance cost a press none of its buffer. Nor does any freeze add to the
+// ordinary frames that it lasts for, or keep it for longer than the allowance.
+pub proof fn freezes_cost_no_buffer(
+  command: Command<Int, Int>,
+  press: Press<Int>,
+  frozen: [Bool],
+  now: Size,
+) {
+  require press.frame <= now <= frozen.size
+
+  spec stopped = frozen[press.frame..now].count(is_frozen => is_frozen)
+  spec running = now - press.frame - stopped
+  spec lasts = is_in_buffer(command, press, frozen, now)
+  claim if stopped <= command.freeze_allowance and running <= command.buffer { lasts }
+  claim if lasts { running <= command.buffer }
+  claim if lasts {
+    now - press.frame <= command.buffer + command.freeze_allowance
+  }
+
+  counts_agree(frozen, press.frame, now)
+}
+
+proof fn counts_agree(frozen: [Bool], first: Int, end: Int) {
+  require 0 <= first <= end <= frozen.size
+  decreases end - first
+  claim frozen[first..end].count(is_frozen => is_frozen)
+    == count_frozen(frozen, end) - count_frozen(frozen, first)
+
+  if first < end { counts_agree(frozen, first, end - 1) }
+}
+
+// Once a press is too old for a command, it stays so, even if it's still waiting for another.
+pub proof fn no_freeze_brings_a_press_back(
+  command: Command<Int, Int>,
+  press: Press<Int>,
+  frozen: [Bool],
+  now: Size,
+  later: Size,
+) {
+  require now <= later and not is_in_buffer(command, press, frozen, now)
+  claim not is_in_buffer(command, press, frozen, later)
+
+  counts_between(frozen, now, later)
 }
 
 // Returns the character's direction on two frames on which only the stick is used.

@@ -329,3 +329,13 @@ pub spec fn Controller.game_settings(self) -> Settings { @settings }
 pub spec fn Controller.is_done_with(self, press: Press<Button>) -> Bool {
   press.frame < @trail.end and not @waiting.has(press)
 }
+
+// Whether each frame so far was frozen.
+pub spec fn Controller.frozen_frames(self) -> List<Bool> { @trail.frozen }
+
+// Whether any freeze that a press was made in is over, and the buffer has no other press of that
+// button from it.
+pub spec fn Controller.is_done_with_freeze_of(self, press: Press<Button>) -> Bool {
+  (any frame in press.frame..@trail.frozen.size { not @trail.frozen[frame] })
+    and every other in @waiting { not are_mashed(other, press, @trail.frozen) }
+}
