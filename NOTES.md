@@ -5,6 +5,9 @@
   to be kept, with its motion, until then. It stops at the longest freeze allowance, which is one
   second by default, however long the freeze goes on. But an allowance of an hour keeps an hour of
   mashing. Only a limit on the allowance would prevent that.
+- **Should a clean cancel have a near miss?** It can. If a jab is quickly canceled into a fireball,
+  the jab's punch reads "no fireball: pressed 3 frames too early", with or without a freeze. Hiding
+  that would change the history of games that never freeze.
 
 ## Rules that must always hold
 1. One press of a button does at most one thing, however long I hold it.

@@ -44,13 +44,56 @@ frame 4: fireball
       punch gave fireball
   2 ·
 ```
-demo/main.stet is a small training mode, with an analog stick and several near misses. Build it with `stet build demo/main.stet -o tmp/demo`.
+demo/main.stet is a small training mode, with an analog stick, several near misses and a cancel through hit-stop. Build it with `stet build demo/main.stet -o tmp/demo`.
+
+## Hit-stop
+While your fighters are frozen, go on calling `update`, with `is_frozen: true`. Nothing comes out on those frames, whatever you permit, and presses wait for the freeze to end. Put this in place of the readings and the loop above, and a jab is canceled into a fireball:
+
+```stet
+  readings: List<Reading<Button>> = [
+    Reading { buttons: [:punch] },
+    Reading { pad: Pad { down: true } },
+    Reading { pad: Pad { down: true, right: true } },
+    Reading { pad: Pad { right: true }, buttons: [:punch] },
+    Reading {},
+    Reading { buttons: [:punch] },
+  ]
+
+  // The jab hits, which freezes frames 1 to 12.
+  for frame in 0..15 {
+    reading = readings.get(frame) else Reading {}
+    is_frozen = 1 <= frame <= 12
+    if controller.update(reading, :right, [:jab, :fireball], is_frozen) is some(choice) {
+      Console.print("frame {frame}: {choice.action}")
+    }
+  }
+```
+```
+frame 0: jab
+frame 13: fireball
+  1 · punch
+      punch gave jab
+      no fireball: pressed 3 frames too early
+  1 ↓ (frozen)
+  1 ↘ (frozen)
+  1 → punch (frozen)
+      punch gave fireball
+  1 · (frozen)
+  1 · punch (frozen)
+      punch was dropped for fireball
+  7 · (frozen)
+  2 ·
+```
+- **Buffers wait.** A command can use a press while its *age* is at most the `buffer`. That's the frames since the press, minus the frozen ones or the command's `freeze_allowance`, whichever is less. The allowance covers all of the freezes that one press waits through.
+- **The player's hands don't freeze.** Charges, delays, spreads and a motion's allowances count every frame, and so do frame numbers and `history_frames`. A motion that was good at its press lasts as long as the press does.
+- **Mashing gives one move.** When an action uses a press from a freeze, that button's other waiting presses from the same freeze are dropped. All movements count as one button.
+- **The history** has `is_frozen` on each entry. A dropped press has the outcome `:dropped(action, frame)`, and the near misses that it would have if that action had used it. Each press is judged by itself, which is why the jab's punch above counts as early for the fireball.
 
 ## The controller
 | Call | What it does |
 |-|-|
 | `Controller.new(commands, settings)` | Starts at frame 0. The settings are optional. |
-| `update(reading, facing, permitted)` | Advances a frame, and returns at most one action, with its command and the presses that it used. |
+| `update(reading, facing, permitted)` | Advances a frame, and returns at most one action, with its command and the presses that it used. Add `is_frozen: true` for a frame of hit-stop. |
 | `direction()` | The held direction as the character sees it, such as `:down_back`. |
 | `screen_direction()` | The same as left, right, down and up. |
 | `charge(:back)` | For how many frames in a row that direction or its diagonals have been held. |
@@ -75,9 +118,10 @@ Times are in frames, and the defaults suit 60 a second.
 | `buttons` | none | The buttons to press together. With none, finishing the motion is the press. |
 | `motion` | none | See below. |
 | `priority` | 0 | The highest wins, and then the motion with the most steps. |
-| `buffer` | 5 | A press on frame f can be used up to and including frame f + 5. |
+| `buffer` | 5 | A press on frame f can be used up to and including frame f + 5, or later if there are freezes. |
 | `delay` | 0 | How long the press waits first. Give a punch a delay of 2, and a kick can still join it for a throw. Meanwhile, only a better command can come out. Lesser ones are held back, even on other buttons, and their buffers keep running. |
 | `spread` | 2 | How far apart several buttons may go down. |
+| `freeze_allowance` | 60 | How many frozen frames a press can wait through before they count against its buffer. With 0 they all count, so a parry can't be entered ahead of time. |
 
 | Motion | For |
 |-|-|
@@ -100,11 +144,13 @@ Change one with `Motion { ..quarter_circle, late: 4 }`.
 - **Each frame is mirrored by its own facing.** A finished motion that's in the buffer survives a turn. But turning around while holding back counts as moving to forward, so a punch then gives a charge move with no movement of the stick. And a roll through a turn can fail.
 - **The longer motion is the one with more steps in its command,** whether or not the player skipped any. A charge is one step, however long it is, so a quarter circle beats a charge move. Use `priority` to have it otherwise.
 - **An action uses up its presses, and not its motion or its charge.** So a fireball's roll can be the first half of a super. But a second press within the window repeats a move, three taps give two dashes, and one charge can give two moves.
-- **To keep one charge from giving two moves,** leave every move that uses it out of `permitted` for that move's `window` plus its `buffer`, once one has come out. That's the next 15 frames with the defaults, which a move's recovery often covers. The window alone isn't enough, since a press near its end is buffered. A player who never lets go of the charged direction still has the charge.
+- **To keep one charge from giving two moves,** leave every move that uses it out of `permitted` for that move's `window` plus its `buffer`, once one has come out, counting only frames that aren't frozen. That's 15 of them with the defaults, which a move's recovery often covers. The window alone isn't enough, since a press near its end is buffered. Nor is hit-stop, since a press waits through it. A player who never lets go of the charged direction still has the charge.
 - **A delay holds back lesser commands for as long as its own is permitted.** Their presses can expire meanwhile, so give them a buffer that's longer than the delay if they should follow it.
+- **Give a command with several buttons a `buffer` of at least its `delay` plus its `spread`.** With less, its first press can expire before its delay is over. It holds others back until then, and never comes out.
+- **Set a `freeze_allowance` by your longest hit-stop.** The controller remembers one more frame for each recent frozen one, up to the longest allowance. After that, its memory stays the same however long a freeze lasts. But an allowance of an hour would keep an hour's presses.
 
 ## Near misses
-Each entry of the history has its presses as `attempts`, and each of those has `near_misses`. Print them, or match on a `reason` to use your own words: `:short_charge(n)`, `:too_slow(n)`, `:pressed_early(n)`, `:pressed_late(n)`, `:buttons_apart(n)` and `:buffer_ran_out(n)` say by how many frames, and the others are `:missed(step)`, `:stray_direction`, `:not_permitted` and `:lost_to(action)`.
+Each entry of the history has its presses as `attempts`, and each of those has `near_misses`. Print them, or match on a `reason` to use your own words: `:short_charge(n)`, `:too_slow(n)`, `:pressed_early(n)`, `:pressed_late(n)`, `:buttons_apart(n)` and `:buffer_ran_out(n)` say by how many frames, and the others are `:missed(step)`, `:stray_direction`, `:not_permitted` and `:lost_to(action)`. They go by the buffer as freezes have stretched it, so `:buffer_ran_out(n)` means that a buffer n frames longer would have lasted until the action was permitted.
 
 They're worked out only when you call `history`. With 120 commands and a player who mashes, that takes about 2 ms, and `update` about 5 µs (bench/main.stet).
 
@@ -113,12 +159,17 @@ The proofs are checked with Int and with the demo's variants for the buttons and
 
 **Presses**
 - A button is pressed only on the frame that it goes down. Every action uses up a press, and no two actions in a game share one.
-- An action is one that you permitted. Each of its presses has waited out its command's delay, and none is older than its buffer. `update` keeps a press until it's used, or has expired for every command.
+- An action is one that you permitted. Each of its presses has waited out its command's delay, and none has an age beyond its buffer. `update` keeps a press until it's used, is dropped for another of its button from the same freeze, or has expired for every command.
+
+**Freezes**
+- Nothing comes out on a frozen frame.
+- Freezes within a command's allowance cost a press none of its buffer. A press that's too old for a command stays too old, whatever freezes follow.
+- The presses of one button during one freeze give at most one action, and so do that freeze's movements.
 
 **Commands**
 - An action comes out only if the player entered its command with the presses that it uses. That means all of its buttons within their spread, and its motion's steps in order within their allowances. src/command_rule.stet and src/motion_rule.stet state this for the whole game, apart from the code that searches, so the frames that the controller forgets never matter.
-- No permitted command that the buffered presses have entered has a higher priority than the one that you get, or the same one and a longer motion. If they've entered any, you get an action, unless one that none of them beats is waiting out its delay. Which of two equal commands you get or wait for, and which of several presses it uses, is only tested.
-- A charge move comes out only if its direction was held for all of its frames in a row, ending within the command's window and buffer, and before the next step that wasn't skipped. `charge` gives the exact count.
+- No permitted command that the buffered presses have entered has a higher priority than the one that you get, or the same one and a longer motion. If they've entered any, you get an action, unless the frame is frozen or one that none of them beats is waiting out its delay. Which of two equal commands you get or wait for, and which of several presses it uses, is only tested.
+- A charge move comes out only if its direction was held for all of its frames in a row, ending no more than the command's window before one of the move's presses, and before the next step that wasn't skipped. `charge` gives the exact count.
 
 **Directions**
 - Opposite directions are never reported together, and the one that wins follows your `opposites` setting.
@@ -128,6 +179,6 @@ The proofs are checked with Int and with the demo's variants for the buttons and
 **Panics**
 - None of the Controller's calls panics, and `update` and `history` always end. The exceptions are running out of memory, and `update` after 2^56 frames. This doesn't cover printing the history.
 
-**Only tested:** the cases named above; everything that the history says, including its near misses and its text; the defaults, and the motions that `Motion.roll` and the like build; the values from `Stick.from_floats`; and that memory doesn't grow. Random games compare each frame's direction and action with a plain model. They use the stick and the pad, every rule for opposites, up to three buttons and `clear_buffer`. They also check that each near miss is true, that a close try gets one, even if it lacks a step or was held back by a delay, and that a single push isn't called a missed step. Random rolls with steps left out check that the right step is named.
+**Only tested:** the cases named above; everything that the history says, including its near misses and its text; the defaults, and the motions that `Motion.roll` and the like build; the values from `Stick.from_floats`; and that memory doesn't grow. Random games compare each frame's direction and action with a plain model. They use the stick and the pad, every rule for opposites, up to three buttons and `clear_buffer`, and each is played with and without freezes. They also check that each near miss is true, that a close try gets one, even if it lacks a step or was held back by a delay, and that a single push isn't called a missed step. Random rolls with steps left out check that the right step is named.
 
 **Checked at run time:** building a Command panics if its delay is longer than its buffer, if it lists a button twice, or if it has neither a button nor a motion that ends with `:at` or `:toward`. So does giving a negative number of frames, or a percent outside 0 to 100.

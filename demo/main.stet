@@ -27,13 +27,24 @@ fn commands() -> List<Command<Button, Action>> {
   ]
 }
 
-// The game's loop. A real one would get each reading from the device.
-fn practice(title: Str, facing: Facing, recording: [List<Reading<Button>>]) {
-  var controller = Controller.new(commands()), recovery = 0
+// The game's loop. A real one would get each reading from the device. With `jabs_hit`, a jab
+// freezes the game, and its recovery can be canceled into a special move.
+fn practice(
+  title: Str,
+  facing: Facing,
+  recording: [List<Reading<Button>>],
+  jabs_hit: Bool = false,
+) {
+  var controller = Controller.new(commands()), recovery = 0, hit_stop = 0, cancels = List<Action>()
   for reading in recording.flat_map(part => part) {
-    permitted = if recovery == 0 { Action.all.list() } else { [] }
-    if controller.update(reading, facing, permitted) is some(choice) {
+    permitted = if recovery == 0 { Action.all.list() } else { cancels }
+    if controller.update(reading, facing, permitted, is_frozen: hit_stop > 0) is some(choice) {
       recovery = choice.action.recovery
+      has_hit = jabs_hit and choice.action is :jab
+      hit_stop = if has_hit { 12 } else { 0 }
+      cancels = if has_hit { [:fireball, :uppercut, :boom] } else { [] }
+    } else if hit_stop > 0 {
+      hit_stop -= 1
     } else if recovery > 0 {
       recovery -= 1
     }
@@ -74,4 +85,12 @@ fn main() {
   sweep = hold(10, 0.0, -1.0, [:kick])
   practice("A sweep that's a little early", :right, [jab, hold(7, 0.0, -1.0), sweep])
   practice("A sweep that's too early", :right, [jab, hold(4, 0.0, -1.0), sweep])
+
+  fireball = hold(1, 0.0, -1.0) + hold(1, 0.7, -0.7) + hold(12, 1.0, 0.0, [:punch])
+  practice(
+    "A jab canceled into a fireball through hit-stop",
+    :right,
+    [jab, fireball],
+    jabs_hit: true,
+  )
 }

@@ -18,5 +18,11 @@ test "each try is explained" {
     "punch gave jab",
     "kick expired",
     "no sweep: the buffer ran out 2 frames too soon",
+    "punch gave jab",
+    "no fireball: pressed 4 frames too early",
+    "punch gave fireball",
   ]
+
+  // The cancel's press waited for longer than its buffer.
+  expect printed.contains("  9 → punch (frozen)\n      punch gave fireball")
 }

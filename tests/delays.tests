@@ -94,6 +94,11 @@ test "pressing again doesn't start a delay again" {
   expect timeline(edit player, "5P 5 5P 5 5 5") == "- - - jab - jab"
 }
 
+test "a buffer of the delay plus the spread is enough for the first button" {
+  var player = Player.new([kick, Move { ..throw, buffer: 4, delay: 2 }])
+  expect timeline(edit player, "5P 5 5K 5 5 5") == "- - - - throw -"
+}
+
 test "a move whose first button won't outlast its delay holds others back until then" {
   var player = Player.new([kick, Move { ..throw, buffer: 3, delay: 2 }])
   expect timeline(edit player, "5P 5 5K 5 5 5") == "- - - - kick -"

@@ -105,6 +105,23 @@ test "the window alone isn't long enough for that" {
   expect play(edit player, "6") == [:boom]
 }
 
+test "that still works if the move freezes the game, as long as frozen frames aren't counted" {
+  var player = new_player()
+  expect play(edit player, "4x45 6P") == [:boom]
+  (freeze, press) = (each(0..15), each(1..15))
+  for frame in 0..15 + 12 {
+    mark = if freeze <= frame < freeze + 12 { "*" } else { "" }
+    play_while_busy(edit player, if frame == press { "{mark}6P" } else { "{mark}6" })
+  }
+
+  expect not play(edit player, "6 6P 6x20").has(:boom)
+}
+
+test "a freeze alone isn't enough for that" {
+  var player = new_player()
+  expect play(edit player, "4x45 6P *6 *6P *6x48 6") == [:boom, :boom]
+}
+
 test "a charge can be read while it's held" {
   var player = new_player()
   expect player.direction() == :neutral and player.charge(:back) == 0
