@@ -72,6 +72,14 @@ test "a missed or stray direction is pointed out" {
   expect misses_in("6 5 2 6") == [(:dash, :stray_direction)]
 }
 
+test "a missed turning point counts as two steps, so it isn't explained" {
+  motion = Motion.roll(directions("2141236"))
+  (script, count) = each(("2 1 2 3 6P", 0), ("2 1 4 2 3 6P", 1))
+  var player = Player.new([Command { action: :super, buttons: ['P'], motion }])
+  expect play(edit player, "{script} 5x20") == []
+  expect misses(player).size == count
+}
+
 test "two buttons can be too far apart, or one can be spent already" {
   expect misses_in("5Kx4 5PK") == [(:throw, :buttons_apart(2))]
   expect misses_in("5P 5PK") == [(:throw, :lost_to(:jab))]
