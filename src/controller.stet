@@ -182,6 +182,8 @@ pub fn Controller.update(
   prove every command in @commands { command.is_remembered(@trail, now) }
   prove every record in @log.records.items() { has_happened(record, @commands, @trail) }
 
+  // On most frames, there's nothing in the buffer.
+  if @waiting.is_empty() { return none }
   decision = if is_frozen { :nothing } else { choose(@commands, permitted, @waiting, @trail, now) }
   if decision is :wait_for(action) { @log.add_wait(now, action) }
   if decision is :perform(choice) {
@@ -276,6 +278,7 @@ fn release<Button: Equal + Copy + Owned, Action: Equal + Copy + Owned>(
   claim every press in waiting { (old waiting).has(press) }
   claim if is_oldest_first(old waiting) { is_oldest_first(waiting) }
 
+  if presses.is_empty() { return }
   for press in presses { log.settle(press, outcome) }
   waiting.retain(press => not presses.has(press))
 }
