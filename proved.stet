@@ -7,7 +7,6 @@ import ./src/direction { seen_by }
 import ./src/input { Input }
 import ./src/pad { HeldFor }
 import ./src/stick { is_on_edge, is_within }
-import ./src/trail { count_frozen, counts_between }
 
 pub data Frame {
   reading: Reading<Int>,
@@ -30,6 +29,7 @@ pub fn play(edit player: Controller<Int, Int>, frames: [Frame]) -> List<List<Pre
       every press in presses { player.is_done_with(press) }
     }
 
+    // A later action can't come from the same mashing, since the buffer has none of it left.
     invariant never_share_a_mash(actions, player.frozen_frames())
     invariant every presses in actions {
       every press in presses { player.is_done_with_freeze_of(press) }
@@ -107,17 +107,6 @@ pub proof fn freezes_cost_no_buffer(
   claim if lasts {
     now - press.frame <= command.buffer + command.freeze_allowance
   }
-
-  counts_agree(frozen, press.frame, now)
-}
-
-proof fn counts_agree(frozen: [Bool], first: Int, end: Int) {
-  require 0 <= first <= end <= frozen.size
-  decreases end - first
-  claim frozen[first..end].count(is_frozen => is_frozen)
-    == count_frozen(frozen, end) - count_frozen(frozen, first)
-
-  if first < end { counts_agree(frozen, first, end - 1) }
 }
 
 // Once a press is too old for a command, it stays so, even if it's still waiting for another.
@@ -130,8 +119,6 @@ pub proof fn no_freeze_brings_a_press_back(
 ) {
   require now <= later and not is_in_buffer(command, press, frozen, now)
   claim not is_in_buffer(command, press, frozen, later)
-
-  counts_between(frozen, now, later)
 }
 
 // Returns the character's direction on two frames on which only the stick is used.

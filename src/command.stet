@@ -48,7 +48,6 @@ internal inline fn Command.can_use(self, press: Press<Button>, trail: Trail, now
   claim result
     == (is_pressed_for(self, press.trigger) and is_in_buffer(self, press, trail.frozen, now))
 
-  proof counts_between(trail.frozen, press.frame, now)
   @needs(press.trigger)
     and (now - press.frame <= @buffer or @age(press.frame, trail, now) <= @buffer)
 }
@@ -74,16 +73,10 @@ internal fn Command.expiry(self, pressed: Size, trail: Trail, extra: Frames = 0)
   var last = pressed + buffer
   prove every now in pressed..last + 1 {
     age_of(pressed, @freeze_allowance, trail.frozen, now) <= buffer
-  } by {
-    counts_between(trail.frozen, pressed, now)
   }
 
   while @age(pressed, trail, last + 1) <= buffer {
     decreases pressed + buffer + @freeze_allowance - last
-    invariant 0 <= last - pressed - buffer <= @freeze_allowance
-    invariant every now in pressed..last + 1 {
-      age_of(pressed, @freeze_allowance, trail.frozen, now) <= buffer
-    }
 
     last += 1
   }

@@ -160,9 +160,7 @@ pub fn Controller.update(
   @input = held
   @trail.record(direction, is_frozen)
   oldest = now - @memory - min(@trail.frozen_in(@trail.start, now), @freeze_allowance)
-  prove every press in @waiting { press.frame >= oldest } by {
-    counts_between(@trail.frozen, @trail.start, press.frame)
-  }
+  prove every press in @waiting { press.frame >= oldest }
 
   @trail.forget_before(oldest)
   proof counts_between(@trail.frozen, old @trail.start, @trail.start)

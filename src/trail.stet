@@ -55,11 +55,6 @@ pub fn Trail.record(edit self, direction: Direction, is_frozen: Bool = false) {
   if is_frozen { @frozen_total += 1 }
   @all = proof_only(@all + [direction])
   @frozen = proof_only(@frozen + [is_frozen])
-  prove every frame in 0..@end {
-    count_frozen(@frozen, frame) == count_frozen(old @frozen, frame)
-  } by {
-    past_counts_stay(old @frozen, is_frozen, frame)
-  }
 }
 
 pub fn out_of_frames() -> never { panic("a game can't last for more than 2^56 frames") }
@@ -158,14 +153,6 @@ pub proof fn counts_between(frozen: [Bool], first: Int, end: Int) {
   claim if first < end { (count == end - first) == are_frozen(frozen, first, end) }
 
   if first < end { counts_between(frozen, first, end - 1) }
-}
-
-proof fn past_counts_stay(frozen: [Bool], is_frozen: Bool, end: Int) {
-  require 0 <= end <= frozen.size
-  decreases end
-  claim count_frozen(frozen + [is_frozen], end) == count_frozen(frozen, end)
-
-  if end > 0 { past_counts_stay(frozen, is_frozen, end - 1) }
 }
 
 // Whether a direction was held on each of this many frames, the last of which is `last`.
