@@ -14,6 +14,8 @@ table Action | recovery: Int {
   dash       | 16
 }
 
+const specials: List<Action> = [:fireball, :uppercut, :boom]
+
 fn commands() -> List<Command<Button, Action>> {
   quarter_circle = Motion.roll([:down, :down_forward, :forward])
   zigzag = Motion.roll([:forward, :down, :down_forward])
@@ -35,14 +37,13 @@ fn practice(
   recording: [List<Reading<Button>>],
   jabs_hit: Bool = false,
 ) {
-  var controller = Controller.new(commands()), recovery = 0, hit_stop = 0, cancels = List<Action>()
+  var controller = Controller.new(commands()), recovery = 0, hit_stop = 0, has_hit = false
   for reading in recording.flat_map(part => part) {
-    permitted = if recovery == 0 { Action.all.list() } else { cancels }
+    permitted = Action.all.filter(action => recovery == 0 or (has_hit and specials.has(action)))
     if controller.update(reading, facing, permitted, is_frozen: hit_stop > 0) is some(choice) {
       recovery = choice.action.recovery
       has_hit = jabs_hit and choice.action is :jab
       hit_stop = if has_hit { 12 } else { 0 }
-      cancels = if has_hit { [:fireball, :uppercut, :boom] } else { [] }
     } else if hit_stop > 0 {
       hit_stop -= 1
     } else if recovery > 0 {
