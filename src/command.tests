@@ -13,6 +13,8 @@ fn chosen(
   waiting: [Press<Char>],
   permitted: [Int] = [1, 2],
 ) -> Int? {
+  require every press in waiting { press.frame < frames.size }
+
   var recent = Trail()
   for direction in directions(frames) { recent.record(direction) }
   :perform(choice) = choose(commands, permitted, waiting, recent, frames.size - 1) else return none
