@@ -1,19 +1,17 @@
 # Notes
 
 ## Open questions about the spec
-- **May memory grow for as long as a freeze is within an allowance?** It does, since each press has
-  to be kept, with its motion, until then. It stops at the longest freeze allowance, which is one
-  second by default, however long the freeze goes on. But an allowance of an hour keeps an hour of
-  mashing. Only a limit on the allowance would prevent that.
-- **Should a clean cancel have a near miss?** It can. If a jab is quickly canceled into a fireball,
-  the jab's punch reads "no fireball: pressed 3 frames too early", with or without a freeze. Hiding
-  that would change the history of games that never freeze.
+- **May one press give an action going down, and another coming up?** It can't, since rule 1 and
+  SPEC.md forbid it, and the ticket on releases names neither. Otherwise an ordinary tap would throw
+  two fireballs. But it also means that a player who jabs, keeps punch down, rolls and lets go gets
+  no fireball, though many arcade games give one. Allowing that would take an exception to rule 1.
 
 ## Rules that must always hold
-1. One press of a button does at most one thing, however long I hold it.
+1. One press of a button does at most one thing, however long I hold it. Letting go is part of that
+   press.
 2. A press never comes out once its age is beyond its buffer, or before its delay is over, and a
    freeze never brings one back. Until its buffer runs out, it isn't lost, except to a clear or to
-   rule 10.
+   rule 1 or 10.
 3. I only get an action that the game permits. If my input fits several, I get the one with the
    highest priority, and among those the longest motion. I never get a lesser one just because the
    better one has a delay.
@@ -25,6 +23,10 @@
 9. Nothing comes out during a freeze, and freezes within a command's allowance cost my press none of
    its buffer.
 10. However often I press a button during one freeze, those presses give at most one action.
+11. Letting go of a button gives only a command that accepts a release, and never once its buffer
+    has run out.
+12. If none of a game's commands accepts a release, letting go adds nothing to its actions or to its
+    history's text.
 
 ## Other rules
 - Each frame is mirrored by its own facing, even if the character turns in mid-motion.
@@ -43,7 +45,14 @@
   delays, spreads and a motion's allowances count every frame, and so does the history's length.
 - An action that uses a press from a freeze drops that button's other waiting presses from the same
   freeze. All movements count as one button.
-- A button that's down on frame 0 is pressed on that frame. Letting go of a button is never a press.
+- Memory may grow during a freeze, until the longest freeze allowance is reached.
+- A button that's down on frame 0 is pressed on that frame.
+- A button is released on the first frame that it's up after being down. For a command that accepts
+  it, a release is timed, ranked, cleared and explained as a press on that frame would be.
+- An action that uses a press or its release drops the other, even a release that's still to come.
+  A press that expired or was cleared did nothing, so its release still counts.
+- For rule 10, a release belongs to the freeze in which its button went down, if any. So it's dropped
+  along with its press, but letting go of an older press during a freeze isn't mashing.
 - Each button of a command has to be within the buffer, but they needn't be down at the same time.
 - The stick and the pad are combined before opposites are resolved. With `:up_wins`, left and right
   cancel. With `:last_wins` or `:first_wins`, opposites that go down on the same frame cancel.
@@ -65,6 +74,10 @@
 - A missed turning point, such as the ← of ↓ ↙ ← ↙ ↓ ↘ →, counts as two steps, so it isn't explained.
 - A dropped press counts as used by the action that it was dropped for, both in its own near misses
   and in those of another button that went with it. A dropped movement is shown only if it has one.
+- A release is shown only if it gave an action or has a near miss. Being dropped takes no time from
+  its motion, since letting go later wouldn't have helped.
+- Each press is judged by itself, so the jab's punch in a clean cancel may be called too early for
+  the fireball.
 - Near misses go by the buffer as freezes have stretched it, even freezes after the press was used.
   It ran out n frames too soon if a buffer n frames longer would have lasted until the action was
   permitted.
