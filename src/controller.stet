@@ -192,16 +192,16 @@ pub fn Controller.update(
       @trail.frozen,
       now,
     )
-    release(edit @waiting, edit @log, :performed(choice.action, now), choice.presses)
+    take_out(edit @waiting, edit @log, :performed(choice.action, now), choice.presses)
     prove every press in @waiting { offered.has(press) and @trail.start <= press.frame <= now }
     mashed = mashed_with(choice.presses, @waiting, @trail)
     prove every press in mashed { @waiting.has(press) }
     prove every press in @waiting { @log.has(press) }
-    release(edit @waiting, edit @log, :dropped(choice.action, now), mashed)
+    take_out(edit @waiting, edit @log, :dropped(choice.action, now), mashed)
   }
 
   prove every record in @log.records.items() { has_happened(record, @commands, @trail) }
-  release(edit @waiting, edit @log, :expired, expiring(@commands, @waiting, @trail))
+  take_out(edit @waiting, edit @log, :expired, expiring(@commands, @waiting, @trail))
   if decision is :perform(choice) { choice } else { none }
 }
 
@@ -213,7 +213,7 @@ pub fn Controller.clear_buffer(edit self) {
   claim identical(self, Controller { ..old self, waiting: @waiting, log: @log })
 
   if @waiting.is_empty() { return }
-  release(edit @waiting, edit @log, :cleared(@trail.end - 1), @waiting)
+  take_out(edit @waiting, edit @log, :cleared(@trail.end - 1), @waiting)
 }
 
 // The waiting presses that share a button and a freeze with one that was used.
@@ -256,7 +256,7 @@ fn expiring<Button: Equal + Copy + Owned, Action: Equal + Copy + Owned>(
 }
 
 // Takes presses out of the buffer, and logs why.
-fn release<Button: Equal + Copy + Owned, Action: Equal + Copy + Owned>(
+fn take_out<Button: Equal + Copy + Owned, Action: Equal + Copy + Owned>(
   edit waiting: List<Press<Button>>,
   edit log: InputLog<Button, Action>,
   outcome: Outcome<Action>,
