@@ -27,17 +27,23 @@ pub data Command<Button: Equal + Copy + Owned, Action: Equal + Copy + Owned> {
 
   // How many frozen frames a press can wait through before they count against its buffer.
   freeze_allowance: Frames = 60,
+
+  // Whether letting go of the button can take the place of pressing it.
+  accepts_release: Bool = false,
 }
   where delay <= buffer, "the delay can't outlast the buffer",
     not buttons.is_empty() or motion.steps.last() is some(:at(_) | :toward(_)),
     "a command needs a button, or a motion that ends with a movement",
     every at, button in buttons { not buttons[..at].has(button) },
-    "a command can't list a button twice"
+    "a command can't list a button twice",
+    not accepts_release or buttons.size == 1,
+    "only a command with exactly one button can accept a release"
 
 internal fn Command.needs(self, trigger: Trigger<Button>) -> Bool {
   match trigger {
     :button(button) => @buttons.has(button)
     :movement => @buttons.is_empty()
+    :release(button, _) => @accepts_release and @buttons.has(button)
   }
 }
 
@@ -132,7 +138,7 @@ internal fn Command.matches(
   prove any press in waiting { press.trigger == last.trigger and press.frame == last.frame }
   @can_use(last, trail, now)
     and @buttons.all(
-      button => last.trigger == :button(button)
+      button => last.is_of(button)
         or waiting.any(
           press => press.trigger == :button(button) and @goes_with(press, last, trail, now)
         )
@@ -291,7 +297,7 @@ fn Command.presses_with(
   claim every press in result { waiting.has(press) and @goes_with(press, last, trail, now) }
   claim if is_oldest_first(waiting) { result.has(last) }
 
-  if @buttons.is_empty() { return [last] }
+  if last.trigger is :movement | :release(_, _) { return [last] }
   var presses = List<Press<Button>>()
   for at, button in @buttons {
     invariant if is_oldest_first(waiting)

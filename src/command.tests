@@ -68,8 +68,15 @@ test "without a button, only the movement that finishes the motion counts" {
 }
 
 // Whether building a command with these buttons panics.
-fn is_refused(buttons: List<Char>) -> Bool {
-  _ = tasks.isolated(() => Move { action: 1, buttons }) catch _ { return true }
+fn is_refused(
+  buttons: List<Char>,
+  motion: Motion = Motion {},
+  accepts_release: Bool = false,
+) -> Bool {
+  _ = tasks.isolated(() => Move { action: 1, buttons, motion, accepts_release }) catch _ {
+    return true
+  }
+
   false
 }
 
@@ -78,4 +85,12 @@ test "a command can't list a button twice" {
   expect not is_refused(['P', 'K'])
   expect is_refused(['P', 'P'])
   expect is_refused(['P', 'K', 'P'])
+}
+
+test "only a command with exactly one button can accept a release" {
+  sim.allow_panics(2)
+  taps = Motion.double_tap(:forward)
+  expect not is_refused(['P'], accepts_release: true) and not is_refused([], taps)
+  expect is_refused(['P', 'K'], accepts_release: true)
+  expect is_refused([], taps, accepts_release: true)
 }

@@ -5,6 +5,7 @@ import ./command_rule {
   age_of, are_mashed, beats, is_entered, is_in_buffer, is_in_delay, is_paid_for, is_pressed_for,
 }
 import ./direction { Direction, Facing, seen_by }
+import ./grip { Grip, let_go, take_hold }
 import ./history { Entry, entries }
 import ./input { Input, Press, Reading }
 import ./log { Hold, InputLog, Outcome }
@@ -39,6 +40,9 @@ pub type Controller<Button: Equal + Copy + Owned, Action: Equal + Copy + Owned> 
 
   // The buffer, oldest first. A press leaves when it's used, so it can't be used again.
   waiting: List<Press<Button>>,
+
+  // The buttons that are down, if a command accepts their release.
+  grips: List<Grip<Button>>,
 } where memory >= 0
   claim @input.dead_zone == @settings.dead_zone and @input.resolver.rule == @settings.opposites
   claim is_oldest_first(@waiting) and every press in @waiting { press.frame < @trail.end }
@@ -76,6 +80,7 @@ pub fn Controller.new(
     trail: Trail(),
     log: InputLog.new(),
     waiting: [],
+    grips: [],
   }
 }
 
@@ -155,7 +160,9 @@ pub fn Controller.update(
 
   now = @trail.end
   held = @input.after(reading)
-  presses = held.presses_since(@input, now)
+  var presses = held.presses_since(@input, now)
+  take_hold(edit @grips, presses, @commands)
+  for grip in let_go(edit @grips, reading.buttons) { presses.push(grip.release(now)) }
   direction = seen_by(facing, held.right, held.up)
   @input = held
   @trail.record(direction, is_frozen)
@@ -206,7 +213,7 @@ pub fn Controller.update(
 }
 
 // Drops every buffered press, as when the character is hit. Charges are kept, and a button that's
-// still held isn't pressed again.
+// still held isn't pressed again, though it can be released.
 pub fn Controller.clear_buffer(edit self) {
   claim never panics
   claim @waiting.is_empty()

@@ -34,6 +34,7 @@ Entry<Button: Shown + Equal + Copy + Owned, Action: Shown + Equal + Copy + Owned
       text.add(match attempt.trigger {
         :button(button) => "\n      {button}"
         :movement => "\n      the movement"
+        :release(button, _) => "\n      letting go of {button}"
       })
 
       text.add(match attempt.outcome {
@@ -91,7 +92,7 @@ internal fn entries<Button: Equal + Copy + Owned, Action: Equal + Copy + Owned>(
   listed
 }
 
-// Most movements aren't meant as commands.
+// Most movements and releases aren't meant as commands.
 fn Attempt.is_worth_showing(self) -> Bool {
   @trigger is :button(_) or @outcome is :performed(_, _) or not @near_misses.is_empty()
 }

@@ -10,10 +10,17 @@ pub data Reading<Button: Equal + Copy + Owned> {
   buttons: List<Button> = [],
 }
 
-// Moving the stick or the pad counts as a press too, for commands that have no button.
-pub type Trigger<Button: Equal + Copy + Owned> = button(Button) | movement
+// Moving the stick or the pad counts as a press too, for commands that have no button. So does
+// letting go of a button, for those that accept it. `release` has the frame on which the button had
+// gone down.
+pub type Trigger<Button: Equal + Copy + Owned> = button(Button) | movement | release(Button, Size)
 
 pub data Press<Button: Equal + Copy + Owned> { trigger: Trigger<Button>, frame: Size }
+
+// Whether this is a button's press or its release.
+internal fn Press.is_of(self, button: Button) -> Bool {
+  @trigger is :button(own) | :release(own, _) and own == button
+}
 
 // What the player is holding, without drift or opposites.
 pub type Input<Button: Equal + Copy + Owned> {
@@ -47,7 +54,7 @@ pub fn Input.after(self, reading: Reading<Button>) -> Input<Button> {
   Input { dead_zone: @dead_zone, stick: tilt, resolver, right, up, buttons: reading.buttons }
 }
 
-// The presses of a frame, given what was held on the one before.
+// The presses of a frame, given what was held on the one before. grip.stet finds its releases.
 pub fn Input.presses_since(self, before: Input<Button>, frame: Size) -> List<Press<Button>> {
   claim every press: Press<Button> {
     result.has(press) == (press.frame == frame and is_new(press.trigger, before, self))
@@ -76,6 +83,7 @@ spec fn is_new<Button: Equal + Copy + Owned>(
   match trigger {
     :button(button) => after.buttons.has(button) and not before.buttons.has(button)
     :movement => after.right != before.right or after.up != before.up
+    :release(_, _) => false
   }
 }
 

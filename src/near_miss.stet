@@ -119,7 +119,7 @@ fn Review.reason(
       soonest.frame() is some(gone) and gone < @trail.end
     }
 
-    if last.press.trigger == :button(button) { continue }
+    if last.press.is_of(button) { continue }
     other = try @log.latest(:button(button), pressed - widest - @margin, pressed)
     if other.outcome.action() == command.action { return none }
     first = min(first, other.press.frame)

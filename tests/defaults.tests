@@ -13,6 +13,7 @@ test "the default settings" {
 test "a command's defaults" {
   jab = Command<Int, Int> { action: 1, buttons: [0] }
   expect (jab.priority, jab.buffer, jab.delay, jab.spread, jab.freeze_allowance) == (0, 5, 0, 2, 60)
+  expect not jab.accepts_release
 }
 
 fn allowances(motion: Motion) -> (Int, Int, Int, Int, Bool) {

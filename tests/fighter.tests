@@ -59,6 +59,16 @@ pub fn choices(
   results
 }
 
+// Plays a script whose first frame is `start`, and lists its actions as in "jab on 4".
+pub fn timeline(edit player: Player, script: Str, start: Size = 0) -> List<Text> {
+  var actions = List<Text>()
+  for at, result in choices(edit player, script) {
+    if result is some(choice) { actions.push("{choice.action} on {start + at}") }
+  }
+
+  actions
+}
+
 // Plays frames on which nothing is permitted.
 pub fn play_while_busy(edit player: Player, script: Str) {
   expect play(edit player, script, permitted: []).is_empty()

@@ -1,6 +1,6 @@
 // Presses through hit-stop. In a script, a word that begins with * is frozen.
 import motions { Command, Motion, Settings }
-import ./fighter { Action, Player, choices, notes, play, play_while_busy }
+import ./fighter { Action, Player, choices, notes, play, play_while_busy, timeline }
 import ./keypad { directions }
 
 type Move = Command<Char, Action>
@@ -12,16 +12,6 @@ const fireball = Move { action: :fireball, buttons: ['P'], motion: Motion.roll(d
 const boom = Move { action: :boom, buttons: ['P'], motion: Motion.charge(:back, 45, :forward) }
 const dash = Move { action: :dash, motion: Motion.double_tap(:forward) }
 const parry = Move { action: :parry, buttons: ['P'], priority: 1, buffer: 2, freeze_allowance: 0 }
-
-// Plays a script, and lists its actions as in "jab on 4".
-fn timeline(edit player: Player, script: Str) -> List<Text> {
-  var actions = List<Text>()
-  for frame, result in choices(edit player, script) {
-    if result is some(choice) { actions.push("{choice.action} on {frame}") }
-  }
-
-  actions
-}
 
 test "a new entry begins where a freeze begins or ends" {
   var player = Player.new([jab])

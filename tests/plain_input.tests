@@ -27,6 +27,10 @@ pub fn is_pressed(trigger: Trigger<Int>, at: Int, frames: [Frame], held: [Held])
     :button(button) =>
       frames[at].buttons.has(button) and not (frames.get(at - 1)?.buttons.has(button) else false)
     :movement => held[at].screen != (held.get(at - 1)?.screen else Pad {})
+    :release(button, since) => since < at
+      and is_pressed(:button(button), since, frames, held)
+      and frames[since..at].all(frame => frame.buttons.has(button))
+      and not frames[at].buttons.has(button)
   }
 }
 
