@@ -3,7 +3,14 @@
 import ./direction { Direction }
 
 // Each sample says on which frame each axis last moved, so a charge can be longer than the trail.
-type Sample { direction: Direction, x_since: Size, y_since: Size, frozen_before: Size }
+// So can a freeze, since `frozen_since` is the frame after the last that wasn't frozen.
+type Sample {
+  direction: Direction,
+  x_since: Size,
+  y_since: Size,
+  frozen_since: Int,
+  frozen_before: Size,
+}
 
 pub type Trail {
   // The oldest frame that's remembered, and the frame that will be recorded next.
@@ -22,6 +29,9 @@ pub type Trail {
   claim @frozen.size == @end and @frozen_total == count_frozen(@frozen, @end)
   claim every frame in @start..@end {
     @samples[frame - @start].frozen_before == count_frozen(@frozen, frame)
+  }
+  claim every frame in @start..@end {
+    is_frozen_since(@frozen, @samples[frame - @start].frozen_since, frame)
   }
 
 pub fn Trail.new() -> Trail {
@@ -44,12 +54,21 @@ pub fn Trail.record(edit self, direction: Direction, is_frozen: Bool = false) {
     count_frozen(@frozen, frame) == count_frozen(old @frozen, frame)
   }
 
-  var sample = Sample { direction, x_since: @end, y_since: @end, frozen_before: @frozen_total }
+  var sample = Sample {
+    direction,
+    x_since: @end,
+    y_since: @end,
+    frozen_since: @end,
+    frozen_before: @frozen_total,
+  }
+
   if @samples.last() is some(before) {
     if before.direction.x == direction.x { sample.x_since = before.x_since }
     if before.direction.y == direction.y { sample.y_since = before.y_since }
+    sample.frozen_since = before.frozen_since
   }
 
+  if not is_frozen { sample.frozen_since = @end + 1 }
   @samples.push_back(sample)
   @end = Size.of(@end + 1) else out_of_frames()
   if is_frozen { @frozen_total += 1 }
@@ -115,14 +134,13 @@ pub fn Trail.frozen_in(self, first: Int, end: Int) -> Int {
   @frozen_before(end) - @frozen_before(first)
 }
 
-// Whether two frames are in the same freeze.
+// Whether two frames are in the same freeze. The earlier one may have been forgotten.
 pub fn Trail.is_one_freeze(self, a: Size, b: Size) -> Bool {
-  require @start <= a and @start <= b
+  require @start <= max(a, b)
   claim result == are_frozen(@frozen, min(a, b), max(a, b) + 1)
 
-  (first, end) = (min(a, b), max(a, b) + 1)
-  proof counts_between(@frozen, first, end)
-  @frozen_in(first, end) == end - first
+  (first, last) = (min(a, b), max(a, b))
+  last < @end and @samples[last - @start].frozen_since <= first
 }
 
 fn Trail.frozen_before(self, frame: Int) -> Size {
@@ -142,6 +160,13 @@ pub spec fn count_frozen(frozen: [Bool], end: Int) -> Int {
 
 pub spec fn are_frozen(frozen: [Bool], first: Int, end: Int) -> Bool {
   0 <= first and end <= frozen.size and every frame in first..end { frozen[frame] }
+}
+
+// Whether the frames from `since` to `last` were frozen, and the one before them wasn't.
+spec fn is_frozen_since(frozen: [Bool], since: Int, last: Int) -> Bool {
+  since <= last + 1
+    and are_frozen(frozen, since, last + 1)
+    and (since == 0 or not frozen[since - 1])
 }
 
 pub proof fn counts_between(frozen: [Bool], first: Int, end: Int) {

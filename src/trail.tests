@@ -22,3 +22,11 @@ test "a charge outlasts the frames that are remembered" {
   expect trail.start == 99 and trail.direction(99) == :back
   expect trail.charge(:back, 99) == 100
 }
+
+test "a freeze can be longer than the trail" {
+  var trail = Trail()
+  for frame in 0..100 { trail.record(:neutral, is_frozen: 10 <= frame < 98) }
+  trail.forget_before(95)
+  expect trail.is_one_freeze(10, 97) and trail.is_one_freeze(97, 10)
+  expect not trail.is_one_freeze(9, 97) and not trail.is_one_freeze(10, 98)
+}
