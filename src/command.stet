@@ -138,7 +138,7 @@ internal fn Command.matches(
   prove any press in waiting { press.trigger == last.trigger and press.frame == last.frame }
   @can_use(last, trail, now)
     and @buttons.all(
-      button => last.is_of(button)
+      button => last.origin().trigger == :button(button)
         or waiting.any(
           press => press.trigger == :button(button) and @goes_with(press, last, trail, now)
         )

@@ -42,7 +42,7 @@ pub type Controller<Button: Equal + Copy + Owned, Action: Equal + Copy + Owned> 
   waiting: List<Press<Button>>,
 
   // The buttons that are down, if a command accepts their release.
-  grips: List<Grip<Button>>,
+  grips: List<Grip<Button, Action>>,
 } where memory >= 0
   claim @input.dead_zone == @settings.dead_zone and @input.resolver.rule == @settings.opposites
   claim is_oldest_first(@waiting) and every press in @waiting { press.frame < @trail.end }
@@ -160,9 +160,7 @@ pub fn Controller.update(
 
   now = @trail.end
   held = @input.after(reading)
-  var presses = held.presses_since(@input, now)
-  take_hold(edit @grips, presses, @commands)
-  for grip in let_go(edit @grips, reading.buttons) { presses.push(grip.release(now)) }
+  presses = held.presses_since(@input, now)
   direction = seen_by(facing, held.right, held.up)
   @input = held
   @trail.record(direction, is_frozen)
@@ -180,7 +178,9 @@ pub fn Controller.update(
 
   // The new presses are all on this frame, so the buffer stays in order.
   prove every press in presses { press.frame == now }
+  take_hold(edit @grips, presses, @commands)
   @waiting.append(presses)
+  @waiting.append(let_go(edit @grips, edit @log, reading.buttons, now))
   prove is_oldest_first(@waiting)
 
   // Nothing that a command needs was forgotten, and a press that had expired still has.
@@ -201,10 +201,11 @@ pub fn Controller.update(
     )
     take_out(edit @waiting, edit @log, :performed(choice.action, now), choice.presses)
     prove every press in @waiting { offered.has(press) and @trail.start <= press.frame <= now }
-    mashed = mashed_with(choice.presses, @waiting, @trail)
-    prove every press in mashed { @waiting.has(press) }
+    spent = spent_with(choice.presses, @waiting, @trail)
+    prove every press in spent { @waiting.has(press) }
     prove every press in @waiting { @log.has(press) }
-    take_out(edit @waiting, edit @log, :dropped(choice.action, now), mashed)
+    take_out(edit @waiting, edit @log, :dropped(choice.action, now), spent)
+    spend(edit @grips, :dropped(choice.action, now), choice.presses, @trail)
   }
 
   prove every record in @log.records.items() { has_happened(record, @commands, @trail) }
@@ -223,8 +224,8 @@ pub fn Controller.clear_buffer(edit self) {
   take_out(edit @waiting, edit @log, :cleared(@trail.end - 1), @waiting)
 }
 
-// The waiting presses that share a button and a freeze with one that was used.
-fn mashed_with<Button: Equal + Copy + Owned>(
+// The waiting presses that count as one with a press that was used.
+fn spent_with<Button: Equal + Copy + Owned>(
   used: [Press<Button>],
   waiting: [Press<Button>],
   trail: Trail,
@@ -236,11 +237,32 @@ fn mashed_with<Button: Equal + Copy + Owned>(
       == (waiting.has(press) and any other in used { are_mashed(press, other, trail.frozen) })
   }
 
-  waiting.filter(
-    press => used.any(
-      other => other.trigger == press.trigger and trail.is_one_freeze(press.frame, other.frame)
-    )
-  )
+  waiting.filter(press => is_spent(press, used, trail))
+}
+
+// Drops the releases that are still to come, if they count as one with a press that was used.
+fn spend<Button: Equal + Copy + Owned, Action: Equal + Copy + Owned>(
+  edit grips: List<Grip<Button, Action>>,
+  outcome: Outcome<Action>,
+  used: [Press<Button>],
+  trail: Trail,
+) {
+  for edit grip in grips {
+    if is_spent(grip.press(), used, trail) { grip.outcome = outcome }
+  }
+}
+
+// A press and its release give one action between them, and so do all of a button's presses during
+// one freeze.
+fn is_spent<Button: Equal + Copy + Owned>(
+  press: Press<Button>,
+  used: [Press<Button>],
+  trail: Trail,
+) -> Bool {
+  used.any(other => {
+    (a, b) = (press.origin(), other.origin())
+    a.trigger == b.trigger and (a.frame == b.frame or trail.is_one_freeze(a.frame, b.frame))
+  })
 }
 
 // The waiting presses that no command can use on the next frame.

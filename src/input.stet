@@ -17,9 +17,9 @@ pub type Trigger<Button: Equal + Copy + Owned> = button(Button) | movement | rel
 
 pub data Press<Button: Equal + Copy + Owned> { trigger: Trigger<Button>, frame: Size }
 
-// Whether this is a button's press or its release.
-internal fn Press.is_of(self, button: Button) -> Bool {
-  @trigger is :button(own) | :release(own, _) and own == button
+// The press that a release is the end of. Any other is its own origin.
+pub fn Press.origin(self) -> Press<Button> {
+  if @trigger is :release(button, frame) { Press { trigger: :button(button), frame } } else { self }
 }
 
 // What the player is holding, without drift or opposites.

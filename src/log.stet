@@ -4,7 +4,8 @@ import ./input { Press, Trigger }
 
 // What became of a press. `performed` has the frame on which the action came out, and `cleared`
 // has the last frame before the game cleared the buffer. `dropped` is like `performed`, but the
-// action used another press of the same button from the same freeze.
+// action used another press of the same button from the same freeze, or the other end of this one.
+// So a release may be dropped for an action that came out long before it.
 pub type Outcome<Action: Equal + Copy + Owned> =
   | waiting
   | performed(Action, Size)
@@ -94,6 +95,12 @@ fn Hold.continues(self, before: Hold<Button>) -> Bool {
     and @is_frozen == before.is_frozen
     and @buttons.all(button => before.buttons.has(button))
     and before.buttons.all(button => @buttons.has(button))
+}
+
+pub fn InputLog.add_record(edit self, take record: Record<Button, Action>) {
+  proved require every other in @records.items() { other.press.frame <= record.press.frame }
+
+  @records.push_back(record)
 }
 
 pub fn InputLog.add_wait(edit self, frame: Size, take action: Action) {

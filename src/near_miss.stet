@@ -119,7 +119,7 @@ fn Review.reason(
       soonest.frame() is some(gone) and gone < @trail.end
     }
 
-    if last.press.is_of(button) { continue }
+    if last.press.origin().trigger == :button(button) { continue }
     other = try @log.latest(:button(button), pressed - widest - @margin, pressed)
     if other.outcome.action() == command.action { return none }
     first = min(first, other.press.frame)
@@ -134,8 +134,10 @@ fn Review.reason(
   excess = pressed - min(first + command.spread, expiry - command.delay)
   if excess > @margin { return none }
 
-  // The player can't foresee a clear, so that takes no time from the motion.
-  deadline = if soonest is :performed(_, frame) | :dropped(_, frame) {
+  // The player can't foresee a clear, so that takes no time from the motion. Nor does the drop of a
+  // release, since a later one would have been dropped too.
+  is_spent = last.press.trigger is :release(_, _) and soonest is :dropped(_, _)
+  deadline = if not is_spent and soonest is :performed(_, frame) | :dropped(_, frame) {
     min(expiry, frame)
   } else {
     expiry

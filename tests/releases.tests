@@ -129,3 +129,53 @@ test "a button can be held for longer than the controller remembers" {
   [some(choice)] = choices(edit player, "6") else panic("nothing came out")
   expect choice.presses == [Press { trigger: :release('P', 7), frame: 1009 }]
 }
+
+test "a press that gave a move doesn't give it again on letting go" {
+  expect game([jab, fireball], "", "2 3 6Px{each(1..10)} 6 5x20")
+    == Played { actions: ["fireball on 2"], notes: ["P gave fireball"] }
+}
+
+test "a press that gave a jab gives nothing more, however long it's held, and the history says why" {
+  played = game([jab, fireball], "", "5Px{each(30, 1000)} {each("2P 3P 6", "2 3 6")} 5x20")
+  expect played.actions == ["jab on 0"]
+  expect played.notes.last_items(2)
+    == ["letting go of P was dropped for jab", "no fireball: lost to jab"]
+}
+
+test "the next press can be let go again" {
+  var player = Player.new([jab, fireball])
+  expect play(edit player, "5P 5") == [:jab]
+  play_while_busy(edit player, "5Px20")
+  expect play(edit player, "2P 3P 6 5x20") == [:fireball]
+}
+
+test "a press and its release give one move if both are waiting" {
+  expect game([jab, fireball], "2 3 6P 6", "5x20")
+    == Played { actions: ["fireball on 4"], notes: ["P gave fireball"] }
+
+  // Only the release is near enough to the roll, and the press would have been a jab.
+  expect game([jab, fireball], "5P 2P 3P", "6 5x20") == Played {
+    actions: ["fireball on 3"],
+    notes: ["P was dropped for fireball", "letting go of P gave fireball"],
+  }
+}
+
+test "a button that was part of a throw gives nothing on letting go" {
+  throw = Move { action: :throw, buttons: ['P', 'K'] }
+  expect game([throw, fireball], "", "5PK 2P 3P 6 5x20").actions == ["throw on 0"]
+}
+
+test "mashing in a freeze gives one move, even if the last press is let go after it" {
+  script = "*2 *3 *6P *6 *6P *6 *6P {each("*6 6", "*6P 6", "*6P 6Px3")} 5x20"
+  expect game([jab, fireball], "", script).actions == ["fireball on 8"]
+}
+
+test "that holds if the freeze's first press is older than the controller remembers" {
+  script = "*5Px1000 *2P *3P *6 *6P {each("*6 6", "*6P 6Px3")} 5x20"
+  expect game([jab, fireball], "", script).actions == ["fireball on 1005"]
+}
+
+test "letting go of a press from before a freeze isn't mashing" {
+  expect game([jab, fireball], "5Px20", "*2P *3P *6 *5x20 *5P 5x20").actions
+    == ["fireball on 44", "jab on 45"]
+}
