@@ -2,8 +2,8 @@
 import motions {
   Attempt, Choice, Direction, Entry, Motion, Outcome, Press, Reason, Settings, Step, Trigger,
 }
-import ./plain_choice { Past, age, mashed_with }
-import ./plain_input { Held, held_in, is_pressed }
+import ./plain_choice { Past, age, going_down, spent_by }
+import ./plain_input { Held, held_in, is_pressed, release_on }
 import ./plain_motion
 import ./random_game { Game, Move, Player }
 
@@ -16,8 +16,8 @@ data Replay {
   history: List<Entry<Int, Int>>,
 }
 
-fn Replay.new(seed: u32, has_freezes: Bool) -> Replay {
-  game = Game(seed, has_freezes)
+fn Replay.new(seed: u32, has_freezes: Bool, has_releases: Bool) -> Replay {
+  game = Game(seed, has_freezes, has_releases)
   held = held_in(game)
   var player = game.new_player()
   choices = game.frames.map(frame => game.play(edit player, frame))
@@ -41,6 +41,8 @@ fn Replay.presses(self) -> List<Press<Int>> {
     for trigger in triggers {
       if @is_pressed(trigger, frame) { presses.push(Press { trigger, frame }) }
     }
+
+    presses.extend([0, 1, 2].filter_map(button => release_on(button, frame, @game.frames)))
   }
 
   presses
@@ -62,6 +64,11 @@ fn Replay.attempts(self, press: Press<Int>) -> List<Attempt<Int, Int>> {
 
 // What really became of a press.
 fn Replay.outcome(self, press: Press<Int>) -> Outcome<Int> {
+  // A release may have been dropped before it was made.
+  for frame in going_down(press).frame..press.frame {
+    if @spender(press, frame) is some(action) { return :dropped(action, frame) }
+  }
+
   users = @game.commands.filter(command => needs(command, press))
   for frame in press.frame..@held.size {
     if frame > press.frame and @game.frames[frame].is_hit { return :cleared(frame - 1) }
@@ -69,14 +76,17 @@ fn Replay.outcome(self, press: Press<Int>) -> Outcome<Int> {
       return :performed(choice.action, frame)
     }
 
-    if @choices[frame] is some(choice) and mashed_with(choice.presses, @game.frames).has(press) {
-      return :dropped(choice.action, frame)
-    }
-
+    if @spender(press, frame) is some(action) { return :dropped(action, frame) }
     if users.all(command => @expiry(command, press.frame) <= frame) { return :expired }
   }
 
   :waiting
+}
+
+// The action that used or dropped a press on a frame.
+fn Replay.spender(self, press: Press<Int>, frame: Int) -> Int? {
+  choice = try @choices[frame]
+  if spent_by(choice.presses, @game.frames).has(going_down(press)) { choice.action } else { none }
 }
 
 // A dropped press is explained as if the action had used it.
@@ -96,7 +106,7 @@ fn Replay.expiry(self, command: Move, pressed: Int) -> Int {
 fn Replay.awaited(self, frame: Int) -> Int? {
   if @choices[frame] is not none { return none }
   used = @choices[..frame].flat_map(choice => choice?.presses else [])
-  gone = used + mashed_with(used, @game.frames)
+  gone = spent_by(used, @game.frames)
   past = Past { frames: @game.frames[..frame + 1], held: @held[..frame + 1], used: gone }
   past.best(@game.commands)?.action
 }
@@ -117,7 +127,11 @@ fn Replay.positions(self, first: Int, last: Int) -> Int {
 }
 
 fn needs(command: Move, press: Press<Int>) -> Bool {
-  if press.trigger is :button(button) { command.buttons.has(button) } else { command.buttons == [] }
+  match press.trigger {
+    :button(button) => command.buttons.has(button)
+    :movement => command.buttons == []
+    :release(button, _) => command.accepts_release and command.buttons == [button]
+  }
 }
 
 // A press, taken as the last of a command's presses.
@@ -127,6 +141,7 @@ data Try {
   press: Int,
   first_press: Int,
   outcomes: List<Outcome<Int>>,
+  is_spent_release: Bool,
 
   // By how much the buttons were too far apart, and the end of the first one's buffer.
   excess: Int,
@@ -136,7 +151,8 @@ data Try {
 // Returns none if one of the command's other buttons hadn't been pressed yet.
 fn Try.of(replay: Replay, command: Move, last: Press<Int>) -> Try? {
   var first = last.frame, outcomes: List<Outcome<Int>> = [replay.outcome_as_judged(last)]
-  for button in command.buttons {
+  is_release = last.trigger is :release(_, _)
+  for button in if is_release { [] } else { command.buttons } {
     press = try replay.latest(:button(button), last.frame)
     first = min(first, press.frame)
     outcomes.push(replay.outcome_as_judged(press))
@@ -145,7 +161,17 @@ fn Try.of(replay: Replay, command: Move, last: Press<Int>) -> Try? {
   // The first press also has to outlast the delay of the last.
   expiry = replay.expiry(command, first)
   excess = last.frame - first - min(command.spread, expiry - first - command.delay)
-  Try { replay, command, press: last.frame, first_press: first, outcomes, excess, expiry }
+  is_spent_release = is_release and replay.outcome(last) is :dropped(_, _)
+  Try {
+    replay,
+    command,
+    press: last.frame,
+    first_press: first,
+    outcomes,
+    is_spent_release,
+    excess,
+    expiry,
+  }
 }
 
 // The last frame on which all of the presses were in the buffer, or else that of the last press.
@@ -170,9 +196,9 @@ fn Try.was_taken_by(self, frame: Int) -> Bool {
 }
 
 // The command's motion, which has to be finished while the presses last. The player can't foresee a
-// clear, so that takes no time from it.
+// clear, so that takes no time from it. Nor could they have saved a release by making it later.
 fn Try.motion(self) -> Motion {
-  finish_by = if @was_dropped() { max(@expiry, @press) } else { @deadline() }
+  finish_by = if @was_dropped() or @is_spent_release { max(@expiry, @press) } else { @deadline() }
   Motion { ..@command.motion, early: min(@command.motion.early, finish_by - @press) }
 }
 
@@ -360,7 +386,7 @@ fn Try.was_close(self) -> Bool {
 }
 
 test "the history has what was held on each frame" (seed: u32) {
-  replay = Replay(seed, has_freezes: each(false, true))
+  replay = Replay(seed, has_freezes: each(false, true), has_releases: each(false, true))
   by_frame = replay.history.flat_map(entry => List.filled(entry.frames, entry))
   expect by_frame.map(entry => entry.direction) == replay.directions
   expect by_frame.map(entry => entry.is_frozen) == replay.game.frames.map(frame => frame.is_frozen)
@@ -375,7 +401,7 @@ test "the history has what was held on each frame" (seed: u32) {
 }
 
 test "the history has each press once, with what became of it" (seed: u32) {
-  replay = Replay(seed, has_freezes: each(false, true))
+  replay = Replay(seed, has_freezes: each(false, true), has_releases: each(false, true))
   for entry in replay.history {
     expect entry.attempts.all(attempt => replay.is_pressed(attempt.trigger, entry.frame))
   }
@@ -383,13 +409,15 @@ test "the history has each press once, with what became of it" (seed: u32) {
   for press in replay.presses() {
     outcome = replay.outcome(press)
     listed = replay.attempts(press).map(attempt => attempt.outcome)
-    is_optional = press.trigger is :movement and outcome is not :performed(_, _)
-    expect listed == [outcome] or (is_optional and listed == [])
+    is_shown = press.trigger is :button(_)
+      or outcome is :performed(_, _)
+      or replay.attempts(press).any(attempt => not attempt.near_misses.is_empty())
+    expect listed == if is_shown { [outcome] } else { [] }
   }
 }
 
 test "each near miss is true" (seed: u32) {
-  replay = Replay(seed, has_freezes: each(false, true))
+  replay = Replay(seed, has_freezes: each(false, true), has_releases: each(false, true))
   for press in replay.presses() {
     for miss in replay.attempts(press).flat_map(attempt => attempt.near_misses) {
       command = replay.game.commands[miss.command]
@@ -401,7 +429,7 @@ test "each near miss is true" (seed: u32) {
 }
 
 test "one push, or the motion that came out, never counts as missing a step" (seed: u32) {
-  replay = Replay(seed, has_freezes: each(false, true))
+  replay = Replay(seed, has_freezes: each(false, true), has_releases: each(false, true))
   for press in replay.presses() {
     for miss in replay.attempts(press).flat_map(attempt => attempt.near_misses) {
       if miss.reason is not :missed(_) { continue }
@@ -413,7 +441,7 @@ test "one push, or the motion that came out, never counts as missing a step" (se
 }
 
 test "each close try has a near miss" (seed: u32) {
-  replay = Replay(seed, has_freezes: each(false, true))
+  replay = Replay(seed, has_freezes: each(false, true), has_releases: each(false, true))
   for press in replay.presses() {
     misses = replay.attempts(press).flat_map(attempt => attempt.near_misses)
     for index, command in replay.game.commands {
@@ -431,7 +459,7 @@ test "the random games have every reason, for commands with no button, one and s
   has_freezes = each(false, true)
   var reasons = List.filled(4, List<Reason<Int>>())
   for seed in 0..1000 {
-    replay = Replay(u32(seed), has_freezes)
+    replay = Replay(u32(seed), has_freezes, has_releases: false)
     for attempt in replay.history.flat_map(entry => entry.attempts) {
       for miss in attempt.near_misses {
         reasons[replay.game.commands[miss.command].buttons.size].push(miss.reason)
@@ -453,7 +481,7 @@ test "the random games have commands whose buffer ran out while they were held b
   has_freezes = each(false, true)
   var outlasted = 0
   for seed in 0..500 {
-    replay = Replay(u32(seed), has_freezes)
+    replay = Replay(u32(seed), has_freezes, has_releases: false)
     for press in replay.presses() {
       for miss in replay.attempts(press).flat_map(attempt => attempt.near_misses) {
         attempt = Try.of(replay, replay.game.commands[miss.command], press) else continue
@@ -468,7 +496,7 @@ test "the random games have commands whose buffer ran out while they were held b
 test "the random games have presses that a freeze kept, and ones that were dropped" {
   var kept = 0, dropped = 0
   for seed in 0..100 {
-    replay = Replay(u32(seed), has_freezes: true)
+    replay = Replay(u32(seed), has_freezes: true, has_releases: false)
     dropped += replay.presses().count(press => replay.outcome(press) is :dropped(_, _))
     for now, result in replay.choices {
       choice = result else continue
@@ -480,8 +508,28 @@ test "the random games have presses that a freeze kept, and ones that were dropp
   expect kept >= 30 and dropped >= 30
 }
 
+test "the random games have releases with each outcome and each reason" {
+  has_freezes = each(false, true)
+  var shown = List<Attempt<Int, Int>>()
+  for seed in 0..500 {
+    attempts =
+      Replay(u32(seed), has_freezes, has_releases: true).history.flat_map(entry => entry.attempts)
+    shown.extend(attempts.filter(attempt => attempt.trigger is :release(_, _)))
+  }
+
+  expect shown.count(attempt => attempt.outcome is :performed(_, _)) >= 100
+  expect shown.count(attempt => attempt.outcome is :dropped(_, _)) >= 100
+  expect shown.count(attempt => attempt.outcome is :expired) >= 100
+  expect shown.count(attempt => attempt.outcome is :cleared(_)) >= 10
+  found = shown.flat_map(attempt => attempt.near_misses.map(miss => miss.reason))
+  expect found.has(:short_charge(1)) and found.has(:too_slow(1)) and found.has(:stray_direction)
+  expect found.has(:buffer_ran_out(1)) and found.has(:not_permitted) and found.has(:lost_to(0))
+  expect found.has(:pressed_early(1)) and found.has(:pressed_late(1))
+  expect found.any(reason => reason is :missed(_))
+}
+
 test "a short history explains its presses as a long one does" (seed: u32) {
-  game = Game(seed, has_freezes: each(false, true))
+  game = Game(seed, has_freezes: each(false, true), has_releases: each(false, true))
   history_frames = each(1, 8)
   var short = Player.new(game.commands, Settings { ..game.settings, history_frames })
   var long = game.new_player()

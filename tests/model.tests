@@ -1,12 +1,12 @@
 // Compares the controller with a plain model.
 import motions { Direction, Press }
-import ./plain_choice { Past, mashed_with }
+import ./plain_choice { Past, spent_by }
 import ./plain_input { Held, held_in }
 import ./random_game { Game, Move }
 
 test "every frame's action agrees with the model" (seed: u32) {
   // With no history and no near misses, the controller remembers as little as it can.
-  var game = Game(seed, has_freezes: each(false, true))
+  var game = Game(seed, has_freezes: each(false, true), has_releases: each(false, true))
   game.settings.history_frames = 0
   game.settings.near_miss_frames = each(0, 10)
 
@@ -16,14 +16,12 @@ test "every frame's action agrees with the model" (seed: u32) {
     past = Past { frames: game.frames[..now + 1], held: held[..now + 1], used }
     expected = past.expected_choice(game.commands)
     expect game.play(edit player, frame) == expected
-    if expected is some(choice) {
-      used.extend(choice.presses + mashed_with(choice.presses, game.frames))
-    }
+    if expected is some(choice) { used.extend(spent_by(choice.presses, game.frames)) }
   }
 }
 
 test "every frame's direction and charges agree with the model" (seed: u32) {
-  game = Game(seed, has_freezes: each(false, true))
+  game = Game(seed, has_freezes: each(false, true), has_releases: each(false, true))
   held = held_in(game)
   var player = game.new_player()
   for now, frame in game.frames {
@@ -37,7 +35,7 @@ test "every frame's direction and charges agree with the model" (seed: u32) {
 }
 
 test "a game in a mirror has the same actions" (seed: u32) {
-  game = Game(seed, has_freezes: each(false, true))
+  game = Game(seed, has_freezes: each(false, true), has_releases: each(false, true))
   image = game.mirrored()
   var player = game.new_player(), twin = image.new_player()
   for now, frame in game.frames {
@@ -50,7 +48,7 @@ test "the random games bring out every kind of command" {
   has_freezes = each(false, true)
   var performed = List<Move>()
   for seed in 0..100 {
-    game = Game(u32(seed), has_freezes)
+    game = Game(u32(seed), has_freezes, has_releases: false)
     var player = game.new_player()
     for frame in game.frames {
       if game.play(edit player, frame) is some(choice) {

@@ -1,17 +1,17 @@
 // A slow, plain statement of which action comes out. It forgets nothing and has no buffer: it looks
 // through the whole game on every frame.
 import motions { Choice, Press, Trigger }
-import ./plain_input { Held, is_pressed }
+import ./plain_input { Held, is_pressed, release_on }
 import ./plain_motion
 import ./random_game { Frame, Move }
 
 // A game up to and including the current frame, and the presses that its actions have used or
-// dropped.
+// dropped. A release is listed there as the press that it ended.
 pub data Past { frames: [Frame], held: [Held], used: [Press<Int>] }
 
 fn Past.is_unspent(self, press: Press<Int>) -> Bool {
   is_pressed(press.trigger, press.frame, @frames, @held)
-    and not @used.has(press)
+    and not @used.has(going_down(press))
     and not @frames[press.frame + 1..].any(frame => frame.is_hit)
 }
 
@@ -21,8 +21,20 @@ pub fn age(command: Move, frames: [Frame], pressed: Int, now: Int) -> Int {
   now - pressed - min(frozen, command.freeze_allowance)
 }
 
+// Letting go is part of the press that put the button down.
+pub fn going_down(press: Press<Int>) -> Press<Int> {
+  :release(button, since) = press.trigger else return press
+  Press { trigger: :button(button), frame: since }
+}
+
+// The presses that can do no more, even by their releases, once an action has used these.
+pub fn spent_by(used: [Press<Int>], frames: [Frame]) -> List<Press<Int>> {
+  presses = used.map(going_down)
+  presses + mashed_with(presses, frames)
+}
+
 // Every press that could have been made in the same freeze as one of these, with the same button.
-pub fn mashed_with(presses: [Press<Int>], frames: [Frame]) -> List<Press<Int>> {
+fn mashed_with(presses: [Press<Int>], frames: [Frame]) -> List<Press<Int>> {
   var mashed = List<Press<Int>>()
   for press in presses {
     for frame in 0..frames.size {
@@ -59,6 +71,14 @@ fn Past.presses_for(self, command: Move, last: Int) -> List<Press<Int>>? {
   }
 }
 
+// The release that a command would use on the last frame, if it was made at `at`.
+fn Past.release_for(self, command: Move, at: Int) -> List<Press<Int>>? {
+  if not command.accepts_release { return none }
+  release = try release_on(command.buttons[0], at, @frames)
+  if age(command, @frames, at, @frames.size - 1) > command.buffer { return none }
+  if @is_unspent(release) and @has_motion(command, at) { [release] } else { none }
+}
+
 fn Past.has_motion(self, command: Move, press: Int) -> Bool {
   held = @held.map(each => each.direction)
   plain_motion.is_made_for(command.buttons, command.motion, held, press)
@@ -70,7 +90,7 @@ pub fn Past.best(self, commands: [Move]) -> Choice<Int, Int>? {
   for index, command in commands {
     if not @frames[@frames.size - 1].permits(command.action) { continue }
     for last in 0..@frames.size {
-      presses = @presses_for(command, last) else continue
+      presses = (@presses_for(command, last) else @release_for(command, last)) else continue
       score: List<Int> = [
         command.priority,
         command.motion.steps.size,

@@ -1,6 +1,6 @@
 // A slow, plain statement of what a player holds and presses. It goes by the stick's angle, and
 // settles opposites by looking back through the game.
-import motions { DeadZone, Direction, Opposites, Pad, Trigger }
+import motions { DeadZone, Direction, Opposites, Pad, Press, Trigger }
 import ./random_game { Frame, Game, Tilt }
 
 // What's held on one frame, on the screen and as the character sees it.
@@ -27,11 +27,15 @@ pub fn is_pressed(trigger: Trigger<Int>, at: Int, frames: [Frame], held: [Held])
     :button(button) =>
       frames[at].buttons.has(button) and not (frames.get(at - 1)?.buttons.has(button) else false)
     :movement => held[at].screen != (held.get(at - 1)?.screen else Pad {})
-    :release(button, since) => since < at
-      and is_pressed(:button(button), since, frames, held)
-      and frames[since..at].all(frame => frame.buttons.has(button))
-      and not frames[at].buttons.has(button)
+    :release(button, _) => release_on(button, at, frames)?.trigger == trigger
   }
+}
+
+// A button's release, if this is the first frame on which it's up after being down.
+pub fn release_on(button: Int, at: Int, frames: [Frame]) -> Press<Int>? {
+  if frames[at].buttons.has(button) { return none }
+  since = 1 + (frames[..at].find_last_where(frame => not frame.buttons.has(button)) else -1)
+  if since < at { Press { trigger: :release(button, since), frame: at } } else { none }
 }
 
 fn stick_after(before: Pad, tilt: Tilt, zone: DeadZone) -> Pad {

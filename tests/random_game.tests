@@ -30,7 +30,7 @@ pub data Game { commands: List<Move>, settings: Settings, frames: List<Frame> }
 
 const actions = [0, 1, 2, 3]
 
-pub fn Game.new(seed: u32, has_freezes: Bool) -> Game {
+pub fn Game.new(seed: u32, has_freezes: Bool, has_releases: Bool) -> Game {
   var rng = random.new(seed)
   directions = List.filled_by(3 + rng.below(4), _ => one_of(edit rng, Direction.all))
   buttons = [0, 1, 2].first_items(2 + rng.below(2))
@@ -61,7 +61,16 @@ pub fn Game.new(seed: u32, has_freezes: Bool) -> Game {
 
   var game = Game { commands, settings, frames }
   if has_freezes { game.add_freezes(edit rng) }
+  if has_releases { game.add_releases(edit rng) }
   game
+}
+
+// About half of the commands that have buttons keep one of them, and accept its release.
+fn Game.add_releases(edit self, edit rng: Rng) {
+  for edit command in @commands {
+    if command.buttons.is_empty() or rng.below(2) == 0 { continue }
+    command = Command { ..command, buttons: command.buttons[..1], accepts_release: true }
+  }
 }
 
 // Some freezes are within an allowance and some outlast it, and a press can wait through several.
