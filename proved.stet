@@ -2,7 +2,7 @@
 import ./motions {
   Choice, Command, Controller, DeadZone, Direction, Facing, Opposites, Pad, Press, Reading, Stick,
 }
-import ./src/command_rule { are_mashed, is_in_buffer }
+import ./src/command_rule { are_mashed, is_in_buffer, origin_of }
 import ./src/direction { seen_by }
 import ./src/input { Input }
 import ./src/pad { HeldFor }
@@ -17,7 +17,8 @@ pub data Frame {
 }
 
 // Returns the presses behind each action. Every action has one, and no two actions share one. Nor
-// do two of them come from pressing one button during one freeze.
+// do two of them come from pressing one button during one freeze. A release counts as the press
+// that put its button down.
 pub fn play(edit player: Controller<Int, Int>, frames: [Frame]) -> List<List<Press<Int>>> {
   claim never_share_a_press(result)
   claim never_share_a_mash(result, player.frozen_frames())
@@ -43,16 +44,24 @@ pub fn play(edit player: Controller<Int, Int>, frames: [Frame]) -> List<List<Pre
   actions
 }
 
-// An action finishes with the freezes that its presses were made in, and no later frame reopens
-// one.
+// An action finishes with its presses, their releases and the freezes that they were made in, and
+// no later frame reopens one.
 fn play_frame(edit player: Controller<Int, Int>, frame: Frame) -> Choice<Int, Int>? {
   spec used = if result is some(choice) { choice.presses } else { [] }
   claim player.frozen_frames() == (old player).frozen_frames() + [frame.is_frozen]
+  claim every press in used { player.is_done_with(press) }
+  claim every other: Press<Int> {
+    if (old player).is_done_with(other) {
+      player.is_done_with(other) and every press in used { origin_of(press) != origin_of(other) }
+    }
+  }
+
   claim every press in used { player.is_done_with_freeze_of(press) }
   claim every other: Press<Int> {
     if (old player).is_done_with_freeze_of(other) {
-      player.is_done_with_freeze_of(other)
-        and every press in used { not are_mashed(press, other, player.frozen_frames()) }
+      player.is_done_with_freeze_of(other) and every press in used {
+        not are_mashed(origin_of(press), origin_of(other), player.frozen_frames())
+      }
     }
   }
 
@@ -74,7 +83,9 @@ proof fn past_freezes_stay(frozen: [Bool], is_frozen: Bool) {
 spec fn never_share_a_press(actions: [List<Press<Int>>]) -> Bool {
   every at, presses in actions {
     not presses.is_empty() and every earlier in 0..at {
-      every press in presses { not actions[earlier].has(press) }
+      every press in presses {
+        every other in actions[earlier] { origin_of(press) != origin_of(other) }
+      }
     }
   }
 }
@@ -83,7 +94,9 @@ spec fn never_share_a_mash(actions: [List<Press<Int>>], frozen: [Bool]) -> Bool 
   every at, presses in actions {
     every earlier in 0..at {
       every press in presses {
-        every other in actions[earlier] { not are_mashed(press, other, frozen) }
+        every other in actions[earlier] {
+          not are_mashed(origin_of(press), origin_of(other), frozen)
+        }
       }
     }
   }
@@ -150,7 +163,8 @@ pub proof fn mirrors_at_first(zone: DeadZone, image: DeadZone, opposites: Opposi
 }
 
 // They stay so for as long as their readings are mirrored. Characters who face opposite ways then
-// have the same directions and the same presses, and those are all that a command goes by.
+// have the same directions and the same presses. Releases follow from those and the buttons, and a
+// command goes by nothing else.
 pub proof fn mirrors_on_each_frame(
   a: Input<Int>,
   b: Input<Int>,

@@ -121,7 +121,7 @@ internal fn Command.matches(
     result == ends_with(self, last, waiting, trail.all, trail.frozen, now)
   }
 
-  claim if result {
+  claim if result and last.trigger is not :release(_, _) {
     every button in @buttons {
       any press in waiting {
         press.trigger == :button(button) and @goes_with(press, last, trail, now)
@@ -286,7 +286,7 @@ fn Command.presses_with(
 ) -> List<Press<Button>> {
   proved require are_on_trail(waiting, trail, now)
   proved require waiting.has(last) and @can_use(last, trail, now)
-  proved require every button in @buttons {
+  proved require last.trigger is :release(_, _) or every button in @buttons {
     any press in waiting {
       press.trigger == :button(button) and @goes_with(press, last, trail, now)
     }

@@ -43,7 +43,7 @@ pub spec fn ends_with<Button: Equal + Copy + Owned, Action: Equal + Copy + Owned
 ) -> Bool {
   is_pressed_for(command, last.trigger)
     and is_in_buffer(command, last, frozen, now)
-    and (every button in command.buttons {
+    and (last.trigger is :release(_, _) or every button in command.buttons {
       any press in presses {
         press.trigger == :button(button)
           and last.frame - command.spread <= press.frame <= last.frame
@@ -67,6 +67,21 @@ pub spec fn age_of(pressed: Int, allowance: Int, frozen: [Bool], now: Int) -> In
   now - pressed - min(count_frozen(frozen, now) - count_frozen(frozen, pressed), allowance)
 }
 
+// A release is part of the press that put its button down.
+pub spec fn origin_of<Button: Equal + Copy + Owned>(press: Press<Button>) -> Press<Button> {
+  :release(button, since) = press.trigger else return press
+  Press { trigger: :button(button), frame: since }
+}
+
+// Whether two presses or releases may give only one action between them.
+pub spec fn count_as_one<Button: Equal + Copy + Owned>(
+  a: Press<Button>,
+  b: Press<Button>,
+  frozen: [Bool],
+) -> Bool {
+  origin_of(a) == origin_of(b) or are_mashed(origin_of(a), origin_of(b), frozen)
+}
+
 // Whether two presses are of one button, or are both movements, and were made during one freeze.
 pub spec fn are_mashed<Button: Equal + Copy + Owned>(
   a: Press<Button>,
@@ -80,7 +95,11 @@ pub spec fn is_pressed_for<Button: Equal + Copy + Owned, Action: Equal + Copy + 
   command: Command<Button, Action>,
   trigger: Trigger<Button>,
 ) -> Bool {
-  if trigger is :button(button) { command.buttons.has(button) } else { command.buttons == [] }
+  match trigger {
+    :button(button) => command.buttons.has(button)
+    :movement => command.buttons == []
+    :release(button, _) => command.accepts_release and command.buttons == [button]
+  }
 }
 
 // Without a button, the motion has to end on the frame of the press, and not on the one before.
@@ -125,7 +144,7 @@ pub spec fn beats<Button: Equal + Copy + Owned, Action: Equal + Copy + Owned>(
     or (a.priority == b.priority and a.motion.steps.size > b.motion.steps.size)
 }
 
-// There's a press for each of the command's buttons, and none of them has expired.
+// Each of the command's buttons has a press, or a release if it accepts that, and none has expired.
 pub spec fn is_paid_for<Button: Equal + Copy + Owned, Action: Equal + Copy + Owned>(
   command: Command<Button, Action>,
   presses: [Press<Button>],
@@ -133,6 +152,8 @@ pub spec fn is_paid_for<Button: Equal + Copy + Owned, Action: Equal + Copy + Own
   now: Size,
 ) -> Bool {
   presses.size == max(command.buttons.size, 1)
-    and (every at, button in command.buttons { presses[at].trigger == :button(button) })
-    and every press in presses { is_in_buffer(command, press, frozen, now) }
+    and (every at, button in command.buttons { origin_of(presses[at]).trigger == :button(button) })
+    and every press in presses {
+      is_pressed_for(command, press.trigger) and is_in_buffer(command, press, frozen, now)
+    }
 }

@@ -2,10 +2,13 @@
 import ./charge_rule { entering_needs_charges, is_charged }
 import ./command { Choice, Command, are_on_trail, choose, is_oldest_first }
 import ./command_rule {
-  age_of, are_mashed, beats, is_entered, is_in_buffer, is_in_delay, is_paid_for, is_pressed_for,
+  age_of, are_mashed, beats, count_as_one, is_entered, is_in_buffer, is_in_delay, is_paid_for,
+  is_pressed_for, origin_of,
 }
 import ./direction { Direction, Facing, seen_by }
-import ./grip { Grip, let_go, take_hold }
+import ./grip {
+  Grip, are_in_turn, can_release, let_go, releases_of, take_hold, take_turns, turns_go_on,
+}
 import ./history { Entry, entries }
 import ./input { Input, Press, Reading }
 import ./log { Hold, InputLog, Outcome }
@@ -45,7 +48,12 @@ pub type Controller<Button: Equal + Copy + Owned, Action: Equal + Copy + Owned> 
   grips: List<Grip<Button, Action>>,
 } where memory >= 0
   claim @input.dead_zone == @settings.dead_zone and @input.resolver.rule == @settings.opposites
-  claim is_oldest_first(@waiting) and every press in @waiting { press.frame < @trail.end }
+  claim is_oldest_first(@waiting)
+    and every press in @waiting { origin_of(press).frame <= press.frame < @trail.end }
+  claim take_turns(@grips, @waiting)
+  claim every grip in @grips {
+    @input.buttons.has(grip.button) and grip.is_before(@trail.end)
+  }
 
   // It forgets old frames, but none that a command or a buffered press still needs.
   claim @trail.start >= @trail.end - 1 - @memory - @freeze_allowance
@@ -94,7 +102,9 @@ pub fn Controller.update(
   is_frozen: Bool = false,
 ) -> Choice<Button, Action>? {
   spec frame = old @trail.end
-  spec offered = old @waiting + (old @input).after(reading).presses_since(old @input, frame)
+  spec pressed = (old @input).after(reading).presses_since(old @input, frame)
+  spec released = releases_of(old @grips, reading.buttons, frame)
+  spec offered = old @waiting + pressed + released
   spec used = if result is some(choice) { choice.presses } else { [] }
 
   claim never panics except [out_of_frames]
@@ -112,11 +122,33 @@ pub fn Controller.update(
     @waiting.has(press)
       == (offered.has(press)
         and not used.has(press)
-        and (every other in used { not are_mashed(press, other, @trail.frozen) })
+        and (every other in used { not count_as_one(press, other, @trail.frozen) })
         and any command in @commands {
           is_pressed_for(command, press.trigger)
             and is_in_buffer(command, press, @trail.frozen, frame + 1)
         })
+  }
+
+  // If a command accepts it, a press can be released exactly until its button comes up, or an
+  // action uses or drops it.
+  claim every press: Press<Button> {
+    can_release(@grips, press)
+      == (press.trigger is :button(button)
+        and reading.buttons.has(button)
+        and (every other in used { not count_as_one(press, other, @trail.frozen) })
+        and (can_release(old @grips, press)
+          or (pressed.has(press) and any command in @commands {
+            is_pressed_for(command, :release(button, press.frame))
+          })))
+  }
+
+  // Letting go gives only a command that accepts it, and never once its buffer has run out.
+  claim if result is some(choice) and @commands.get(choice.command) is some(command) {
+    every press in used {
+      if press.trigger is :release(_, _) {
+        command.accepts_release and is_in_buffer(command, press, @trail.frozen, frame)
+      }
+    }
   }
 
   // An action is permitted, and uses up presses that were really made, have waited out its delay,
@@ -178,10 +210,15 @@ pub fn Controller.update(
 
   // The new presses are all on this frame, so the buffer stays in order.
   prove every press in presses { press.frame == now }
-  take_hold(edit @grips, presses, @commands)
+  prove every record in @log.records.items() { has_happened(record, @commands, @trail) }
   @waiting.append(presses)
   @waiting.append(let_go(edit @grips, edit @log, reading.buttons, now))
+  take_hold(edit @grips, presses, @commands)
   prove is_oldest_first(@waiting)
+  prove @waiting == offered
+  proof turns_go_on(old @grips, old @waiting, presses, reading.buttons, now, @grips)
+  prove take_turns(@grips, @waiting)
+  prove every press in @waiting { @log.has(press) }
 
   // Nothing that a command needs was forgotten, and a press that had expired still has.
   prove every command in @commands { command.is_remembered(@trail, now) }
@@ -205,11 +242,14 @@ pub fn Controller.update(
     prove every press in spent { @waiting.has(press) }
     prove every press in @waiting { @log.has(press) }
     take_out(edit @waiting, edit @log, :dropped(choice.action, now), spent)
+    prove take_turns(@grips, @waiting)
     spend(edit @grips, :dropped(choice.action, now), choice.presses, @trail)
+    prove take_turns(@grips, @waiting)
   }
 
   prove every record in @log.records.items() { has_happened(record, @commands, @trail) }
   take_out(edit @waiting, edit @log, :expired, expiring(@commands, @waiting, @trail))
+  prove take_turns(@grips, @waiting)
   if decision is :perform(choice) { choice } else { none }
 }
 
@@ -231,10 +271,14 @@ fn spent_with<Button: Equal + Copy + Owned>(
   trail: Trail,
 ) -> List<Press<Button>> {
   proved require are_on_trail(used, trail, trail.end) and are_on_trail(waiting, trail, trail.end)
+  proved require every press in waiting {
+    every other in used { are_in_turn(press, other) }
+  }
+
   claim never panics
   claim every press: Press<Button> {
     result.has(press)
-      == (waiting.has(press) and any other in used { are_mashed(press, other, trail.frozen) })
+      == (waiting.has(press) and any other in used { count_as_one(press, other, trail.frozen) })
   }
 
   waiting.filter(press => is_spent(press, used, trail))
@@ -247,6 +291,24 @@ fn spend<Button: Equal + Copy + Owned, Action: Equal + Copy + Owned>(
   used: [Press<Button>],
   trail: Trail,
 ) {
+  proved require are_on_trail(used, trail, trail.end) and take_turns(grips, used)
+  proved require outcome is not :waiting
+  claim never panics
+  claim grips.size == (old grips).size and every at, grip in old grips {
+    grips[at]
+      == if any other in used { count_as_one(grip.press(), other, trail.frozen) } {
+        Grip { ..grip, outcome }
+      } else {
+        grip
+      }
+  }
+
+  claim every press: Press<Button> {
+    can_release(grips, press)
+      == (can_release(old grips, press)
+        and every other in used { not count_as_one(press, other, trail.frozen) })
+  }
+
   for edit grip in grips {
     if is_spent(grip.press(), used, trail) { grip.outcome = outcome }
   }
@@ -259,6 +321,15 @@ fn is_spent<Button: Equal + Copy + Owned>(
   used: [Press<Button>],
   trail: Trail,
 ) -> Bool {
+  proved require every other in used {
+    origin_of(press).trigger != origin_of(other).trigger
+      or origin_of(press).frame == origin_of(other).frame
+      or trail.start <= max(origin_of(press).frame, origin_of(other).frame)
+  }
+
+  claim never panics
+  claim result == any other in used { count_as_one(press, other, trail.frozen) }
+
   used.any(other => {
     (a, b) = (press.origin(), other.origin())
     a.trigger == b.trigger and (a.frame == b.frame or trail.is_one_freeze(a.frame, b.frame))
@@ -355,17 +426,24 @@ pub fn Controller.charge(self, toward: Direction) -> Int {
 // The settings that the game gave to `new`.
 pub spec fn Controller.game_settings(self) -> Settings { @settings }
 
-// Whether a press is in the past and out of the buffer.
+// Whether a press is in the past, and neither it nor its release can be used any more.
 pub spec fn Controller.is_done_with(self, press: Press<Button>) -> Bool {
-  press.frame < @trail.end and not @waiting.has(press)
+  origin_of(press).frame < @trail.end
+    and not can_release(@grips, origin_of(press))
+    and every other in @waiting { origin_of(other) != origin_of(press) }
 }
 
 // Whether each frame so far was frozen.
 pub spec fn Controller.frozen_frames(self) -> List<Bool> { @trail.frozen }
 
-// Whether any freeze that a press was made in is over, and the buffer has no other press of that
-// button from it.
+// Whether any freeze that a press was made in is over, and no other press of that button from it
+// can be used any more, even by its release.
 pub spec fn Controller.is_done_with_freeze_of(self, press: Press<Button>) -> Bool {
-  (any frame in press.frame..@trail.frozen.size { not @trail.frozen[frame] })
-    and every other in @waiting { not are_mashed(other, press, @trail.frozen) }
+  (any frame in origin_of(press).frame..@trail.frozen.size { not @trail.frozen[frame] })
+    and (every other in @waiting {
+      not are_mashed(origin_of(other), origin_of(press), @trail.frozen)
+    })
+    and every other: Press<Button> {
+      not (can_release(@grips, other) and are_mashed(other, origin_of(press), @trail.frozen))
+    }
 }

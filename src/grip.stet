@@ -1,5 +1,6 @@
 // Follows a button from its press to its release, if any command accepts that.
 import ./command { Command }
+import ./command_rule { is_pressed_for, origin_of }
 import ./input { Press }
 import ./log { InputLog, Outcome, Record }
 
@@ -23,6 +24,14 @@ pub fn take_hold<Button: Equal + Copy + Owned, Action: Equal + Copy + Owned>(
   presses: [Press<Button>],
   commands: [Command<Button, Action>],
 ) {
+  claim every grip: Grip<Button, Action> {
+    grips.has(grip)
+      == ((old grips).has(grip)
+        or (grip.outcome is :waiting and presses.has(grip.press()) and any command in commands {
+          is_pressed_for(command, :release(grip.button, grip.since))
+        }))
+  }
+
   for press in presses {
     :button(button) = press.trigger else continue
     if commands.any(command => command.needs(:release(button, press.frame))) {
@@ -39,6 +48,23 @@ pub fn let_go<Button: Equal + Copy + Owned, Action: Equal + Copy + Owned>(
   down: [Button],
   now: Size,
 ) -> List<Press<Button>> {
+  proved require every record in log.records.items() { record.press.frame <= now }
+  proved require every grip in grips { grip.is_before(now) }
+  claim every grip: Grip<Button, Action> {
+    grips.has(grip) == ((old grips).has(grip) and down.has(grip.button))
+  }
+
+  claim result == releases_of(old grips, down, now)
+  claim every press: Press<Button> {
+    if (old log).has(press) or result.has(press) { log.has(press) }
+  }
+
+  claim every record in log.records.items() {
+    (old log.records.items()).has(record)
+      or (record.press.frame == now
+        and (record.outcome is :waiting or (record.outcome is :dropped(_, frame) and frame < now)))
+  }
+
   var releases = List<Press<Button>>()
   for grip in grips {
     if down.has(grip.button) { continue }
@@ -48,4 +74,99 @@ pub fn let_go<Button: Equal + Copy + Owned, Action: Equal + Copy + Owned>(
 
   grips.retain(grip => down.has(grip.button))
   releases
+}
+
+// Whether the button went down before a frame, and so did any action that dropped its release.
+pub spec fn Grip.is_before(self, end: Int) -> Bool {
+  @since < end and (@outcome is :waiting or (@outcome is :dropped(_, frame) and frame < end))
+}
+
+// A frame's releases that can give an action, if these buttons are down on it.
+pub spec fn releases_of<Button: Equal + Copy + Owned, Action: Equal + Copy + Owned>(
+  grips: [Grip<Button, Action>],
+  down: [Button],
+  frame: Size,
+) -> List<Press<Button>> {
+  opaque
+
+  claim every press: Press<Button> {
+    result.has(press)
+      == (press.frame == frame
+        and press.trigger is :release(button, _)
+        and not down.has(button)
+        and can_release(grips, origin_of(press)))
+  }
+
+  grips
+    .filter(grip => grip.outcome is :waiting and not down.has(grip.button))
+    .map(grip => Press<Button> { trigger: :release(grip.button, grip.since), frame })
+}
+
+// Whether a press's button is still down, and letting go of it could give an action.
+pub spec fn can_release<Button: Equal + Copy + Owned, Action: Equal + Copy + Owned>(
+  grips: [Grip<Button, Action>],
+  press: Press<Button>,
+) -> Bool {
+  press.trigger is :button(button) and grips.has(Grip { button, since: press.frame })
+}
+
+// A button is let go before it's pressed again, and its one grip is from its last press. So of any
+// two presses behind the buffer and the grips, only the earlier can be too old for the trail.
+pub spec fn take_turns<Button: Equal + Copy + Owned, Action: Equal + Copy + Owned>(
+  grips: [Grip<Button, Action>],
+  waiting: [Press<Button>],
+) -> Bool {
+  (every a in waiting {
+    every b in waiting { are_in_turn(a, b) }
+  })
+    and every grip in grips {
+      (every other in grips { other.button != grip.button or other.since == grip.since })
+        and every press in waiting {
+          origin_of(press).trigger != :button(grip.button) or press.frame <= grip.since
+        }
+    }
+}
+
+pub spec fn are_in_turn<Button: Equal + Copy + Owned>(a: Press<Button>, b: Press<Button>) -> Bool {
+  origin_of(a).trigger != origin_of(b).trigger
+    or origin_of(a).frame == origin_of(b).frame
+    or min(a.frame, b.frame) <= max(origin_of(a).frame, origin_of(b).frame)
+}
+
+// A frame keeps that order, since it only presses buttons that have no grip.
+pub proof fn turns_go_on<Button: Equal + Copy + Owned, Action: Equal + Copy + Owned>(
+  grips: [Grip<Button, Action>],
+  waiting: [Press<Button>],
+  presses: [Press<Button>],
+  down: [Button],
+  now: Size,
+  next: [Grip<Button, Action>],
+) {
+  require take_turns(grips, waiting) and every press in waiting { press.frame <= now }
+  require every press in presses {
+    press.frame == now
+      and press.trigger is not :release(_, _)
+      and every grip in grips { press.trigger != :button(grip.button) }
+  }
+
+  require every grip in next {
+    down.has(grip.button) and (grips.has(grip) or presses.has(grip.press()))
+  }
+
+  claim take_turns(next, waiting + presses + releases_of(grips, down, now))
+
+  spec released = releases_of(grips, down, now)
+  prove every a in released {
+    a.frame == now and any grip in grips {
+      a.trigger == :release(grip.button, grip.since) and not down.has(grip.button)
+    }
+  }
+
+  prove every a in released {
+    every b in released { are_in_turn(a, b) }
+  }
+
+  prove every a in released {
+    every b in waiting { are_in_turn(a, b) and are_in_turn(b, a) }
+  }
 }

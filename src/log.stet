@@ -99,6 +99,7 @@ fn Hold.continues(self, before: Hold<Button>) -> Bool {
 
 pub fn InputLog.add_record(edit self, take record: Record<Button, Action>) {
   proved require every other in @records.items() { other.press.frame <= record.press.frame }
+  claim @records.items() == old @records.items() + [record]
 
   @records.push_back(record)
 }
