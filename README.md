@@ -89,6 +89,43 @@ frame 13: fireball
 - **Mashing gives one move.** When an action uses a press from a freeze, that button's other waiting presses from the same freeze are dropped. All movements count as one button.
 - **The history** has `is_frozen` on each entry. A dropped press has the outcome `:dropped(action, frame)`, and the near misses that it would have if that action had used it. Each press is judged by itself, which is why the jab's punch above counts as early for the fireball.
 
+## Letting go of a button
+With `accepts_release: true`, letting go of a command's button can take the place of pressing it, which arcade players call negative edge. Pressing still works. Put this in place of the first example's controller, readings and loop. The player holds punch while they're knocked down, rolls the stick as they get up, and lets go:
+
+```stet
+  var controller = Controller<Button, Action>.new([
+    Command { action: :jab, buttons: [:punch] },
+    Command { action: :fireball, buttons: [:punch], motion: quarter_circle, accepts_release: true },
+  ])
+
+  var readings = List.filled(30, Reading<Button> { buttons: [:punch] })
+  readings.push(Reading { pad: Pad { down: true }, buttons: [:punch] })
+  readings.push(Reading { pad: Pad { down: true, right: true }, buttons: [:punch] })
+  readings.push(Reading { pad: Pad { right: true } })
+
+  for frame, reading in readings {
+    permitted: List<Action> = if frame < 20 { [] } else { [:jab, :fireball] }
+    choice = controller.update(reading, :right, permitted) else continue
+    press = choice.presses[0]
+    if press.trigger is :release(button, _) {
+      Console.print("{choice.action}, from letting go of {button} on frame {press.frame}")
+    }
+  }
+```
+```
+fireball, from letting go of punch on frame 32
+ 30 · punch
+      punch expired
+      no jab: not permitted
+  1 ↓ punch
+  1 ↘ punch
+  1 →
+      letting go of punch gave fireball
+```
+- **A release is a `Press`** whose `frame` is the first on which the button was up. Its trigger is `:release(button, since)`, where `since` is the frame on which the button went down. The motion's allowances, the delay, the buffer and the freeze allowance are measured from the release. It competes as a press does, and `clear_buffer` drops it.
+- **One press still gives one action.** An action that uses a press or its release drops the other. So a tap throws one fireball, and a punch that gave a jab gives nothing when it's let go. Nor does one that was dropped for mashing. A press that expired or was cleared can still be let go.
+- **The history** shows a release only if it gave an action or has a near miss. A player who jabs, keeps punch down and rolls sees "letting go of punch was dropped for jab" and "no fireball: lost to jab".
+
 ## The controller
 | Call | What it does |
 |-|-|
@@ -122,6 +159,7 @@ Times are in frames, and the defaults suit 60 a second.
 | `delay` | 0 | How long the press waits first. Give a punch a delay of 2, and a kick can still join it for a throw. Meanwhile, only a better command can come out. Lesser ones are held back, even on other buttons, and their buffers keep running. |
 | `spread` | 2 | How far apart several buttons may go down. |
 | `freeze_allowance` | 60 | How many frozen frames a press can wait through before they count against its buffer. With 0 they all count, so a parry can't be entered ahead of time. |
+| `accepts_release` | false | Whether letting go of the button can take the place of pressing it. The command has to have exactly one button. |
 
 | Motion | For |
 |-|-|
@@ -159,12 +197,17 @@ The proofs are checked with Int and with the demo's variants for the buttons and
 
 **Presses**
 - A button is pressed only on the frame that it goes down. Every action uses up a press, and no two actions in a game share one.
-- An action is one that you permitted. Each of its presses has waited out its command's delay, and none has an age beyond its buffer. `update` keeps a press until it's used, is dropped for another of its button from the same freeze, or has expired for every command.
+- An action is one that you permitted. Each of its presses has waited out its command's delay, and none has an age beyond its buffer. `update` keeps a press until it's used, is dropped for its own release or for another of its button from the same freeze, or has expired for every command.
+
+**Releases**
+- Letting go of a button gives only a command that accepts a release, and never once its buffer has run out.
+- A press and its release give at most one action between them, however long the button is held.
+- If a command accepts it, a release enters the buffer on the first frame that its button is up, unless an action has used or dropped its press. From there on, what's proved of a buffered press holds for it too.
 
 **Freezes**
 - Nothing comes out on a frozen frame.
 - Freezes within a command's allowance cost a press none of its buffer. A press that's too old for a command stays too old, whatever freezes follow.
-- The presses of one button during one freeze give at most one action, and so do that freeze's movements.
+- The presses of one button during one freeze give at most one action, counting their releases, even after the freeze. So do that freeze's movements.
 
 **Commands**
 - An action comes out only if the player entered its command with the presses that it uses. That means all of its buttons within their spread, and its motion's steps in order within their allowances. src/command_rule.stet and src/motion_rule.stet state this for the whole game, apart from the code that searches, so the frames that the controller forgets never matter.
@@ -179,6 +222,6 @@ The proofs are checked with Int and with the demo's variants for the buttons and
 **Panics**
 - None of the Controller's calls panics, and `update` and `history` always end. The exceptions are running out of memory, and `update` after 2^56 frames. This doesn't cover printing the history.
 
-**Only tested:** the cases named above; everything that the history says, including its near misses and its text; the defaults, and the motions that `Motion.roll` and the like build; the values from `Stick.from_floats`; and that memory doesn't grow. Random games compare each frame's direction and action with a plain model. They use the stick and the pad, every rule for opposites, up to three buttons and `clear_buffer`, and each is played with and without freezes. They also check that each near miss is true, that a close try gets one, even if it lacks a step or was held back by a delay, and that a single push isn't called a missed step. Random rolls with steps left out check that the right step is named.
+**Only tested:** the cases named above; everything that the history says, including its near misses, its text and its silence on releases that no command accepts; the defaults, and the motions that `Motion.roll` and the like build; the values from `Stick.from_floats`; and that memory doesn't grow. Random games compare each frame's direction and action with a plain model. They use the stick and the pad, every rule for opposites, up to three buttons and `clear_buffer`, and each is played with and without freezes, and with and without commands that accept a release. They also check that each near miss is true, that a close try gets one, even if it lacks a step or was held back by a delay, and that a single push isn't called a missed step. Random rolls with steps left out check that the right step is named.
 
-**Checked at run time:** building a Command panics if its delay is longer than its buffer, if it lists a button twice, or if it has neither a button nor a motion that ends with `:at` or `:toward`. So does giving a negative number of frames, or a percent outside 0 to 100.
+**Checked at run time:** building a Command panics if its delay is longer than its buffer, if it lists a button twice, if it accepts a release and hasn't exactly one button, or if it has neither a button nor a motion that ends with `:at` or `:toward`. So does giving a negative number of frames, or a percent outside 0 to 100.
