@@ -25,6 +25,7 @@ pub fn play(edit player: Controller<Int, Int>, frames: [Frame]) -> List<List<Pre
 
   var actions = List<List<Press<Int>>>()
   for frame in frames {
+    // A later action can't come from the same press, since both of its ends are done with.
     invariant never_share_a_press(actions)
     invariant every presses in actions {
       every press in presses { player.is_done_with(press) }

@@ -208,21 +208,21 @@ pub fn Controller.update(
   )
   @log.forget_before(oldest)
 
+  // A press that had expired still has.
+  prove every record in @log.records.items() { has_happened(record, @commands, @trail) }
+
   // The new presses are all on this frame, so the buffer stays in order.
   prove every press in presses { press.frame == now }
-  prove every record in @log.records.items() { has_happened(record, @commands, @trail) }
   @waiting.append(presses)
   @waiting.append(let_go(edit @grips, edit @log, reading.buttons, now))
   take_hold(edit @grips, presses, @commands)
   prove is_oldest_first(@waiting)
   prove @waiting == offered
   proof turns_go_on(old @grips, old @waiting, presses, reading.buttons, now, @grips)
-  prove take_turns(@grips, @waiting)
   prove every press in @waiting { @log.has(press) }
 
-  // Nothing that a command needs was forgotten, and a press that had expired still has.
+  // Nothing that a command needs was forgotten.
   prove every command in @commands { command.is_remembered(@trail, now) }
-  prove every record in @log.records.items() { has_happened(record, @commands, @trail) }
 
   // On most frames, there's nothing in the buffer.
   if @waiting.is_empty() { return none }
@@ -244,7 +244,6 @@ pub fn Controller.update(
     take_out(edit @waiting, edit @log, :dropped(choice.action, now), spent)
     prove take_turns(@grips, @waiting)
     spend(edit @grips, :dropped(choice.action, now), choice.presses, @trail)
-    prove take_turns(@grips, @waiting)
   }
 
   prove every record in @log.records.items() { has_happened(record, @commands, @trail) }

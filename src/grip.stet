@@ -76,7 +76,8 @@ pub fn let_go<Button: Equal + Copy + Owned, Action: Equal + Copy + Owned>(
   releases
 }
 
-// Whether the button went down before a frame, and so did any action that dropped its release.
+// Whether the button went down before a frame, and any action that dropped its release came out
+// before it too.
 pub spec fn Grip.is_before(self, end: Int) -> Bool {
   @since < end and (@outcome is :waiting or (@outcome is :dropped(_, frame) and frame < end))
 }
@@ -154,19 +155,4 @@ pub proof fn turns_go_on<Button: Equal + Copy + Owned, Action: Equal + Copy + Ow
   }
 
   claim take_turns(next, waiting + presses + releases_of(grips, down, now))
-
-  spec released = releases_of(grips, down, now)
-  prove every a in released {
-    a.frame == now and any grip in grips {
-      a.trigger == :release(grip.button, grip.since) and not down.has(grip.button)
-    }
-  }
-
-  prove every a in released {
-    every b in released { are_in_turn(a, b) }
-  }
-
-  prove every a in released {
-    every b in waiting { are_in_turn(a, b) and are_in_turn(b, a) }
-  }
 }
