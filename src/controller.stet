@@ -46,10 +46,15 @@ pub type Controller<Button: Equal + Copy + Owned, Action: Equal + Copy + Owned> 
 
   // The buttons that are down, if a command accepts their release.
   grips: List<Grip<Button, Action>>,
+
+  // Whether any command does, so that other games don't pay for it.
+  has_releases: Bool,
 } where memory >= 0
   claim @input.dead_zone == @settings.dead_zone and @input.resolver.rule == @settings.opposites
   claim is_oldest_first(@waiting)
     and every press in @waiting { origin_of(press).frame <= press.frame < @trail.end }
+  claim @has_releases
+    or (@grips.is_empty() and every command in @commands { not command.accepts_release })
   claim take_turns(@grips, @waiting)
   claim every grip in @grips {
     @input.buttons.has(grip.button) and grip.is_before(@trail.end)
@@ -82,6 +87,7 @@ pub fn Controller.new(
   Controller {
     memory: settings.history_frames + settings.near_miss_frames + reach,
     freeze_allowance: commands.map(command => command.freeze_allowance).max() else 0,
+    has_releases: commands.any(command => command.accepts_release),
     commands: Frozen.of(commands),
     settings,
     input: Input.new(settings.dead_zone, settings.opposites),
@@ -214,8 +220,11 @@ pub fn Controller.update(
   // The new presses are all on this frame, so the buffer stays in order.
   prove every press in presses { press.frame == now }
   @waiting.append(presses)
-  @waiting.append(let_go(edit @grips, edit @log, reading.buttons, now))
-  take_hold(edit @grips, presses, @commands)
+  if @has_releases {
+    @waiting.append(let_go(edit @grips, edit @log, reading.buttons, now))
+    take_hold(edit @grips, presses, @commands)
+  }
+
   prove is_oldest_first(@waiting)
   prove @waiting == offered
   proof turns_go_on(old @grips, old @waiting, presses, reading.buttons, now, @grips)

@@ -135,7 +135,7 @@ test "a press that gave a move doesn't give it again on letting go" {
     == Played { actions: ["fireball on 2"], notes: ["P gave fireball"] }
 }
 
-test "a press that gave a jab gives nothing more, however long it's held, and the history says why" {
+test "a press that gave a jab gives nothing on letting go, and the history says why" {
   played = game([jab, fireball], "", "5Px{each(30, 1000)} {each("2P 3P 6", "2 3 6")} 5x20")
   expect played.actions == ["jab on 0"]
   expect played.notes.last_items(2)
