@@ -197,27 +197,28 @@ The proofs are checked with Int and with the demo's variants for the buttons and
 
 **Presses**
 - A button is pressed only on the frame that it goes down. Every action uses up a press, and no two actions in a game share one.
-- An action is one that you permitted. Each of its presses has waited out its command's delay, and none has an age beyond its buffer. `update` keeps a press until it's used, is dropped for its own release or for another of its button from the same freeze, or has expired for every command.
+- An action is one that you permitted. Each of its presses has waited out its command's delay, and is still within its buffer.
+- `update` keeps a press in the buffer until an action uses it, an action drops it, or it has expired for every command. An action drops only the other end of a press or release that it used, and that button's other presses from the same freeze, with their releases.
 
 **Releases**
 - Letting go of a button gives only a command that accepts a release, and never once its buffer has run out.
 - A press and its release give at most one action between them, however long the button is held.
-- If a command accepts it, a release enters the buffer on the first frame that its button is up, unless an action has used or dropped its press. From there on, what's proved of a buffered press holds for it too.
+- A release that some command accepts enters the buffer on the first frame that its button is up, unless an action has used or dropped its press. The rules here for a press in the buffer then hold for the release too.
 
 **Freezes**
 - Nothing comes out on a frozen frame.
 - Freezes within a command's allowance cost a press none of its buffer. A press that's too old for a command stays too old, whatever freezes follow.
-- The presses of one button during one freeze give at most one action, counting their releases, even after the freeze. So do that freeze's movements.
+- However often a button goes down during one freeze, those presses and their releases give at most one action. So do all of that freeze's movements. A button that was already down when the freeze began can give one more, by being let go.
 
 **Commands**
-- An action comes out only if the player entered its command with the presses that it uses. That means all of its buttons within their spread, and its motion's steps in order within their allowances. src/command_rule.stet and src/motion_rule.stet state this for the whole game, apart from the code that searches, so the frames that the controller forgets never matter.
-- No permitted command that the buffered presses have entered has a higher priority than the one that you get, or the same one and a longer motion. If they've entered any, you get an action, unless the frame is frozen or one that none of them beats is waiting out its delay. Which of two equal commands you get or wait for, and which of several presses it uses, is only tested.
-- A charge move comes out only if its direction was held for all of its frames in a row, ending no more than the command's window before one of the move's presses, and before the next step that wasn't skipped. `charge` gives the exact count.
+- An action comes out only if the player entered its command with the presses that it uses. That means all of its buttons within their spread, and its motion's steps in order within their allowances. This is proved over the whole game, so forgetting old frames never changes what counts as entered. The exact rule is in src/command_rule.stet and src/motion_rule.stet.
+- If the presses in the buffer have entered any permitted commands, you get the best of them: the highest priority, and then the longest motion. You get nothing only if the frame is frozen, or a best one is waiting out its delay. Which of two equal commands you get or wait for, and which of several presses it uses, is only tested.
+- A charge move comes out only if its direction, or a diagonal of it, was held for the full number of frames in a row. The motion's next steps came after those frames, and the press came no more than its `window` after them. `charge` gives the exact count.
 
 **Directions**
 - Opposite directions are never reported together, and the one that wins follows your `opposites` setting.
 - While the stick is in the dead zone that you set, only a direction that's held on the pad is reported, and one that's held without its opposite always is. With nothing on the pad, a stick beyond the margin always gives a direction, and one within the margin neither leaves neutral nor returns to it. The angles at which it changes direction are only tested.
-- Each frame's direction is mirrored by that frame's facing. Mirrored readings give a character who faces the other way the same directions and the same presses. That the two then get exactly the same actions is only tested.
+- Each frame's direction is mirrored by that frame's facing. Mirrored readings give a character who faces the other way the same directions and the same presses, as long as any dead zone `center` is mirrored too. That the two then get exactly the same actions is only tested.
 
 **Panics**
 - None of the Controller's calls panics, and `update` and `history` always end. The exceptions are running out of memory, and `update` after 2^56 frames. This doesn't cover printing the history.
