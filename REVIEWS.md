@@ -59,3 +59,73 @@ These follow README.md or NOTES.md, but could hurt a player. I saw each of them.
   mashing in a freeze with a minute's allowance.
 - The stick around a full circle both ways and at its corners, dead zones of 0 and 100 percent and
   one that's off center, and huge, tiny and infinite floats.
+
+## 2027-01-08, a second look, away from releases
+I found three more bugs, all in the history's near misses, and none needs a release. I found no
+wrong action, no lost press and no panic. Bugs 1 and 2 are still there, and aren't only about
+releases: see below.
+
+Inputs are written as above, and `K` means that kick is down. Jab, fireball and uppercut are as
+above, but no command accepts a release. Throw is punch and kick.
+
+### Bug 3: the history names a step that the player made, and not the one that they missed
+- **Input:** jab, and a fireball that may end on a diagonal, whose steps are
+  `[:at(:down), :at(:down_forward), :toward(:forward)]`. Play `2x3 3x3 3P 5x20`, which stops short.
+- **Right answer:** "no fireball: missed →", by rule 8. The player made ↓ and ↘, and going on to →
+  gives the fireball (`2x3 3x3 6P`). The plain roll of 236 says that for the same input.
+- **What it did:** "no fireball: missed ↘", under an entry that shows the stick at ↘.
+- A roll back (`2 1 1P`, "missed ↙") and a half circle (`4 1 2 3P`, "missed ↘") do the same if their
+  last step is a `:toward`.
+
+### Bug 4: "pressed n frames too early" is too few if a jab comes out just after the press
+- **Input:** jab and fireball, with `!2 !3P 3x3 6 5x20`. The player presses on the last frame of a
+  recovery, four frames before the roll ends, and gets a jab on the next frame.
+- **Right answer:** "no fireball: pressed 4 frames too early". README.md says that the number is by
+  how many frames they missed, and the first press that works is four later (`!2 !3 3x3 6P`). It
+  says 4 for the same hands with no recovery. Counting from the `early` allowance would give 2.
+- **What it did:** "no fireball: pressed 3 frames too early". A player who then presses three frames
+  later (`!2 !3 3x2 3P 6 5x20`) gets a jab again, and "pressed 1 frame too early".
+- It also happens at the end of hit-stop: `5P *5x8 *2x2 *3 *3P 3x3 6 5x20`. In random tries around a
+  recovery or a freeze, following this advice was still too early about one time in ten.
+
+### Bug 5: a clean input of a command with no button is also told that it missed a step
+- **Input:** just a run, which has no button and is a roll of 65656 with a window of 20. Play three
+  clean taps: `5x5 6x2 5x2 6x2 5x2 6x2 5x20`.
+- **Right answer:** "the movement gave run" and no more. No step was missed. At the second tap, the
+  motion is only under way, and by NOTES.md a command with no button never misses its last step.
+- **What it did:** the run came out, but the second tap has "the movement expired" and
+  "no run: missed →".
+- Bug 3's motion with no button does it too. A clean `2x3 3x3 6x3 5x20` gives the action, and the ↘
+  entry says "missed ↘".
+
+### Bugs 1 and 2 in games with no releases
+Mending these changes the history's text for such games, which the ticket on releases kept the same.
+- **Bug 1:** jab and throw, with `5P *5PK *5x10 5x20`, says "no throw: not permitted", though the
+  game permits a throw on every frame that it can. It should be "lost to jab", as it is for
+  `5P 5PK 5x20`. The throw comes out if the jab didn't (`!5P *5PK *5x10 5x20`).
+- **Bug 2:** jab, fireball and uppercut, with `*6x3 *2x4 *3x2 *3P *3x9 *3P 5x20`. A clean uppercut
+  comes out, and the mashed second press gets "no fireball: missed →".
+
+### For the owner to decide
+These can be read as following README.md or NOTES.md, but could mislead a player. I saw each of them.
+- **A jab's recovery hides why a throw failed.** With a delay of 2 on jab, `5Px3 5PK 5x20` says "no
+  throw: buttons 1 frame too far apart". If the jab has a recovery, as in most games, nothing is
+  said of the throw: `5Px3 !5PK !5x11 5x20`. The jab that the slip caused is why it isn't permitted.
+- **A roll that's very slow is said to have missed its first step.** `2x5 3x24 6P 5x20` says "10
+  frames too slow", and `2x5 3x25 6P 5x20` says "missed ↓", though the history shows the ↓. With
+  `near_miss_frames: 0`, a roll that's one frame too slow gets that.
+- **"Too early" can be said of a roll that's too slow for any press.** `2 3x14 3P 3x3 6 5x20` says
+  "pressed 4 frames too early", but a press four frames later is outside the window.
+
+### What I tried
+All of it went through programs that aren't committed, and that got the package by `stet add`.
+- About 60 scripted games: `:toward` steps, supers, charge supers, commands with no button, throws
+  and other commands with two buttons, delays, recovery, hit-stop and a clear.
+- 30,000 random tries at six motions. Wherever the history said too early or too late, I moved the
+  press by that much and played again. The number for "too late" always made the motion.
+- The ticket's promise that other games are unchanged: 600 random games of 1,500 frames gave the same
+  actions and history text as the last commit before releases, reading the history every 37 frames.
+- 300 such games with releases gave the same actions and recent entries with a history of 40 frames
+  as with one of 400.
+- README.md's three examples print what it shows. Text for buttons, actions that hold values, two
+  players in a list, and going back to a saved copy while a button is held all worked.
