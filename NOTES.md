@@ -1,14 +1,11 @@
 # Notes
 
 ## Open questions about the spec
-- **May one press give an action going down, and another coming up?** It can't, since rule 1 and
-  SPEC.md forbid it, and the ticket on releases names neither. Otherwise an ordinary tap would throw
-  two fireballs. But it also means that a player who jabs, keeps punch down, rolls and lets go gets
-  no fireball, though many arcade games give one. Allowing that would take an exception to rule 1.
+None.
 
 ## Rules that must always hold
 1. One press of a button does at most one thing, however long I hold it. Letting go is part of that
-   press.
+   press, so a press that gave an action gives nothing when it's let go.
 2. A press never comes out once its age is beyond its buffer, or before its delay is over, and a
    freeze never brings one back. Until its buffer runs out, it isn't lost, except to a clear or to
    rule 1 or 10.
