@@ -25,8 +25,8 @@ pub fn moves() -> List<Command<Char, Action>> {
 pub fn new_player(settings: Settings = Settings {}) -> Player { Player.new(moves(), settings) }
 
 // Plays frames such as "4x45 6P", which is 45 frames of back and then one of forward with P held.
-// The digits are directions on the screen, so 6 is right. A word that begins with * is frozen.
-// Returns the actions that came out.
+// The digits are directions on the screen, so 6 is right. A word that begins with * is frozen, and
+// one that begins with ! permits nothing. Returns the actions that came out.
 pub fn play(
   edit player: Player,
   script: Str,
@@ -46,13 +46,14 @@ pub fn choices(
   var results = List<Choice<Char, Action>?>()
   for word in script.words() {
     is_frozen = word.starts_with("*")
-    (held, count) = word.trim_prefix("*").cut('x')
+    allowed = if word.starts_with("!") { permitted[..0] } else { permitted }
+    (held, count) = word.trim_prefix("*").trim_prefix("!").cut('x')
     way = directions(held[..1])[0]
     pad = Pad { left: way.x < 0, right: way.x > 0, down: way.y < 0, up: way.y > 0 }
     reading = Reading { pad, buttons: held[1..].char_list() }
     frames = (count else "1").to_int() else panic("x needs a number")
     for _ in 0..frames {
-      results.push(player.update(reading, facing, permitted, is_frozen))
+      results.push(player.update(reading, facing, allowed, is_frozen))
     }
   }
 
@@ -77,4 +78,14 @@ pub fn play_while_busy(edit player: Player, script: Str) {
 // The history's lines about presses.
 pub fn notes(player: Player) -> List<Text> {
   player.history().flat_map(entry => "{entry}".lines()[1..].map(line => "{line.trim()}"))
+}
+
+// A game's actions, as in "jab on 4", and its history's lines about presses.
+pub data Played { actions: List<Text>, notes: List<Text> }
+
+// Plays a script and then twenty neutral frames.
+pub fn whole_game(commands: [Command<Char, Action>], script: Str) -> Played {
+  var player = Player.new(commands)
+  actions = timeline(edit player, "{script} 5x20")
+  Played { actions, notes: notes(player) }
 }

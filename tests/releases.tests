@@ -1,6 +1,6 @@
 // Moves that come out on letting go of a button. In a script, a word that begins with * is frozen.
 import motions { Choice, Command, Motion, Press, Settings }
-import ./fighter { Action, Player, choices, notes, play, play_while_busy, timeline }
+import ./fighter { Action, Played, Player, choices, notes, play, play_while_busy, timeline }
 import ./keypad { directions }
 
 type Move = Command<Char, Action>
@@ -16,9 +16,6 @@ const fireball = Move {
 }
 
 const boom = Move { ..fireball, action: :boom, motion: Motion.charge(:back, 45, :forward) }
-
-// A game's actions, as in "jab on 4", and its history's lines about presses.
-data Played { actions: List<Text>, notes: List<Text> }
 
 // Nothing is permitted during `busy`, and everything is from then on.
 fn game(commands: [Move], busy: Str, free: Str) -> Played {
