@@ -2,7 +2,7 @@
 // out, so they know the answer without searching for it.
 import motions { Command, Direction, Motion, Step }
 import random
-import ./fighter { Action, Player, notes, play }
+import ./fighter { Action, Played, Player, notes, play, whole_game }
 import ./keypad { digit_of, directions }
 
 type Move = Command<Char, Action>
@@ -45,6 +45,30 @@ test "a charge beside a missed first step isn't forgiven" {
   var player = Player.new([jab, Move { ..jab, action: :spin, motion: Motion { steps, skips: 1 } }])
   expect play(edit player, "2 6P 5x20") == [:jab]
   expect notes(player) == ["P gave jab"]
+}
+
+// A roll whose last forward takes the diagonals too.
+fn loose_roll(digits: Str) -> Motion {
+  var motion = Motion.roll(directions(digits))
+  motion.steps[digits.find_last('6') else panic("the roll has a forward")] = :toward(:forward)
+  motion
+}
+
+test "a position that fits two steps counts for the one that names it" {
+  (path, script, action, missed) = each(
+    ("236", "2x3 3x3 3P", "jab on 6", "→"),
+    ("236", "2x3 6x3 6P", "jab on 6", "↘"),
+    ("41236", "4 1 2 3P", "jab on 3", "→"),
+    ("2369", "2 3 9P", "jab on 2", "→"),
+  )
+
+  expect whole_game([jab, Move { ..fireball, motion: loose_roll(path) }], script)
+    == Played { actions: [action], notes: ["P gave jab", "no fireball: missed {missed}"] }
+}
+
+test "a roll that may end on a diagonal comes out when it's finished" {
+  expect whole_game([jab, Move { ..fireball, motion: loose_roll("236") }], "2x3 3x3 6P")
+    == Played { actions: ["fireball on 6"], notes: ["P gave fireball"] }
 }
 
 // The steps that the history says a spin missed.
