@@ -126,3 +126,33 @@ test "a roll that lacks one more step than it forgives is told which" (seed: u32
   // Each of the command's presses has the near miss.
   expect missed_steps(player) == List.filled(max(buttons.size, 1), Step.at(expected))
 }
+
+test "it's told the same if its steps take diagonals, even ones that other steps name" (seed: u32) {
+  var rng = random.new(seed), path = directions(each("6321478963214789", "6987412369874123"))
+  path = copy path[rng.below(8)..][..3 + rng.below(6)]
+  if rng.below(3) == 0 { rng.shuffle(edit path) }
+  steps = path.map(way => if rng.below(3) > 0 { Step.toward(way) } else { Step.at(way) })
+  skips = rng.below(path.size - 2)
+  missed = rng.below(path.size)
+  var left_out = List.filled_by(path.size - 2, at => at + 1).filter(at => at != missed)
+  rng.shuffle(edit left_out)
+  left_out.truncate(skips)
+  left_out.push(missed)
+
+  // Each position is its step's own direction, or a diagonal that no other step has a part in.
+  var script = "5x3"
+  for at, step in steps {
+    if left_out.has(at) { continue }
+    ways = Direction.all.filter(
+      way => way == path[at]
+        or (step is :toward(_) and path.filter(other => way.includes(other)) == [path[at]])
+    )
+    script.add(" {digit_of(ways[rng.below(ways.size)])}x{1 + rng.below(3)}")
+  }
+
+  motion = Motion { steps, window: 30, skips }
+  var player = Player.new([jab, Move { ..jab, action: :spin, motion }])
+  expect play(edit player, "{script} 5P 5x20") == [:jab]
+  is_an_end = missed == 0 or missed == path.size - 1
+  expect missed_steps(player) == [steps[if is_an_end { missed } else { left_out.sorted()[0] }]]
+}
