@@ -68,6 +68,9 @@ None.
   first is named. If the timing or a stray direction explains the miss too, that's given instead. A
   command with no button never misses its last step, since that's its press. In a strict motion, a
   step that's made out of order isn't called missed.
+- A position that fits two steps counts for the one that names it exactly, and the other is missed,
+  unless the stick met that one elsewhere too. If only the other way of counting leaves just one
+  step missed, the history goes by that.
 - A missed turning point, such as the ← of ↓ ↙ ← ↙ ↓ ↘ →, counts as two steps, so it isn't explained.
 - A dropped press counts as used by the action that it was dropped for, both in its own near misses
   and in those of another button that went with it. A dropped movement is shown only if it has one.

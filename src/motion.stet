@@ -161,7 +161,7 @@ fn Motion.frames_to_search(self, trail: Trail, timing: Timing) -> (Int, Int) {
   (earliest, latest)
 }
 
-fn Step.accepts(self, held: Direction) -> Bool {
+internal fn Step.accepts(self, held: Direction) -> Bool {
   claim result == takes(self, held)
 
   match self {

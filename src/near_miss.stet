@@ -2,6 +2,7 @@
 // with one thing changed at a time, so an explanation can't drift from the rules.
 import ./command { Command }
 import ./command_rule { is_in_buffer, is_pressed_for }
+import ./direction { Direction }
 import ./log { InputLog, Outcome, Record }
 import ./motion { Frames, Motion, Step, Timing }
 import ./trail { Trail, counts_between }
@@ -244,18 +245,56 @@ fn Review.slip(
   }
 
   if @lateness(command, timing) is some(frames) { return :pressed_late(frames) }
+  :missed(try @missed_step(command, timing, explained))
+}
+
+// The one step that a try lacks. If any of several would have done, it's the first of those that
+// need the fewest stand-ins.
+fn Review.missed_step(
+  self,
+  command: Command<Button, Action>,
+  timing: Timing,
+  explained: Int,
+) -> Step? {
+  motion = command.motion
+  var candidates = List<(Step, Int)>()
   for forgiven in 0..min(motion.skips + 1, motion.steps.size) {
     for index, step in motion.steps {
       // Without a button, every motion that's under way would be missing its end.
       if command.buttons.is_empty() and index == motion.steps.size - 1 { continue }
       rest = without_step(motion, index, forgiven) else continue
       if @is_a_try(rest, timing, explained) and @would_match(command, rest, timing) {
-        return :missed(step)
+        candidates.push((step, @stand_ins(rest, motion, timing)))
       }
     }
   }
 
-  none
+  candidates.min_by(((_, stand_ins)) => stand_ins)?.0
+}
+
+// How many steps of `made` the stick met only at a diagonal that another step of the whole motion
+// names, as when ↘ stands in for toward →.
+fn Review.stand_ins(self, made: Motion, whole: Motion, timing: Timing) -> Int {
+  // Each step in turn is narrowed to one direction, which mustn't make strays of its others.
+  var narrowed = Motion { ..made, is_strict: false }, count = 0
+  for index, step in made.steps {
+    named = whole.steps
+      .map(other => other.direction())
+      .filter(held => held != step.direction() and step.accepts(held))
+
+    if named.is_empty() { continue }
+    own = Direction.all
+      .filter(held => step.accepts(held) and not named.has(held))
+      .map(held => with_step(narrowed, index, :at(held)))
+
+    if own.first_where(motion => motion.is_made(@trail, timing)) is some(motion) {
+      narrowed = motion
+    } else {
+      count += 1
+    }
+  }
+
+  count
 }
 
 // Whether the player made enough of these steps to have meant them: more than one, and more than
@@ -321,6 +360,14 @@ fn without_step(motion: Motion, index: Size, forgiven: Size) -> Motion? {
   if any at in first..end { at != index and motion.steps[at] is :charge(_, _) } { return none }
   steps = motion.steps[..first] + motion.steps[end..]
   Motion { ..motion, steps, skips: motion.skips - forgiven }
+}
+
+fn with_step(take motion: Motion, index: Size, step: Step) -> Motion {
+  require index < motion.steps.size
+  claim result.steps.size == (old motion).steps.size
+
+  motion.steps[index] = step
+  motion
 }
 
 fn with_shorter_charges(motion: Motion, less: Frames) -> Motion {

@@ -71,6 +71,14 @@ test "a roll that may end on a diagonal comes out when it's finished" {
     == Played { actions: ["fireball on 6"], notes: ["P gave fireball"] }
 }
 
+test "a diagonal isn't a stand-in if the other step was met too, or there's no other way to count" {
+  expect whole_game([jab, Move { ..fireball, motion: loose_roll("236") }], "2 6 3P").notes
+    == ["P gave jab", "no fireball: missed ↘"]
+
+  spin = Move { ..jab, action: :spin, motion: Motion { ..loose_roll("41236"), skips: 1 } }
+  expect whole_game([jab, spin], "1 2 3P").notes == ["P gave jab", "no spin: missed ←"]
+}
+
 // The steps that the history says a spin missed.
 fn missed_steps(player: Player) -> List<Step> {
   misses = player.history().flat_map(entry => entry.attempts).flat_map(each => each.near_misses)
