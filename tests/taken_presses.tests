@@ -1,0 +1,58 @@
+// What the history says of a command when another action took its press. In a script, a word that
+// begins with * is frozen, and one that begins with ! permits nothing.
+import motions { Command, Motion }
+import ./fighter { Action, Played, Player, notes, play, whole_game }
+import ./keypad { directions }
+
+type Move = Command<Char, Action>
+
+const jab = Move { action: :jab, buttons: ['P'] }
+const throw = Move { action: :throw, buttons: ['P', 'K'] }
+const fireball = Move { ..jab, action: :fireball, motion: Motion.roll(directions("236")) }
+const released_fireball = Move { ..fireball, accepts_release: true }
+
+test "a release lost to its press's jab, if its move is permitted within its buffer" {
+  (script, reason) = each(
+    ("5P *2P *3P *6 *5x9", "lost to jab"),
+    ("5P !5Px9 !2P !3P !6 !5x4", "lost to jab"),
+    ("5P !5Px9 !2P !3P !6 !5x5", "not permitted"),
+  )
+
+  played = whole_game([jab, released_fireball], script)
+  expect played.actions == ["jab on 0"]
+  expect played.notes.last_items(2)
+    == ["letting go of P was dropped for jab", "no fireball: {reason}"]
+}
+
+test "so did one that was dropped before its roll was finished" {
+  var player = Player.new([jab, released_fireball])
+  expect play(edit player, "!2P !3P 3", permitted: [:jab]) == [:jab]
+  expect play(edit player, "6 5x20") == []
+  expect notes(player).last() == "no fireball: lost to jab"
+}
+
+test "a throw lost to its punch's jab, if it's permitted within its buffer" {
+  (script, reason) = each(
+    ("5P *5PK *5x10", "lost to jab"),
+    ("5P !5PK !5x3", "lost to jab"),
+    ("5P !5PK !5x4", "not permitted"),
+    ("5P !5PK !5x11", "not permitted"),
+  )
+
+  expect whole_game([jab, throw], script)
+    == Played { actions: ["jab on 0"], notes: ["P gave jab", "K expired", "no throw: {reason}"] }
+}
+
+test "a move that wasn't permitted when a jab took its finished input wasn't permitted" {
+  var player = Player.new([jab, fireball])
+  expect play(edit player, "2 3") == []
+  expect play(edit player, "6P", permitted: [:jab]) == [:jab]
+  expect play(edit player, "5x20") == []
+  expect notes(player) == ["P gave jab", "no fireball: not permitted"]
+}
+
+test "a player who watches the history during the hit-stop isn't told that it's not permitted" {
+  var player = Player.new([jab, released_fireball])
+  expect play(edit player, "5P *2P *3P *6 *5x{each(0..=9)}") == [:jab]
+  expect notes(player) == ["P gave jab", "no fireball: pressed 3 frames too early"]
+}
