@@ -221,6 +221,28 @@ fn Try.was_wanted(self) -> Bool {
   any frame in @press..=@replay.expiry(@command, @press) { @is_permitted(frame) }
 }
 
+// Whether the action has been permitted since the last press, within the command's buffer.
+fn Try.was_permitted_in_time(self) -> Bool {
+  any frame in @press..=@expiry { @is_permitted(frame) }
+}
+
+// The actions that took one of the presses before the last of them, or before the motion's end.
+fn Try.early_takers(self) -> List<Int> {
+  @outcomes.filter_map(outcome => {
+    :performed(action, when) = outcome else return none
+    if when < @press or not @was_made_by(when) { action } else { none }
+  })
+}
+
+fn Try.was_made_by(self, frame: Int) -> Bool {
+  @has(Motion { ..@command.motion, early: min(@command.motion.early, frame - @press) })
+}
+
+// Whether a press was taken early, and the game may yet permit the action within the buffer.
+fn Try.is_undecided(self) -> Bool {
+  not @early_takers().is_empty() and not @was_permitted_in_time() and @expiry >= @replay.held.size
+}
+
 // Whether a buffer that's this much longer would have lasted until the action was permitted.
 fn Try.would_have_lasted(self, extra: Int) -> Bool {
   longer = Move { ..@command, buffer: @command.buffer + extra }
@@ -231,8 +253,9 @@ fn Try.would_have_lasted(self, extra: Int) -> Bool {
 fn Try.chances(self) -> List<Int> {
   var chances = List<Int>()
   for frame in @press + @command.delay..=@deadline() {
-    motion = Motion { ..@command.motion, early: min(@command.motion.early, frame - @press) }
-    if @is_permitted(frame) and @has(motion) and not @was_gone_before(frame) { chances.push(frame) }
+    if @is_permitted(frame) and @was_made_by(frame) and not @was_gone_before(frame) {
+      chances.push(frame)
+    }
   }
 
   chances
@@ -309,11 +332,15 @@ fn Try.check(self, reason: Reason<Int>) {
       expect 1 <= by <= margin
       expect every extra in 1..=by { @would_have_lasted(extra) == (extra == by) }
     }
-    :not_permitted => expect not @is_permitted(deadline) and not @was_dropped()
+    :not_permitted => {
+      expect not @is_permitted(deadline) and not @was_dropped()
+      expect @early_takers().is_empty() or not (@was_permitted_in_time() or @is_undecided())
+    }
     :lost_to(winner) => {
       expect winner != @command.action
       expect (any frame in @press..=deadline { @is_permitted(frame) and @lost(frame, winner) })
         or @chances().any(frame => @replay.awaited(frame) == winner)
+        or (@early_takers().has(winner) and @was_permitted_in_time())
       expect (@outlasted_by() else winner) == winner
     }
   }
@@ -373,6 +400,7 @@ fn Try.was_close(self) -> Bool {
   if @has(motion) {
     if @outlasted_by() is some(better) { return better != @command.action }
     return not @was_dropped()
+      and not @is_undecided()
       and not @chances().any(frame => @replay.awaited(frame) == @command.action)
       and not @replay.choices[@press..deadline + 1].any(choice => choice?.action == @command.action)
   }
