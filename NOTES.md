@@ -1,7 +1,10 @@
 # Notes
 
 ## Open questions about the spec
-None.
+- **Whose buffer decides whether a throw lost to its punch's jab?** The ticket says "until its
+  buffer runs out". I took that as the command's, which ends with its first press's, since it
+  couldn't have come out any later. So a throw that's first permitted just after that, but within
+  five frames of the kick, is still "not permitted".
 
 ## Rules that must always hold
 1. One press of a button does at most one thing, however long I hold it. Letting go is part of that
@@ -24,6 +27,8 @@ None.
     has run out.
 12. If none of a game's commands accepts a release, letting go adds nothing to its actions or to its
     history's text.
+13. If a press was used before I finished a correct input, and the game permits that move within its
+    buffer, I'm never told "not permitted".
 
 ## Other rules
 - Each frame is mirrored by its own facing, even if the character turns in mid-motion.
@@ -86,6 +91,8 @@ None.
 - If a command's buffer runs out while it's held back, it lost to the action that was holding it
   back, even if that never comes out. Otherwise it lost to the first action that came out in its
   place, or else to the last that held it back. It's never said to have lost to its own action.
+- By rule 13, a correct input whose press was used early has no line until its action is permitted or
+  its buffer runs out. That includes a release that's dropped just before its motion is finished.
 - Clearing the buffer is never a near miss, even if it drops a correct input or one that's under
   way. If a command's buffer had already run out, that's still reported.
 - A press's near misses can change over the next few frames. For example, "not permitted" becomes

@@ -195,12 +195,12 @@ fn Review.obstacle(
   if outcome is :cleared(frame) and frame < expiry { return none }
   if held_by is some(better) { return loss(command, better) }
   if outcome is :performed(taker, frame) | :dropped(taker, frame) and frame <= expiry {
-    when = max(frame, pressed)
-    return if @log.was_permitted(command.action, when, when) {
-      :lost_to(taker)
-    } else {
-      :not_permitted
-    }
+    // A finished input had its chance when it was taken. Any other has until its buffer runs out,
+    // and nothing is called not permitted before then.
+    is_finished = pressed <= frame and @was_made_by(command, pressed, frame)
+    (since, until) = if is_finished { (frame, frame) } else { (pressed, expiry) }
+    if @log.was_permitted(command.action, since, until) { return :lost_to(taker) }
+    return if until < @trail.end { :not_permitted } else { none }
   }
 
   since_expiry = @trail.end - 1 - expiry
@@ -213,8 +213,11 @@ fn Review.obstacle(
 
 // Whether a command was permitted on a frame, and its motion was finished by then.
 fn Review.was_ready(self, command: Command<Button, Action>, pressed: Size, frame: Int) -> Bool {
-  @log.was_permitted(command.action, frame, frame)
-    and command.has_motion(@trail, command.timing(pressed).finishing_by(frame))
+  @log.was_permitted(command.action, frame, frame) and @was_made_by(command, pressed, frame)
+}
+
+fn Review.was_made_by(self, command: Command<Button, Action>, pressed: Size, frame: Int) -> Bool {
+  command.has_motion(@trail, command.timing(pressed).finishing_by(frame))
 }
 
 // Losing to another way of asking for the same action isn't a miss.
