@@ -56,3 +56,37 @@ test "a player who watches the history during the hit-stop isn't told that it's 
   expect play(edit player, "5P *2P *3P *6 *5x{each(0..=9)}") == [:jab]
   expect notes(player) == ["P gave jab", "no fireball: pressed 3 frames too early"]
 }
+
+test "too early is counted as if the jab had come out as soon as its delay allowed" {
+  (delay, script, actions, frames) = each(
+    (0, "!2 !3P 3x3 6", "jab on 2", 4),
+    (0, "!2 !3P !3x2 3 6", "jab on 4", 4),
+    (0, "5P *5x8 *2x2 *3 *3P 3x3 6", "jab on 0, jab on 13", 4),
+    (1, "2 3P 3x3 6", "jab on 2", 3),
+    (1, "!2 !3P !3x2 3 6", "jab on 4", 3),
+  )
+
+  played = whole_game([Move { ..jab, delay }, fireball], script)
+  expect played.actions.join(", ") == actions
+  expect played.notes.last() == "no fireball: pressed {frames} frames too early"
+}
+
+test "it's counted from the motion's allowance if nothing took the press before the motion's end" {
+  line = "no fireball: pressed 2 frames too early"
+  expect whole_game([jab, fireball], "!2 !3P !3x3 6")
+    == Played { actions: ["jab on 5"], notes: ["P gave jab", line] }
+  expect whole_game([fireball], "2 3P 3x3 6") == Played { actions: [], notes: ["P expired", line] }
+}
+
+test "a dropped release is counted from the motion's allowance too" {
+  expect whole_game([jab, released_fireball], each("5Px21 5x2 2 3 6", "!5Px2 5x2 2 3 6")).notes
+      .last()
+    == "no fireball: pressed 2 frames too early"
+}
+
+test "a press that's too early by more than the game explains isn't called so" {
+  expect whole_game([jab, fireball], "!2 !3P 3x9 6").notes.last()
+    == "no fireball: pressed 10 frames too early"
+  expect whole_game([jab, fireball], "!2 !3P 3x10 6").notes
+    == whole_game([jab, fireball], "2 3P 3x10 6").notes
+}
