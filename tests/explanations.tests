@@ -111,6 +111,13 @@ fn Replay.awaited(self, frame: Int) -> Int? {
   past.best(@game.commands)?.action
 }
 
+// The first frame on which the action that came out on this one had waited out its delay.
+fn Replay.end_of_delay(self, frame: Int) -> Int {
+  choice = @choices[frame] else panic("an action came out on that frame")
+  last = choice.presses.map(press => press.frame).max() else panic("every action has a press")
+  last + @game.commands[choice.command].delay
+}
+
 // The length of the motion that came out, if this was the last of its presses.
 fn Replay.steps_performed(self, press: Press<Int>) -> Int {
   :performed(_, frame) = @outcome(press) else return 0
@@ -238,6 +245,26 @@ fn Try.was_made_by(self, frame: Int) -> Bool {
   @has(Motion { ..@command.motion, early: min(@command.motion.early, frame - @press) })
 }
 
+// By how much the press was too early, if it's within the margin. An action that took a press
+// before the motion's end counts as having come out as soon as its delay allowed.
+fn Try.earliness(self) -> Int? {
+  motion = @motion()
+  margin = @replay.game.settings.near_miss_frames
+  for needed in motion.early + 1..=motion.early + margin {
+    if not @has(Motion { ..motion, early: needed }) { continue }
+    var had = motion.early
+    for outcome in @outcomes {
+      if outcome is :performed(_, when) and when < @press + needed and not @is_spent_release {
+        had = min(had, max(@replay.end_of_delay(when) - @press, 0))
+      }
+    }
+
+    return if needed - had <= margin { needed - had } else { none }
+  }
+
+  none
+}
+
 // Whether a press was taken early, and the game may yet permit the action within the buffer.
 fn Try.is_undecided(self) -> Bool {
   not @early_takers().is_empty() and not @was_permitted_in_time() and @expiry >= @replay.held.size
@@ -275,7 +302,6 @@ fn forgiving(motion: Motion, reason: Reason<Int>, frames: Int) -> Motion {
   match reason {
     :too_slow(_) => Motion { ..motion, window: motion.window + frames }
     :pressed_late(_) => Motion { ..motion, late: motion.late + frames }
-    :pressed_early(_) => Motion { ..motion, early: motion.early + frames }
     else => Motion { ..motion, steps: motion.steps.map(step => shortened(step, frames)) }
   }
 }
@@ -317,7 +343,8 @@ fn Try.check(self, reason: Reason<Int>) {
       expect 1 <= by <= margin
       expect every frames in 1..=by { @has_sooner(motion, frames) == (frames == by) }
     }
-    :too_slow(by) | :pressed_early(by) | :short_charge(by) => {
+    :pressed_early(by) => expect 1 <= by <= margin and by == @earliness()
+    :too_slow(by) | :short_charge(by) => {
       expect 1 <= by <= margin and @has(forgiving(motion, reason, by))
       expect not @has(forgiving(motion, reason, by - 1))
     }
@@ -405,10 +432,11 @@ fn Try.was_close(self) -> Bool {
       and not @replay.choices[@press..deadline + 1].any(choice => choice?.action == @command.action)
   }
 
-  slips: List<Reason<Int>> = [:too_slow(0), :pressed_late(0), :pressed_early(0), :short_charge(0)]
+  slips: List<Reason<Int>> = [:too_slow(0), :pressed_late(0), :short_charge(0)]
   @was_wanted()
     and (@has(Motion { ..motion, is_strict: false })
       or @lacks_a_step()
+      or @earliness() is not none
       or slips.any(reason => @has(forgiving(motion, reason, margin)))
       or any frames in 1..=margin { @has_sooner(motion, frames) })
 }

@@ -1,6 +1,7 @@
 // What the history says of a command when another action took its press. In a script, a word that
 // begins with * is frozen, and one that begins with ! permits nothing.
 import motions { Command, Motion }
+import random
 import ./fighter { Action, Played, Player, notes, play, whole_game }
 import ./keypad { directions }
 
@@ -89,4 +90,41 @@ test "a press that's too early by more than the game explains isn't called so" {
     == "no fireball: pressed 10 frames too early"
   expect whole_game([jab, fireball], "!2 !3P 3x10 6").notes
     == whole_game([jab, fireball], "2 3P 3x10 6").notes
+}
+
+// A fireball's roll that ends on frame `finish`, with one punch. Its first `busy` words get a mark.
+fn roll_script(finish: Size, press: Int, busy: Size, mark: Str) -> Text {
+  words = List.filled_by(finish + 1, frame => {
+    digit = if frame == 0 { 2 } else if frame < finish { 3 } else { 6 }
+    "{if frame < busy { mark } else { "" }}{digit}{if frame == press { "P" } else { "" }}"
+  })
+
+  words.join(" ")
+}
+
+test "pressing as much later as the history says gives the move, whenever a recovery ends" (
+  seed: u32,
+) {
+  var rng = random.new(seed)
+  (delay, early, mark) = (rng.below(4), rng.below(5), each("!", "*"))
+  commands = [
+    Move { ..jab, delay },
+    Move { ..fireball, motion: Motion { ..fireball.motion, early } },
+  ]
+
+  // The jab comes out before the roll is finished.
+  press = 1 + rng.below(4)
+  finish = press + delay + 1 + rng.below(10 - delay)
+  busy = rng.below(min(finish, press + jab.buffer + 1))
+  played = whole_game(commands, roll_script(finish, press, busy, mark))
+  expect played.actions == ["jab on {max(press + delay, busy)}"]
+
+  advice = played.notes[1].strip_prefix("no fireball: pressed ") else panic("it was too early")
+  frames = advice.cut(' ').0.to_int() else panic("it says by how much")
+  expect whole_game(commands, roll_script(finish, press + frames, busy, mark)).actions
+    == ["fireball on {finish}"]
+
+  // Any less wouldn't do for a player who's free.
+  expect whole_game(commands, roll_script(finish, press + frames - 1, 0, mark)).notes[0]
+    == "P gave jab"
 }
