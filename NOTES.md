@@ -66,6 +66,8 @@
   the buffer anyway, and a plain punch isn't reported when its press gave something else.
 - A press is n frames too late if it would have made the motion n frames sooner. If only the window
   was overrun, the motion is too slow instead.
+- For "too early", the other action's delay runs from the last of its own presses, and it's never
+  counted as coming out before the press that's judged. `near_miss_frames` limits the number shown.
 - A motion was plainly tried if the player made at least two of its steps, and more than the longest
   motion that they made for the action that came out. Neutral steps don't count, so walking isn't a
   missed dash, and skipping one counts against the try.

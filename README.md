@@ -191,6 +191,7 @@ Change one with `Motion { ..quarter_circle, late: 4 }`.
 Each entry of the history has its presses as `attempts`, and each of those has `near_misses`. Print them, or match on a `reason` to use your own words: `:short_charge(n)`, `:too_slow(n)`, `:pressed_early(n)`, `:pressed_late(n)`, `:buttons_apart(n)` and `:buffer_ran_out(n)` say by how many frames, and the others are `:missed(step)`, `:stray_direction`, `:not_permitted` and `:lost_to(action)`. They go by the buffer as freezes have stretched it, so `:buffer_ran_out(n)` means that a buffer n frames longer would have lasted until the action was permitted.
 
 - **A press that another action took.** If that was before a correct input was finished, the command is `:lost_to` that action once it's permitted on any frame from its last press or release until its buffer runs out. If the buffer runs out first, it's `:not_permitted`. So is a command that wasn't permitted when another action took its finished input.
+- **Too early** is counted from the last frame that the command's allowances left for finishing the motion. But where another action used or dropped a press before the motion was finished, it's counted as if that action had come out as soon as its own delay allowed, and not when a recovery or a freeze let it. A dropped release is always counted the first way. The history can't know what your game would have done after a different press, so pressing that much later may still fail, and pressing a little less late may do.
 
 They're worked out only when you call `history`. With 120 commands and a player who mashes, that takes about 2 ms, and `update` about 5 µs (bench/main.stet).
 

@@ -11,7 +11,7 @@ import ./grip {
 }
 import ./history { Entry, entries }
 import ./input { Input, Press, Reading }
-import ./log { Hold, InputLog, Outcome }
+import ./log { Fate, Hold, InputLog, Taker }
 import ./motion { Frames }
 import ./near_miss { Review, has_happened }
 import ./pad { Opposites, Pad, is_faithful }
@@ -245,14 +245,15 @@ pub fn Controller.update(
       @trail.frozen,
       now,
     )
-    take_out(edit @waiting, edit @log, :performed(choice.action, now), choice.presses)
+    taker = taker_of(@commands[choice.command], choice.presses)
+    take_out(edit @waiting, edit @log, :performed(taker, now), choice.presses)
     prove every press in @waiting { offered.has(press) and @trail.start <= press.frame <= now }
     spent = spent_with(choice.presses, @waiting, @trail)
     prove every press in spent { @waiting.has(press) }
     prove every press in @waiting { @log.has(press) }
-    take_out(edit @waiting, edit @log, :dropped(choice.action, now), spent)
+    take_out(edit @waiting, edit @log, :dropped(taker, now), spent)
     prove take_turns(@grips, @waiting)
-    spend(edit @grips, :dropped(choice.action, now), choice.presses, @trail)
+    spend(edit @grips, :dropped(taker, now), choice.presses, @trail)
   }
 
   prove every record in @log.records.items() { has_happened(record, @commands, @trail) }
@@ -270,6 +271,16 @@ pub fn Controller.clear_buffer(edit self) {
 
   if @waiting.is_empty() { return }
   take_out(edit @waiting, edit @log, :cleared(@trail.end - 1), @waiting)
+}
+
+// What the log keeps of a command that came out with these presses.
+fn taker_of<Button: Equal + Copy + Owned, Action: Equal + Copy + Owned>(
+  command: Command<Button, Action>,
+  used: [Press<Button>],
+) -> Taker<Action> {
+  var last: Size = 0
+  for press in used { last = max(last, press.frame) }
+  Taker { action: command.action, ready: last + command.delay }
 }
 
 // The waiting presses that count as one with a press that was used.
@@ -295,7 +306,7 @@ fn spent_with<Button: Equal + Copy + Owned>(
 // Drops the releases that are still to come, if they count as one with a press that was used.
 fn spend<Button: Equal + Copy + Owned, Action: Equal + Copy + Owned>(
   edit grips: List<Grip<Button, Action>>,
-  outcome: Outcome<Action>,
+  outcome: Fate<Action>,
   used: [Press<Button>],
   trail: Trail,
 ) {
@@ -367,7 +378,7 @@ fn expiring<Button: Equal + Copy + Owned, Action: Equal + Copy + Owned>(
 fn take_out<Button: Equal + Copy + Owned, Action: Equal + Copy + Owned>(
   edit waiting: List<Press<Button>>,
   edit log: InputLog<Button, Action>,
-  outcome: Outcome<Action>,
+  outcome: Fate<Action>,
   presses: [Press<Button>],
 ) {
   proved require every press in presses { log.has(press) }

@@ -2,14 +2,14 @@
 import ./command { Command }
 import ./command_rule { is_pressed_for, origin_of }
 import ./input { Press }
-import ./log { InputLog, Outcome, Record }
+import ./log { Fate, InputLog, Record }
 
 // A button that's been down since a frame. `outcome` is what its release will start with, which is
 // `dropped` once an action has used or dropped the press.
 pub data Grip<Button: Equal + Copy + Owned, Action: Equal + Copy + Owned> {
   button: Button,
   since: Size,
-  outcome: Outcome<Action> = :waiting,
+  outcome: Fate<Action> = :waiting,
 }
 
 pub fn Grip.press(self) -> Press<Button> { Press { trigger: :button(@button), frame: @since } }

@@ -13,11 +13,6 @@ pub type Outcome<Action: Equal + Copy + Owned> =
   | cleared(Size)
   | dropped(Action, Size)
 
-// Near misses take a dropped press as if its action had used it.
-internal fn Outcome.action(self) -> Action? {
-  if self is :performed(action, _) | :dropped(action, _) { action } else { none }
-}
-
 // The frame on which the press was taken from the buffer, unless it was left to expire.
 internal fn Outcome.frame(self) -> Size? {
   match self {
@@ -31,12 +26,34 @@ internal fn Outcome.frame(self) -> Size? {
 internal fn Outcome.is_before(self, other: Outcome<Action>) -> Bool {
   gone = @frame() else return false
   other_gone = other.frame() else return true
-  gone < other_gone or (gone == other_gone and @action() is not none and other is :cleared(_))
+  gone < other_gone or (gone == other_gone and self is not :cleared(_) and other is :cleared(_))
 }
+
+// An action that used or dropped a press. `ready` is the frame on which its delay was over.
+pub data Taker<Action: Equal + Copy + Owned> { action: Action, ready: Int }
+
+// An outcome as it's logged, with what near misses need to know of its action.
+pub type Fate<Action: Equal + Copy + Owned> = Outcome<Taker<Action>>
 
 pub data Record<Button: Equal + Copy + Owned, Action: Equal + Copy + Owned> {
   press: Press<Button>,
-  outcome: Outcome<Action>,
+  outcome: Fate<Action>,
+}
+
+// Near misses take a dropped press as if its action had used it.
+internal fn Record.action(self) -> Action? {
+  if @outcome is :performed(taker, _) | :dropped(taker, _) { taker.action } else { none }
+}
+
+// The outcome as the game sees it.
+internal fn Record.shown_outcome(self) -> Outcome<Action> {
+  match @outcome {
+    :waiting => :waiting
+    :performed(taker, frame) => :performed(taker.action, frame)
+    :expired => :expired
+    :cleared(frame) => :cleared(frame)
+    :dropped(taker, frame) => :dropped(taker.action, frame)
+  }
 }
 
 // A Hold or a Permission lasts from its frame until the next one begins.
@@ -109,7 +126,7 @@ pub fn InputLog.add_wait(edit self, frame: Size, take action: Action) {
 }
 
 // Notes why a press left the buffer.
-internal fn InputLog.settle(edit self, press: Press<Button>, take outcome: Outcome<Action>) {
+internal fn InputLog.settle(edit self, press: Press<Button>, take outcome: Fate<Action>) {
   proved require @has(press)
   claim never panics
   claim every other: Press<Button> { @has(other) == (old self).has(other) }
@@ -161,7 +178,7 @@ pub fn InputLog.latest(
 // The action that came out on a frame.
 pub fn InputLog.action_on(self, frame: Int) -> Action? {
   for at in reverse 0..count_until(@records, frame, record => record.press.frame) {
-    if @records[at].outcome is :performed(action, when) and when == frame { return action }
+    if @records[at].outcome is :performed(taker, when) and when == frame { return taker.action }
   }
 
   none

@@ -3,7 +3,7 @@
 import ./command { Command }
 import ./command_rule { is_in_buffer, is_pressed_for }
 import ./direction { Direction }
-import ./log { InputLog, Outcome, Record }
+import ./log { Fate, InputLog, Record }
 import ./motion { Frames, Motion, Step, Timing }
 import ./trail { Trail, counts_between }
 
@@ -81,7 +81,7 @@ internal fn Review.near_misses(self, record: Record<Button, Action>) -> List<Nea
 
 // If the press gave an action, the length of the longest motion for it that the player made.
 fn Review.steps_performed(self, record: Record<Button, Action>) -> Int? {
-  action = try record.outcome.action()
+  action = try record.action()
   var longest = 0
   for command in @commands {
     if command.action == action and command.has_motion(@trail, command.timing(record.press.frame)) {
@@ -114,6 +114,7 @@ fn Review.reason(
 
   // Of the command's presses, these are the frame of the first and the one that was gone soonest.
   var first = pressed, soonest = last.outcome
+  var outcomes: List<Fate<Action>> = [last.outcome]
   for button in command.buttons {
     invariant @trail.start <= first <= pressed
     invariant if last.outcome.frame() is not none {
@@ -122,12 +123,13 @@ fn Review.reason(
 
     if last.press.origin().trigger == :button(button) { continue }
     other = try @log.latest(:button(button), pressed - widest - @margin, pressed)
-    if other.outcome.action() == command.action { return none }
+    if other.action() == command.action { return none }
     first = min(first, other.press.frame)
     if other.outcome.is_before(soonest) { soonest = other.outcome }
+    outcomes.push(other.outcome)
   }
 
-  if last.outcome.action() == command.action { return none }
+  if last.action() == command.action { return none }
   expiry = command.expiry(first, @trail)
   proof counts_between(@trail.frozen, first, pressed)
 
@@ -154,7 +156,8 @@ fn Review.reason(
   }
 
   if is_made { return :buttons_apart(excess) }
-  if excess > 0 { none } else { @slip(command, timing, explained) }
+  if excess > 0 { return none }
+  @slip(command, timing, if is_spent { [] } else { outcomes }, explained)
 }
 
 // Why a correct input didn't give its action. Its presses were on the frames from `first` to
@@ -165,7 +168,7 @@ fn Review.obstacle(
   first: Size,
   pressed: Size,
   expiry: Int,
-  outcome: Outcome<Action>,
+  outcome: Fate<Action>,
 ) -> Reason<Action>? {
   proved require 0 <= expiry
     and (expiry < @trail.end or (outcome.frame() is some(gone) and gone < @trail.end))
@@ -199,7 +202,7 @@ fn Review.obstacle(
     // and nothing is called not permitted before then.
     is_finished = pressed <= frame and @was_made_by(command, pressed, frame)
     (since, until) = if is_finished { (frame, frame) } else { (pressed, expiry) }
-    if @log.was_permitted(command.action, since, until) { return :lost_to(taker) }
+    if @log.was_permitted(command.action, since, until) { return :lost_to(taker.action) }
     return if until < @trail.end { :not_permitted } else { none }
   }
 
@@ -228,12 +231,13 @@ fn loss<Button: Equal + Copy + Owned, Action: Equal + Copy + Owned>(
   if winner == command.action { none } else { :lost_to(winner) }
 }
 
-// What was wrong with a motion, if it was just one thing. `explained` is the length of the motion
-// that the press did perform.
+// What was wrong with a motion, if it was just one thing. `outcomes` are those that may have cut
+// its time short, and `explained` is the length of the motion that the press did perform.
 fn Review.slip(
   self,
   command: Command<Button, Action>,
   timing: Timing,
+  outcomes: [Fate<Action>],
   explained: Int,
 ) -> Reason<Action>? {
   motion = command.motion
@@ -242,7 +246,7 @@ fn Review.slip(
     return :short_charge(frames)
   }
 
-  if @mistiming(command, timing) is some(reason) { return reason }
+  if @mistiming(command, timing, outcomes) is some(reason) { return reason }
   if motion.is_strict and @would_match(command, Motion { ..motion, is_strict: false }, timing) {
     return :stray_direction
   }
@@ -314,6 +318,7 @@ inline fn Review.mistiming(
   self,
   command: Command<Button, Action>,
   timing: Timing,
+  outcomes: [Fate<Action>],
 ) -> Reason<Action>? {
   slow = fewest(@margin, extra => command.has_motion(@trail, Timing {
     ..timing,
@@ -328,7 +333,17 @@ inline fn Review.mistiming(
     finish_by: timing.finish_by + extra,
   }))
 
-  :pressed_early(try early)
+  // An action that took a press before the motion's end may have had to wait for a recovery or a
+  // freeze. A later press couldn't count on that wait.
+  finish = timing.finish_by + (try early)
+  var deadline = timing.finish_by
+  for outcome in outcomes {
+    if outcome is :performed(taker, frame) | :dropped(taker, frame) and frame < finish {
+      deadline = min(deadline, max(taker.ready, timing.press))
+    }
+  }
+
+  if finish - deadline <= @margin { :pressed_early(finish - deadline) } else { none }
 }
 
 // How much sooner the press should have come. Waiting uses up the window as well as `late`, so this
