@@ -164,3 +164,38 @@ test "it's told the same if its steps take diagonals, even ones that other steps
   is_an_end = missed == 0 or missed == path.size - 1
   expect missed_steps(player) == [steps[if is_an_end { missed } else { left_out.sorted()[0] }]]
 }
+
+const uppercut = Move {
+  ..jab,
+  action: :uppercut,
+  motion: Motion.roll(directions("623")),
+  priority: 1,
+}
+
+test "the other end of a clean move's press isn't a botched try at another" {
+  commands = [
+    jab,
+    Move { ..fireball, accepts_release: true },
+    Move { ..uppercut, accepts_release: true },
+  ]
+
+  expect whole_game(commands, "6x3 2x4 3x2 3Px10 3")
+    == Played { actions: ["uppercut on 9"], notes: ["P gave uppercut"] }
+  expect whole_game(commands, "!2x3 !3x2 !3Px4 6 !5x30") == Played {
+    actions: ["fireball on 9"],
+    notes: ["P was dropped for fireball", "letting go of P gave fireball"],
+  }
+
+  // A roll is more than a jab needs.
+  expect whole_game(commands, "5Px20 2P 3P 3") == Played {
+    actions: ["jab on 0"],
+    notes: ["P gave jab", "letting go of P was dropped for jab", "no fireball: missed →"],
+  }
+}
+
+test "nor is mashing after a clean move in a freeze" {
+  expect whole_game([jab, fireball, uppercut], "*6x3 *2x4 *3x2 *3P *3x9 *3P") == Played {
+    actions: ["uppercut on 20"],
+    notes: ["P gave uppercut", "P was dropped for uppercut"],
+  }
+}
