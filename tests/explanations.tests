@@ -118,11 +118,18 @@ fn Replay.end_of_delay(self, frame: Int) -> Int {
   last + @game.commands[choice.command].delay
 }
 
-// The length of the motion that came out, if this was the last of its presses.
+// The length of the motion that came out, if this was the last of its presses or was dropped for
+// it.
 fn Replay.steps_performed(self, press: Press<Int>) -> Int {
-  :performed(_, frame) = @outcome(press) else return 0
+  :performed(_, frame) = @outcome(press) else return @steps_dropped_for(press)
   choice = @choices[frame] else panic("an action came out on that frame")
   if choice.presses.any(other => other.frame > press.frame) { return 0 }
+  @game.commands[choice.command].motion.steps.size
+}
+
+fn Replay.steps_dropped_for(self, press: Press<Int>) -> Int {
+  :dropped(_, frame) = @outcome(press) else return 0
+  choice = @choices[frame] else panic("an action came out on that frame")
   @game.commands[choice.command].motion.steps.size
 }
 
@@ -149,6 +156,7 @@ data Try {
   first_press: Int,
   outcomes: List<Outcome<Int>>,
   is_spent_release: Bool,
+  steps_dropped_for: Int,
 
   // By how much the buttons were too far apart, and the end of the first one's buffer.
   excess: Int,
@@ -176,6 +184,7 @@ fn Try.of(replay: Replay, command: Move, last: Press<Int>) -> Try? {
     first_press: first,
     outcomes,
     is_spent_release,
+    steps_dropped_for: replay.steps_dropped_for(last),
     excess,
     expiry,
   }
@@ -398,7 +407,8 @@ fn Try.is_plain(self, made: Motion) -> Bool {
   pushes =
     made.steps.count(step => step is not :at(:neutral) | :toward(:neutral) | :charge(:neutral, _))
   any skips in 0..=made.skips {
-    pushes - skips > max(@steps_rewarded(), 1) and @has(Motion { ..made, skips })
+    pushes - skips > max(max(@steps_rewarded(), @steps_dropped_for), 1)
+      and @has(Motion { ..made, skips })
   }
 }
 

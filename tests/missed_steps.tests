@@ -1,7 +1,7 @@
 // A try that lacks only one step is told which. These tests start from a motion and leave steps
 // out, so they know the answer without searching for it.
-import motions { Command, Direction, Motion, Step }
-import random
+import motions { Command, Direction, Motion, Settings, Step }
+import random { Rng }
 import ./fighter { Action, Played, Player, notes, play, whole_game }
 import ./keypad { digit_of, directions }
 
@@ -198,4 +198,44 @@ test "nor is mashing after a clean move in a freeze" {
     actions: ["uppercut on 20"],
     notes: ["P gave uppercut", "P was dropped for uppercut"],
   }
+}
+
+fn any_path(edit rng: Rng, size: Size) -> List<Direction> {
+  var path = Direction.all.filter(direction => direction is not :neutral)
+  rng.shuffle(edit path)
+  path.first_items(size)
+}
+
+// One frame for each direction, with `before` and `after` around its digit.
+fn rolling(path: [Direction], before: Str, after: Str) -> Text {
+  path.map(direction => "{before}{digit_of(direction)}{after}").join(" ")
+}
+
+type Drop = released | mashed_after | mashed_before
+
+test "a dropped try has a missed step only if it's longer than the move, however far apart" (
+  seed: u32,
+) {
+  var rng = random.new(seed)
+  (drop, gap) = (each(Drop.all), each(20, 500))
+  clean = any_path(edit rng, rng.below(6))
+  tried = any_path(edit rng, 3 + rng.below(5))
+  made = tried[..tried.size - 1]
+  move = Move { ..jab, freeze_allowance: 600, accepts_release: drop is :released }
+  commands = [
+    Move { ..move, action: :uppercut, motion: Motion.roll(clean), priority: 1 },
+    Move { ..move, action: :spin, motion: Motion.roll(tried) },
+  ]
+
+  script = match drop {
+    :released => "{rolling(clean, "", "")} 5Px{gap} {rolling(made, "", "P")}"
+    :mashed_after => "{rolling(clean, "*", "")} *5P *5x{gap} {rolling(made, "*", "")} *5P"
+    :mashed_before => "{rolling(made, "*", "")} *5P *5x{gap} {rolling(clean, "*", "")} *5P"
+  }
+
+  // A press that's held for long enough is forgotten before its release.
+  history_frames = if drop is :released { 30 } else { 600 }
+  var player = Player.new(commands, Settings { history_frames })
+  expect play(edit player, "{script} 5x20") == [:uppercut]
+  expect missed_steps(player) == if made.size > clean.size { [:at(tried[made.size])] } else { [] }
 }
