@@ -70,7 +70,8 @@
   counted as coming out before the press that's judged. `near_miss_frames` limits the number shown.
 - A motion was plainly tried if the player made at least two of its steps, and more than the longest
   motion that they made for the action that came out. Neutral steps don't count, so walking isn't a
-  missed dash, and skipping one counts against the try.
+  missed dash, and skipping one counts against the try. A dropped press or release also needs more
+  than the motion that gave the action has, however long before or after that one was made.
 - A missed step is one beyond those that the motion forgives. If any of several would have done, the
   first is named. If the timing or a stray direction explains the miss too, that's given instead. A
   command with no button never misses its last step, since that's its press. In a strict motion, a

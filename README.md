@@ -87,7 +87,7 @@ frame 13: fireball
 - **Buffers wait.** A command can use a press while its *age* is at most the `buffer`. That's the frames since the press, minus the frozen ones or the command's `freeze_allowance`, whichever is less. The allowance covers all of the freezes that one press waits through.
 - **The player's hands don't freeze.** Charges, delays, spreads and a motion's allowances count every frame, and so do frame numbers and `history_frames`. A motion that was good at its press lasts as long as the press does.
 - **Mashing gives one move.** When an action uses a press from a freeze, that button's other waiting presses from the same freeze are dropped. All movements count as one button.
-- **The history** has `is_frozen` on each entry. A dropped press has the outcome `:dropped(action, frame)`, and the near misses that it would have if that action had used it. Each press is judged by itself, which is why the jab's punch above counts as early for the fireball.
+- **The history** has `is_frozen` on each entry. A dropped press has the outcome `:dropped(action, frame)`, and the near misses that it would have if that action had used it. But it has a missed step only if the player made more steps than the motion that gave the action has, and the same goes for a dropped release. Each press is judged by itself, which is why the jab's punch above counts as early for the fireball.
 
 ## Letting go of a button
 With `accepts_release: true`, letting go of a command's button can take the place of pressing it, which arcade players call negative edge. Pressing still works. Put this in place of the first example's controller, readings and loop. The player holds punch while they're knocked down, rolls the stick as they get up, and lets go:

@@ -280,7 +280,7 @@ fn taker_of<Button: Equal + Copy + Owned, Action: Equal + Copy + Owned>(
 ) -> Taker<Action> {
   var last: Size = 0
   for press in used { last = max(last, press.frame) }
-  Taker { action: command.action, ready: last + command.delay }
+  Taker { action: command.action, ready: last + command.delay, steps: command.motion.steps.size }
 }
 
 // The waiting presses that count as one with a press that was used.

@@ -29,8 +29,9 @@ internal fn Outcome.is_before(self, other: Outcome<Action>) -> Bool {
   gone < other_gone or (gone == other_gone and self is not :cleared(_) and other is :cleared(_))
 }
 
-// An action that used or dropped a press. `ready` is the frame on which its delay was over.
-pub data Taker<Action: Equal + Copy + Owned> { action: Action, ready: Int }
+// An action that used or dropped a press. `ready` is the frame on which its delay was over, and
+// `steps` is the length of the motion that gave it.
+pub data Taker<Action: Equal + Copy + Owned> { action: Action, ready: Int, steps: Size }
 
 // An outcome as it's logged, with what near misses need to know of its action.
 pub type Fate<Action: Equal + Copy + Owned> = Outcome<Taker<Action>>

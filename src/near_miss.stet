@@ -60,18 +60,22 @@ internal fn Review.near_misses(self, record: Record<Button, Action>) -> List<Nea
 
   var misses = List<NearMiss<Action>>()
   if record.outcome is :waiting { return misses }
-  explained = @steps_performed(record)
+  performed = @steps_performed(record)
+
+  // The motion that a press was dropped for may have been made long before or after it.
+  dropped_for = if record.outcome is :dropped(taker, _) { taker.steps } else { 0 }
+  explained = max(performed else 0, dropped_for)
   for index, command in @commands {
     if not command.needs(record.press.trigger) { continue }
 
     // A player who got a fireball doesn't wonder why it wasn't a punch.
-    if explained is some(steps)
+    if performed is some(steps)
         and command.buttons.size <= 1
         and command.motion.steps.size <= min(steps, 1) {
       continue
     }
 
-    if @reason(command, record, explained else 0) is some(reason) {
+    if @reason(command, record, explained) is some(reason) {
       misses.push(NearMiss { action: command.action, command: index, reason })
     }
   }
@@ -232,7 +236,7 @@ fn loss<Button: Equal + Copy + Owned, Action: Equal + Copy + Owned>(
 }
 
 // What was wrong with a motion, if it was just one thing. `outcomes` are those that may have cut
-// its time short, and `explained` is the length of the motion that the press did perform.
+// its time short, and `explained` is the length of the motion that came out instead.
 fn Review.slip(
   self,
   command: Command<Button, Action>,

@@ -189,7 +189,12 @@ test "the other end of a clean move's press isn't a botched try at another" {
   // A roll is more than a jab needs.
   expect whole_game(commands, "5Px20 2P 3P 3") == Played {
     actions: ["jab on 0"],
-    notes: ["P gave jab", "letting go of P was dropped for jab", "no fireball: missed →"],
+    notes: [
+      "P gave jab",
+      "letting go of P was dropped for jab",
+      "no fireball: missed →",
+      "no uppercut: missed →",
+    ],
   }
 }
 
