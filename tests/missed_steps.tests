@@ -244,3 +244,25 @@ test "a dropped try has a missed step only if it's longer than the move, however
   expect play(edit player, "{script} 5x20") == [:uppercut]
   expect missed_steps(player) == if made.size > clean.size { [:at(tried[made.size])] } else { [] }
 }
+
+const triple_tap = Move { action: :run, motion: Motion.roll(directions("65656"), window: 20) }
+
+test "a triple tap that's under way hasn't missed a step" {
+  expect whole_game([triple_tap], "5x5 6x2 5x2 6x2 5x2 6x2")
+    == Played { actions: ["run on 13"], notes: ["the movement gave run"] }
+  expect whole_game([triple_tap], "5x5 6x2 5x2 6x2") == Played { actions: [], notes: [] }
+}
+
+test "nor has a roll with no button, when it reaches a diagonal that its last step takes" {
+  run = Move { action: :run, motion: loose_roll("236") }
+  expect whole_game([run], "2x3 3x3 6x3")
+    == Played { actions: ["run on 6"], notes: ["the movement gave run"] }
+  expect whole_game([run], "2x3 6x3").notes == ["the movement expired", "no run: missed ↘"]
+}
+
+test "a command with no button still misses a step that can't be its last push" {
+  expect whole_game([triple_tap], "5x5 6 5 6 2 6").notes
+    == ["the movement expired", "no run: missed ·"]
+  expect whole_game([Move { action: :run, motion: loose_roll("2369") }], "2 3 9").notes
+    == ["the movement expired", "no run: missed →"]
+}
