@@ -397,15 +397,40 @@ fn Try.lost(self, frame: Int, winner: Int) -> Bool {
 // Whether the player plainly tried the motion, and lacks only one step.
 fn Try.lacks_a_step(self) -> Bool {
   motion = @motion()
+  is_under_way = @could_be_under_way()
   any index in 0..motion.steps.size - (if @command.buttons.is_empty() { 1 } else { 0 }) {
-    without_step(motion, index).any(rest => @has(rest) and @is_plain(rest))
+    without_step(motion, index)
+      .any(rest => @has(rest) and @is_plain(rest) and (not is_under_way or @has_every_push(rest)))
   }
+}
+
+fn Try.has_every_push(self, made: Motion) -> Bool {
+  made.steps.count(is_push) == @command.motion.steps.count(is_push)
+    and @has(Motion { ..made, skips: 0 })
+}
+
+// Whether a command has no button, and the only push that it lacks could be its last. The stick
+// needn't have been to neutral for that push yet, and may have skipped steps on the way to it.
+fn Try.could_be_under_way(self) -> Bool {
+  Motion { steps, skips, .. } = @command.motion
+  last = steps.find_last_where(is_push) else return false
+  before = steps[..last].find_last_where(is_push) else return false
+  @command.buttons.is_empty() and any skipped in 0..=min(skips, before) {
+    not steps[before + 1 - skipped..before + 1].any(step => step is :charge(_, _)) and @has(Motion {
+      ..@command.motion,
+      steps: steps[..before + 1 - skipped] + steps[last + 1..],
+      skips: skips - skipped,
+    })
+  }
+}
+
+fn is_push(step: Step) -> Bool {
+  step is not :at(:neutral) | :toward(:neutral) | :charge(:neutral, _)
 }
 
 // A plain try has two pushes, and more than the action that came out needed.
 fn Try.is_plain(self, made: Motion) -> Bool {
-  pushes =
-    made.steps.count(step => step is not :at(:neutral) | :toward(:neutral) | :charge(:neutral, _))
+  pushes = made.steps.count(is_push)
   any skips in 0..=made.skips {
     pushes - skips > max(max(@steps_rewarded(), @steps_dropped_for), 1)
       and @has(Motion { ..made, skips })

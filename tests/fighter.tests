@@ -2,7 +2,19 @@
 import motions { Choice, Command, Controller, Facing, Motion, Pad, Reading, Settings }
 import ./keypad { directions }
 
-pub type Action = jab | kick | throw | fireball | uppercut | boom | dash | run | super | spin | parry
+pub type Action =
+  | jab
+  | kick
+  | throw
+  | fireball
+  | uppercut
+  | boom
+  | dash
+  | run
+  | super
+  | spin
+  | parry
+
 pub type Player = Controller<Char, Action>
 
 pub fn moves() -> List<Command<Char, Action>> {

@@ -266,3 +266,19 @@ test "a command with no button still misses a step that can't be its last push" 
   expect whole_game([Move { action: :run, motion: loose_roll("2369") }], "2 3 9").notes
     == ["the movement expired", "no run: missed →"]
 }
+
+test "a clean input with no button has missed no step, wherever the player stops" (seed: u32) {
+  // A motion repeats a few directions, so that its beginning looks like its end.
+  var rng = random.new(seed)
+  cycle = directions(each("65", "56", "62", "63", "36", "236", "623", "6535", "23698"))
+  path = List.filled_by(2 + rng.below(7), at => cycle[at % cycle.size])
+  steps = path.map(way => if rng.below(2) == 0 { Step.toward(way) } else { Step.at(way) })
+  motion = Motion { steps, window: 30, skips: rng.below(3), is_strict: rng.below(4) == 0 }
+
+  made = path[..1 + rng.below(path.size)]
+  var player = Player.new([Move { action: :spin, motion }]), script = "5x3"
+  for direction in made { script.add(" {digit_of(direction)}x{1 + rng.below(3)}") }
+  actions = play(edit player, "{script} {digit_of(made[made.size - 1])}x40")
+  expect made.size < path.size or actions.has(:spin)
+  expect missed_steps(player) == []
+}
