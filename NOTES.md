@@ -76,6 +76,10 @@
   first is named. If the timing or a stray direction explains the miss too, that's given instead. A
   command with no button never misses its last step, since that's its press. In a strict motion, a
   step that's made out of order isn't called missed.
+- A command with no button has no missed step if its whole motion was made, or if the only push
+  that's lacking, beyond those that it forgives, could be its last. A push is a step that isn't
+  neutral. That reading has to account for as many pushes as the other does, and a diagonal still
+  counts for the step that names it. So a player who made every push can miss a neutral step.
 - A position that fits two steps counts for the one that names it exactly, and the other is missed,
   unless the stick met that one elsewhere too. If only the other way of counting leaves just one
   step missed, the history goes by that.

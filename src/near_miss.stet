@@ -267,20 +267,47 @@ fn Review.missed_step(
   timing: Timing,
   explained: Int,
 ) -> Step? {
+  // Without a button, a whole motion gives nothing if it was already made on the frame before.
   motion = command.motion
+  if command.buttons.is_empty() and motion.is_made(@trail, timing) { return none }
+  under_way = if command.buttons.is_empty() { @under_way(motion, timing) } else { [] }
   var candidates = List<(Step, Int)>()
   for forgiven in 0..min(motion.skips + 1, motion.steps.size) {
     for index, step in motion.steps {
       // Without a button, every motion that's under way would be missing its end.
       if command.buttons.is_empty() and index == motion.steps.size - 1 { continue }
       rest = without_step(motion, index, forgiven) else continue
-      if @is_a_try(rest, timing, explained) and @would_match(command, rest, timing) {
-        candidates.push((step, @stand_ins(rest, motion, timing)))
+      if not (@is_a_try(rest, timing, explained) and @would_match(command, rest, timing)) {
+        continue
       }
+
+      // The last push could be the one that's lacking, if that fits what the stick did as well.
+      stand_ins = @stand_ins(rest, motion, timing)
+      could_be_last = under_way.any(
+        start => @stand_ins(start, motion, timing) <= stand_ins
+          and not @is_a_try(rest, timing, start.steps.count(is_push) - start.skips)
+      )
+
+      if could_be_last { continue }
+      if stand_ins == 0 { return step }
+      candidates.push((step, stand_ins))
     }
   }
 
   candidates.min_by(((_, stand_ins)) => stand_ins)?.0
+}
+
+// Each way in which the stick has made a motion but for its last push, and the steps it forgives.
+fn Review.under_way(self, motion: Motion, timing: Timing) -> List<Motion> {
+  var starts = List<Motion>()
+  for skips in 0..min(motion.skips + 1, motion.steps.size) {
+    for forgiven in 0..=skips {
+      start = without_last_push(motion, forgiven, skips - forgiven) else continue
+      if start.is_made(@trail, timing) { starts.push(start) }
+    }
+  }
+
+  starts
 }
 
 // How many steps of `made` the stick met only at a diagonal that another step of the whole motion
@@ -311,7 +338,7 @@ fn Review.stand_ins(self, made: Motion, whole: Motion, timing: Timing) -> Int {
 // Whether the player made enough of these steps to have meant them: more than one, and more than
 // the motion that came out has. A resting stick doesn't count, and nor does a step that's skipped.
 fn Review.is_a_try(self, motion: Motion, timing: Timing, explained: Int) -> Bool {
-  pushes = motion.steps.count(step => step.direction() is not :neutral)
+  pushes = motion.steps.count(is_push)
   needed = max(explained, 1)
   pushes > needed
     and Motion { ..motion, skips: min(motion.skips, pushes - needed - 1) }.is_made(@trail, timing)
@@ -383,6 +410,19 @@ fn without_step(motion: Motion, index: Size, forgiven: Size) -> Motion? {
   steps = motion.steps[..first] + motion.steps[end..]
   Motion { ..motion, steps, skips: motion.skips - forgiven }
 }
+
+// What's left of a motion without its last push, the neutral steps that lead up to that, and
+// `forgiven` steps before those. Returns none if one of those is a charge or the first step.
+fn without_last_push(motion: Motion, forgiven: Size, skips: Size) -> Motion? {
+  last = try motion.steps.find_last_where(is_push)
+  end = (try motion.steps[..last].find_last_where(is_push)) + 1
+  if forgiven >= end { return none }
+  if motion.steps[end - forgiven..end].any(step => step is :charge(_, _)) { return none }
+  steps = motion.steps[..end - forgiven] + motion.steps[last + 1..]
+  Motion { ..motion, steps, skips }
+}
+
+fn is_push(step: Step) -> Bool { step.direction() is not :neutral }
 
 fn with_step(take motion: Motion, index: Size, step: Step) -> Motion {
   require index < motion.steps.size

@@ -397,43 +397,51 @@ fn Try.lost(self, frame: Int, winner: Int) -> Bool {
 // Whether the player plainly tried the motion, and lacks only one step.
 fn Try.lacks_a_step(self) -> Bool {
   motion = @motion()
-  is_under_way = @could_be_under_way()
+  if @command.buttons.is_empty() and @is_at_end_of(motion) { return false }
   any index in 0..motion.steps.size - (if @command.buttons.is_empty() { 1 } else { 0 }) {
-    without_step(motion, index)
-      .any(rest => @has(rest) and @is_plain(rest) and (not is_under_way or @has_every_push(rest)))
+    without_step(motion, index).any(rest => @has(rest) and @is_plain(rest))
   }
 }
 
-fn Try.has_every_push(self, made: Motion) -> Bool {
-  made.steps.count(is_push) == @command.motion.steps.count(is_push)
-    and @has(Motion { ..made, skips: 0 })
+// How many pushes the player has made, if the command has no button and the only one that it lacks
+// could be its last. The stick needn't have been to neutral for that yet, and may have skipped
+// steps.
+fn Try.pushes_under_way(self) -> Int {
+  if not @command.buttons.is_empty() { return 0 }
+  motion = @command.motion
+  last = motion.steps.find_last_where(is_push) else return 0
+  var most = 0, start = copy motion.steps[..last], spare = motion.skips
+  while start.last() is some(step) and not is_push(step) { start.pop() }
+  while not start.is_empty() {
+    for skips in 0..=spare {
+      if @is_at_end_of(Motion { ..motion, steps: start + motion.steps[last + 1..], skips }) {
+        most = max(most, start.count(is_push) - skips)
+      }
+    }
+
+    if spare == 0 or start.pop() is some(:charge(_, _)) { break }
+    spare -= 1
+  }
+
+  most
 }
 
-// Whether a command has no button, and the only push that it lacks could be its last. The stick
-// needn't have been to neutral for that push yet, and may have skipped steps on the way to it.
-fn Try.could_be_under_way(self) -> Bool {
-  Motion { steps, skips, .. } = @command.motion
-  last = steps.find_last_where(is_push) else return false
-  before = steps[..last].find_last_where(is_push) else return false
-  @command.buttons.is_empty() and any skipped in 0..=min(skips, before) {
-    not steps[before + 1 - skipped..before + 1].any(step => step is :charge(_, _)) and @has(Motion {
-      ..@command.motion,
-      steps: steps[..before + 1 - skipped] + steps[last + 1..],
-      skips: skips - skipped,
-    })
-  }
+// Whether the stick is at a motion's last step on the frame of the press, having made the others.
+fn Try.is_at_end_of(self, motion: Motion) -> Bool {
+  plain_motion.is_made(Motion { ..motion, early: 0, late: 0 }, @replay.directions, @press)
 }
 
 fn is_push(step: Step) -> Bool {
   step is not :at(:neutral) | :toward(:neutral) | :charge(:neutral, _)
 }
 
-// A plain try has two pushes, and more than the action that came out needed.
+// A plain try has two pushes, and more than the action that came out needed. It also has more than
+// the player made if they're still under way.
 fn Try.is_plain(self, made: Motion) -> Bool {
   pushes = made.steps.count(is_push)
+  explained = max(max(@steps_rewarded(), @steps_dropped_for), @pushes_under_way())
   any skips in 0..=made.skips {
-    pushes - skips > max(max(@steps_rewarded(), @steps_dropped_for), 1)
-      and @has(Motion { ..made, skips })
+    pushes - skips > max(explained, 1) and @has(Motion { ..made, skips })
   }
 }
 

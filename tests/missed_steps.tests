@@ -260,11 +260,21 @@ test "nor has a roll with no button, when it reaches a diagonal that its last st
   expect whole_game([run], "2x3 6x3").notes == ["the movement expired", "no run: missed ↘"]
 }
 
+test "nor has one that came out on that diagonal, when the stick goes on to its end" {
+  run = Move { action: :run, motion: Motion { ..loose_roll("236236"), skips: 1 } }
+  expect whole_game([run], "2 3 6 2 3 6")
+    == Played { actions: ["run on 4"], notes: ["the movement gave run"] }
+}
+
 test "a command with no button still misses a step that can't be its last push" {
   expect whole_game([triple_tap], "5x5 6 5 6 2 6").notes
     == ["the movement expired", "no run: missed ·"]
   expect whole_game([Move { action: :run, motion: loose_roll("2369") }], "2 3 9").notes
     == ["the movement expired", "no run: missed →"]
+
+  // The → could begin this motion, but that wouldn't account for the ↓ and the ↘.
+  run = Move { action: :run, motion: Motion.roll(directions("6236"), skips: 2) }
+  expect whole_game([run], "2 3 6").notes == ["the movement expired", "no run: missed →"]
 }
 
 test "a clean input with no button has missed no step, wherever the player stops" (seed: u32) {
