@@ -261,7 +261,7 @@ fn Review.slip(
 
 // The one step that a try lacks. If any of several would have done, it's the first of those that
 // need the fewest stand-ins.
-fn Review.missed_step(
+inline fn Review.missed_step(
   self,
   command: Command<Button, Action>,
   timing: Timing,
@@ -281,7 +281,7 @@ fn Review.missed_step(
         continue
       }
 
-      // The last push could be the one that's lacking, if that fits what the stick did as well.
+      // The last push could be the one that's lacking, if that fits the stick's path no worse.
       stand_ins = @stand_ins(rest, motion, timing)
       could_be_last = under_way.any(
         start => @stand_ins(start, motion, timing) <= stand_ins
@@ -297,7 +297,7 @@ fn Review.missed_step(
   candidates.min_by(((_, stand_ins)) => stand_ins)?.0
 }
 
-// Each way in which the stick has made a motion but for its last push, and the steps it forgives.
+// The beginnings of a motion that the stick has just made, and that its last push would complete.
 fn Review.under_way(self, motion: Motion, timing: Timing) -> List<Motion> {
   var starts = List<Motion>()
   for skips in 0..min(motion.skips + 1, motion.steps.size) {
@@ -321,12 +321,10 @@ fn Review.stand_ins(self, made: Motion, whole: Motion, timing: Timing) -> Int {
       .filter(held => held != step.direction() and step.accepts(held))
 
     if named.is_empty() { continue }
-    own = Direction.all
-      .filter(held => step.accepts(held) and not named.has(held))
-      .map(held => with_step(narrowed, index, :at(held)))
-
-    if own.first_where(motion => motion.is_made(@trail, timing)) is some(motion) {
-      narrowed = motion
+    own = Direction.all.filter(held => step.accepts(held) and not named.has(held))
+    if own.first_where(held => with_step(narrowed, index, :at(held)).is_made(@trail, timing))
+        is some(held) {
+      narrowed.steps[index] = :at(held)
     } else {
       count += 1
     }
@@ -344,7 +342,8 @@ fn Review.is_a_try(self, motion: Motion, timing: Timing, explained: Int) -> Bool
     and Motion { ..motion, skips: min(motion.skips, pushes - needed - 1) }.is_made(@trail, timing)
 }
 
-// This and `lateness` are inline so that the prover can see that their frames don't overflow.
+// This, `lateness` and `missed_step` are inline so that the prover can see that their frames don't
+// overflow.
 inline fn Review.mistiming(
   self,
   command: Command<Button, Action>,
@@ -413,6 +412,7 @@ fn without_step(motion: Motion, index: Size, forgiven: Size) -> Motion? {
 
 // What's left of a motion without its last push, the neutral steps that lead up to that, and
 // `forgiven` steps before those. Returns none if one of those is a charge or the first step.
+// `skips` is how many of the rest may be missed.
 fn without_last_push(motion: Motion, forgiven: Size, skips: Size) -> Motion? {
   last = try motion.steps.find_last_where(is_push)
   end = (try motion.steps[..last].find_last_where(is_push)) + 1
@@ -424,12 +424,10 @@ fn without_last_push(motion: Motion, forgiven: Size, skips: Size) -> Motion? {
 
 fn is_push(step: Step) -> Bool { step.direction() is not :neutral }
 
-fn with_step(take motion: Motion, index: Size, step: Step) -> Motion {
+fn with_step(motion: Motion, index: Size, step: Step) -> Motion {
   require index < motion.steps.size
-  claim result.steps.size == (old motion).steps.size
 
-  motion.steps[index] = step
-  motion
+  Motion { ..motion, steps: motion.steps[..index] + [step] + motion.steps[index + 1..] }
 }
 
 fn with_shorter_charges(motion: Motion, less: Frames) -> Motion {
