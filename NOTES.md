@@ -19,7 +19,8 @@
 5. I'm never reported as holding left and right, or up and down, together.
 6. A stick that rests inside its dead zone doesn't move my character.
 7. My moves work the same whichever way I face.
-8. If I miss just one step of a motion that I plainly tried, the history tells me which.
+8. If I miss just one step of a motion that I plainly tried, the history names that step, and not
+   one that I made in its place.
 9. Nothing comes out during a freeze, and freezes within a command's allowance cost my press none of
    its buffer.
 10. However often I press a button during one freeze, those presses give at most one action.

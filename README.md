@@ -190,8 +190,9 @@ Change one with `Motion { ..quarter_circle, late: 4 }`.
 ## Near misses
 Each entry of the history has its presses as `attempts`, and each of those has `near_misses`. Print them, or match on a `reason` to use your own words: `:short_charge(n)`, `:too_slow(n)`, `:pressed_early(n)`, `:pressed_late(n)`, `:buttons_apart(n)` and `:buffer_ran_out(n)` say by how many frames, and the others are `:missed(step)`, `:stray_direction`, `:not_permitted` and `:lost_to(action)`. They go by the buffer as freezes have stretched it, so `:buffer_ran_out(n)` means that a buffer n frames longer would have lasted until the action was permitted.
 
-- **A press that another action took.** If that was before a correct input was finished, the command is `:lost_to` that action once it's permitted on any frame from its last press or release until its buffer runs out. If the buffer runs out first, it's `:not_permitted`. So is a command that wasn't permitted when another action took its finished input.
-- **Too early** is counted from the last frame that the command's allowances left for finishing the motion. But where another action used or dropped a press before the motion was finished, it's counted as if that action had come out as soon as its own delay allowed, and not when a recovery or a freeze let it. A dropped release is always counted the first way. The history can't know what your game would have done after a different press, so pressing that much later may still fail, and pressing a little less late may do.
+- **A missed step.** Where one position of the stick fits two steps, it counts for the one that names it exactly. So if a fireball may end on any forward diagonal, ↓ ↘ has missed →. A command with no button has no missed step where the only push that's lacking could be its last, as after two taps of three.
+- **A press that another action took.** If that was before a correct input was finished, the command is `:lost_to` that action once it's permitted on any frame from its last press or release until its buffer runs out. It has no near miss meanwhile, and it's `:not_permitted` if the buffer runs out first. So is a command that wasn't permitted when another action took its finished input.
+- **Too early** is counted from the last frame that the command's allowances left for finishing the motion. But where another action used or dropped a press before the motion was finished, it's counted as if that action had come out as soon as its own delay allowed, and not when a recovery or a freeze let it. A dropped release is always counted the first way. The history can't know what your game would have done after a different press, so pressing that much later may still fail, or a smaller change may be enough.
 
 They're worked out only when you call `history`. With 120 commands and a player who mashes, that takes about 2 ms, and `update` about 5 µs (bench/main.stet).
 
@@ -226,6 +227,6 @@ The proofs are checked with Int and with the demo's variants for the buttons and
 **Panics**
 - None of the Controller's calls panics, and `update` and `history` always end. The exceptions are running out of memory, and `update` after 2^56 frames. This doesn't cover printing the history.
 
-**Only tested:** the cases named above; everything that the history says, including its near misses, its text and its silence on releases that no command accepts; the defaults, and the motions that `Motion.roll` and the like build; the values from `Stick.from_floats`; and that memory doesn't grow. Random games compare each frame's direction and action with a plain model. They use the stick and the pad, every rule for opposites, up to three buttons and `clear_buffer`, and each is played with and without freezes, and with and without commands that accept a release. They also check that each near miss is true, that a close try gets one, even if it lacks a step or was held back by a delay, and that a single push isn't called a missed step. Random rolls with steps left out check that the right step is named.
+**Only tested:** the cases named above; everything that the history says, including its near misses, its text and its silence on releases that no command accepts; the defaults, and the motions that `Motion.roll` and the like build; the values from `Stick.from_floats`; and that memory doesn't grow. Random games compare each frame's direction and action with a plain model. They use the stick and the pad, every rule for opposites, up to three buttons and `clear_buffer`, and each is played with and without freezes, and with and without commands that accept a release. They also check that each near miss is true, that a close try gets one, even if it lacks a step or was held back by a delay, and that a single push isn't called a missed step. Random rolls with steps left out check that the right step is named, even if some steps take diagonals. Other random tests check that a clean input with no button misses no step, that a dropped try misses one only if it's longer than the move that came out, and that a punch gives the fireball if it's moved by as much as it was too early.
 
 **Checked at run time:** building a Command panics if its delay is longer than its buffer, if it lists a button twice, if it accepts a release and hasn't exactly one button, or if it has neither a button nor a motion that ends with `:at` or `:toward`. So does giving a negative number of frames, or a percent outside 0 to 100.

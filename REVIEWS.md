@@ -1,4 +1,5 @@
 # Reviews
+Bugs 1 to 5 below have been fixed. The owner has decided to keep the other behaviors as they are.
 
 ## 2027-01-08, after releases were added
 I found two bugs, both in the history's words for a command that accepts a release. I found no
