@@ -1,21 +1,9 @@
 // What happens to other commands while a better one waits out its delay.
 import motions { Command, Motion }
-import ./fighter { Action, Player, notes, play, play_while_busy }
+import ./fighter { Action, Move, Player, fireball, jab, kick, notes, play, play_while_busy, throw }
 import ./keypad { directions }
 
-type Move = Command<Char, Action>
-
-const jab = Move { action: :jab, buttons: ['P'] }
-const kick = Move { action: :kick, buttons: ['K'] }
-const throw = Move { action: :throw, buttons: ['P', 'K'] }
-
-const fireball = Move {
-  action: :fireball,
-  buttons: ['P'],
-  motion: Motion.roll(directions("236")),
-  priority: 1,
-  delay: 2,
-}
+const delayed_fireball = Move { ..fireball, priority: 1, delay: 2 }
 
 // Plays one frame for each word, and says what came out on each, as in "- - jab".
 fn timeline(edit player: Player, script: Str, permitted: [Action] = Action.all) -> Text {
@@ -25,31 +13,31 @@ fn timeline(edit player: Player, script: Str, permitted: [Action] = Action.all) 
 }
 
 test "a delay doesn't cost a move its priority" {
-  var player = Player.new([jab, kick, fireball])
+  var player = Player.new([jab, kick, delayed_fireball])
   expect timeline(edit player, "2 3 6P 5 5") == "- - - - fireball"
   expect play(edit player, "5x20") == []
 }
 
 test "a delayed move that lacks a step holds nothing back" {
-  var player = Player.new([jab, kick, fireball])
+  var player = Player.new([jab, kick, delayed_fireball])
   expect timeline(edit player, "5P") == "jab"
 }
 
 test "a lesser move on another button waits its turn" {
-  var player = Player.new([jab, kick, fireball])
+  var player = Player.new([jab, kick, delayed_fireball])
   expect timeline(edit player, "2 3 6P 5K 5 5") == "- - - - fireball kick"
   expect play(edit player, "5x20") == []
 }
 
 test "a move whose buffer runs out while it's held back has lost" {
-  var player = Player.new([jab, Move { ..kick, buffer: 0 }, fireball])
+  var player = Player.new([jab, Move { ..kick, buffer: 0 }, delayed_fireball])
   expect timeline(edit player, "2 3 6P 5K 5") == "- - - - fireball"
   expect play(edit player, "5x20") == []
   expect notes(player) == ["P gave fireball", "K expired", "no kick: lost to fireball"]
 }
 
 test "a delayed move holds nothing back once it isn't permitted" {
-  var player = Player.new([jab, kick, fireball])
+  var player = Player.new([jab, kick, delayed_fireball])
   expect timeline(edit player, "2 3 6P") == "- - -"
   expect timeline(edit player, "5 5 5", permitted: [:jab, :kick]) == "jab - -"
 }
@@ -61,7 +49,7 @@ test "a better move can take a press during a lesser one's delay" {
 }
 
 test "a move loses to what held it back, even if that never comes out" {
-  var player = Player.new([Move { ..kick, buffer: each(0, 5) }, fireball])
+  var player = Player.new([Move { ..kick, buffer: each(0, 5) }, delayed_fireball])
   expect timeline(edit player, "2 3 6P 5K") == "- - - -"
   play_while_busy(edit player, "5x20")
   expect notes(player)
@@ -69,7 +57,7 @@ test "a move loses to what held it back, even if that never comes out" {
 }
 
 test "a move loses to what held it back at the end, and not to an earlier action" {
-  var player = Player.new([jab, Move { ..kick, buffer: 3 }, fireball])
+  var player = Player.new([jab, Move { ..kick, buffer: 3 }, delayed_fireball])
   expect timeline(edit player, "5PK", permitted: [:jab, :kick]) == "jab"
   play_while_busy(edit player, "2 3")
   expect timeline(edit player, "6P 5 5") == "- - fireball"
@@ -77,7 +65,7 @@ test "a move loses to what held it back at the end, and not to an earlier action
 }
 
 test "a move that's held back and then cleared isn't a near miss" {
-  var player = Player.new([kick, fireball])
+  var player = Player.new([kick, delayed_fireball])
   expect timeline(edit player, "2 3 6P 5K") == "- - - -"
   player.clear_buffer()
   expect play(edit player, "5x20") == []

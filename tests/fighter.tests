@@ -16,22 +16,28 @@ pub type Action =
   | parry
 
 pub type Player = Controller<Char, Action>
+pub type Move = Command<Char, Action>
 
-pub fn moves() -> List<Command<Char, Action>> {
-  [
-    Command { action: :jab, buttons: ['P'] },
-    Command { action: :kick, buttons: ['K'], delay: 2 },
-    Command { action: :throw, buttons: ['P', 'K'] },
-    Command { action: :fireball, buttons: ['P'], motion: Motion.roll(directions("236")) },
-    Command {
-      action: :uppercut,
-      buttons: ['P'],
-      motion: Motion.roll(directions("623")),
-      priority: 1,
-    },
-    Command { action: :boom, buttons: ['P'], motion: Motion.charge(:back, 45, :forward) },
-    Command { action: :dash, motion: Motion.double_tap(:forward) },
-  ]
+// All that these don't name is at its default. A test that needs a variation makes its own.
+pub const jab = Move { action: :jab, buttons: ['P'] }
+pub const kick = Move { action: :kick, buttons: ['K'] }
+pub const throw = Move { action: :throw, buttons: ['P', 'K'] }
+pub const fireball = Move { ..jab, action: :fireball, motion: Motion.roll(directions("236")) }
+pub const boom = Move { ..jab, action: :boom, motion: Motion.charge(:back, 45, :forward) }
+pub const dash = Move { action: :dash, motion: Motion.double_tap(:forward) }
+
+pub const uppercut = Move {
+  ..jab,
+  action: :uppercut,
+  motion: Motion.roll(directions("623")),
+  priority: 1,
+}
+
+pub const released_fireball = Move { ..fireball, accepts_release: true }
+
+// A whole fighter. Its kick has a delay, so that a punch can join it for a throw.
+pub fn moves() -> List<Move> {
+  [jab, Move { ..kick, delay: 2 }, throw, fireball, uppercut, boom, dash]
 }
 
 pub fn new_player(settings: Settings = Settings {}) -> Player { Player.new(moves(), settings) }

@@ -1,16 +1,11 @@
 // Presses through hit-stop. In a script, a word that begins with * is frozen.
 import motions { Command, Motion, Settings }
-import ./fighter { Action, Player, choices, notes, play, play_while_busy, timeline }
+import ./fighter {
+  Action, Move, Player, boom, choices, dash, fireball, jab, kick, notes, play, play_while_busy,
+  throw, timeline,
+}
 import ./keypad { directions }
 
-type Move = Command<Char, Action>
-
-const jab = Move { action: :jab, buttons: ['P'] }
-const kick = Move { action: :kick, buttons: ['K'] }
-const throw = Move { action: :throw, buttons: ['P', 'K'] }
-const fireball = Move { action: :fireball, buttons: ['P'], motion: Motion.roll(directions("236")) }
-const boom = Move { action: :boom, buttons: ['P'], motion: Motion.charge(:back, 45, :forward) }
-const dash = Move { action: :dash, motion: Motion.double_tap(:forward) }
 const parry = Move { action: :parry, buttons: ['P'], priority: 1, buffer: 2, freeze_allowance: 0 }
 
 test "a new entry begins where a freeze begins or ends" {

@@ -1,5 +1,5 @@
 import motions { Command, Outcome, Reason, Settings }
-import ./fighter { Action, Player, new_player, play, play_while_busy }
+import ./fighter { Action, Player, jab, new_player, play, play_while_busy }
 
 fn outcomes(player: Player) -> List<Outcome<Action>> {
   player.history().flat_map(entry => entry.attempts.map(attempt => attempt.outcome))
@@ -17,7 +17,7 @@ test "each entry is a run of frames on which nothing changed" {
 }
 
 test "a button that a reading lists twice is shown once" {
-  var player = Player.new([Command { action: :jab, buttons: ['P'] }])
+  var player = Player.new([jab])
   expect play(edit player, "5PKP") == [:jab]
   expect player.history()[0].buttons == ['P', 'K']
   expect "{player.history()[0]}" == "  1 · P K\n      P gave jab\n      K expired"

@@ -2,13 +2,11 @@
 // out, so they know the answer without searching for it.
 import motions { Command, Direction, Motion, Settings, Step }
 import random { Rng }
-import ./fighter { Action, Played, Player, notes, play, whole_game }
+import ./fighter {
+  Action, Move, Played, Player, fireball, jab, notes, play, released_fireball, uppercut, whole_game,
+}
 import ./keypad { digit_of, directions }
 
-type Move = Command<Char, Action>
-
-const jab = Move { action: :jab, buttons: ['P'] }
-const fireball = Move { ..jab, action: :fireball, motion: Motion.roll(directions("236")) }
 const half_circle = Motion.roll(directions("41236"), skips: 1)
 
 test "a roll that stops short is told its last step" {
@@ -165,19 +163,8 @@ test "it's told the same if its steps take diagonals, even ones that other steps
   expect missed_steps(player) == [steps[if is_an_end { missed } else { left_out.sorted()[0] }]]
 }
 
-const uppercut = Move {
-  ..jab,
-  action: :uppercut,
-  motion: Motion.roll(directions("623")),
-  priority: 1,
-}
-
 test "the other end of a clean move's press isn't a botched try at another" {
-  commands = [
-    jab,
-    Move { ..fireball, accepts_release: true },
-    Move { ..uppercut, accepts_release: true },
-  ]
+  commands = [jab, released_fireball, Move { ..uppercut, accepts_release: true }]
 
   expect whole_game(commands, "6x3 2x4 3x2 3Px10 3")
     == Played { actions: ["uppercut on 9"], notes: ["P gave uppercut"] }

@@ -1,5 +1,5 @@
 import motions { Command, Motion, Reason, Settings }
-import ./fighter { Action, Player, moves, new_player, play, play_while_busy }
+import ./fighter { Action, Player, jab, moves, new_player, play, play_while_busy }
 import ./keypad { directions }
 
 fn misses(player: Player) -> List<(Action, Reason<Action>)> {
@@ -120,7 +120,6 @@ test "a correct input that the game cleared isn't blamed on the player" {
 }
 
 test "clearing the buffer doesn't hide that a command's own buffer had run out" {
-  jab = Command<Char, Action> { action: :jab, buttons: ['P'] }
   other = Command { ..jab, action: :boom, motion: Motion.holding(:up), buffer: each(5, 9) }
   var player = Player.new([jab, other])
   play_while_busy(edit player, "5P 5x5")

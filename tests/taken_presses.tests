@@ -2,15 +2,10 @@
 // begins with * is frozen, and one that begins with ! permits nothing.
 import motions { Command, Motion }
 import random
-import ./fighter { Action, Played, Player, notes, play, whole_game }
+import ./fighter {
+  Action, Move, Played, Player, fireball, jab, notes, play, released_fireball, throw, whole_game,
+}
 import ./keypad { directions }
-
-type Move = Command<Char, Action>
-
-const jab = Move { action: :jab, buttons: ['P'] }
-const throw = Move { action: :throw, buttons: ['P', 'K'] }
-const fireball = Move { ..jab, action: :fireball, motion: Motion.roll(directions("236")) }
-const released_fireball = Move { ..fireball, accepts_release: true }
 
 test "a release lost to its press's jab, if its move is permitted within its buffer" {
   (script, reason) = each(
