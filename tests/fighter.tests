@@ -78,19 +78,14 @@ pub fn choices(
   results
 }
 
-// Plays a script whose first frame is `start`, and lists its actions as in "jab on 4".
-pub fn timeline(edit player: Player, script: Str, start: Size = 0) -> List<Text> {
+// Plays the same way, and lists the actions as in "jab on 4". The script's first frame is 0.
+pub fn timeline(edit player: Player, script: Str, permitted: [Action] = Action.all) -> List<Text> {
   var actions = List<Text>()
-  for at, result in choices(edit player, script) {
-    if result is some(choice) { actions.push("{choice.action} on {start + at}") }
+  for frame, result in choices(edit player, script, permitted) {
+    if result is some(choice) { actions.push("{choice.action} on {frame}") }
   }
 
   actions
-}
-
-// Plays frames on which nothing is permitted.
-pub fn play_while_busy(edit player: Player, script: Str) {
-  expect play(edit player, script, permitted: []).is_empty()
 }
 
 // The history's lines about presses.

@@ -1,8 +1,7 @@
-// Presses through hit-stop. In a script, a word that begins with * is frozen.
+// Presses through hit-stop. fighter.tests says how to read a script.
 import motions { Command, Motion, Settings }
 import ./fighter {
-  Action, Move, Player, boom, choices, dash, fireball, jab, kick, notes, play, play_while_busy,
-  throw, timeline,
+  Action, Move, Player, boom, choices, dash, fireball, jab, kick, notes, play, throw, timeline,
 }
 import ./keypad { directions }
 
@@ -39,7 +38,7 @@ test "a move that's entered during a freeze comes out after it" {
 test "a press has all of its buffer left after a freeze, and no more" {
   (busy, is_in_time) = each((5, true), (6, false))
   var player = Player.new([jab, fireball])
-  play_while_busy(edit player, "*2 *3 *6P *5x9 5x{busy}")
+  expect play(edit player, "*2 *3 *6P *5x9 !5x{busy}") == []
   expect timeline(edit player, "5x20") == if is_in_time { ["fireball on 0"] } else { [] }
   expect notes(player).has("no fireball: the buffer ran out 1 frame too soon") == not is_in_time
 }
@@ -55,13 +54,13 @@ test "the buffer can be cleared during a freeze" {
 test "a press waits through several freezes, and ages between them" {
   (busy, is_in_time) = each((2, true), (3, false))
   var player = Player.new([jab])
-  play_while_busy(edit player, "5P 5 *5x10 5 *5x10 5x{busy}")
+  expect play(edit player, "!5P !5 *5x10 !5 *5x10 !5x{busy}") == []
   expect timeline(edit player, "5x20") == if is_in_time { ["jab on 0"] } else { [] }
 }
 
 test "a freeze doesn't bring back a press" {
   var player = Player.new([jab])
-  play_while_busy(edit player, "5P 5x5 *5x20")
+  expect play(edit player, "!5P !5x5 *5x20") == []
   expect play(edit player, "5x20") == []
   expect notes(player) == ["P expired", "no jab: the buffer ran out 1 frame too soon"]
 }
@@ -167,7 +166,7 @@ test "a press from outside the freeze isn't dropped" {
 
 test "a press from just before a freeze drops nothing" {
   var player = Player.new([jab])
-  play_while_busy(edit player, "5P")
+  expect play(edit player, "!5P") == []
   expect play(edit player, "*5 *5P *5 *5P 5x20") == [:jab, :jab]
 }
 

@@ -1,5 +1,5 @@
 import motions { Command, Outcome, Reason, Settings }
-import ./fighter { Action, Player, jab, new_player, play, play_while_busy }
+import ./fighter { Action, Player, jab, new_player, play }
 
 fn outcomes(player: Player) -> List<Outcome<Action>> {
   player.history().flat_map(entry => entry.attempts.map(attempt => attempt.outcome))
@@ -8,7 +8,7 @@ fn outcomes(player: Player) -> List<Outcome<Action>> {
 test "each entry is a run of frames on which nothing changed" {
   var player = new_player()
   expect player.history().is_empty()
-  play_while_busy(edit player, "5x3 2x2 2PK 2KP 6")
+  expect play(edit player, "!5x3 !2x2 !2PK !2KP !6") == []
   history = player.history()
   expect history.map(entry => (entry.frame, entry.frames)) == [(0, 3), (3, 2), (5, 2), (7, 1)]
   expect history.map(entry => entry.direction) == [:neutral, :down, :down, :forward]
@@ -33,9 +33,9 @@ test "turning around starts a new entry, even if the direction is the same" {
 
 test "a press waits, and then is performed or expires" {
   var player = new_player()
-  play_while_busy(edit player, "5P 5x3 5P")
+  expect play(edit player, "!5P !5x3 !5P") == []
   expect outcomes(player) == [:waiting, :waiting]
-  play_while_busy(edit player, "5")
+  expect play(edit player, "!5") == []
   expect outcomes(player) == [:expired, :waiting]
   _ = play(edit player, "5")
   expect outcomes(player) == [:expired, :performed(:jab, 6)]
@@ -43,7 +43,7 @@ test "a press waits, and then is performed or expires" {
 
 test "a press that the game cleared says so, and isn't a near miss" {
   var player = new_player()
-  play_while_busy(edit player, "5P 5")
+  expect play(edit player, "!5P !5") == []
   player.clear_buffer()
   _ = play(edit player, "5x10")
   expect outcomes(player) == [:cleared(1)]
@@ -75,9 +75,9 @@ test "an entry prints with its presses and near misses" {
 test "each outcome prints" {
   var player = new_player()
   _ = play(edit player, "6 5 6")
-  play_while_busy(edit player, "6P")
+  expect play(edit player, "!6P") == []
   player.clear_buffer()
-  play_while_busy(edit player, "6K")
+  expect play(edit player, "!6K") == []
   expect player.history()[2..].map(entry => "{entry}") == [
     "  1 →\n      the movement gave dash",
     "  1 → P\n      P was cleared",

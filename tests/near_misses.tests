@@ -1,5 +1,5 @@
 import motions { Command, Motion, Reason, Settings }
-import ./fighter { Action, Player, jab, moves, new_player, play, play_while_busy }
+import ./fighter { Action, Player, jab, moves, new_player, play }
 import ./keypad { directions }
 
 fn misses(player: Player) -> List<(Action, Reason<Action>)> {
@@ -96,7 +96,7 @@ test "a slip isn't blamed when the action wasn't permitted anyway" {
 
 test "a press that was too early for the buffer says by how much" {
   var player = new_player()
-  play_while_busy(edit player, "5P 5x7")
+  expect play(edit player, "!5P !5x7") == []
   expect misses(player) == [(:jab, :not_permitted)]
   expect play(edit player, "5") == []
   expect misses(player) == [(:jab, :buffer_ran_out(3))]
@@ -104,9 +104,9 @@ test "a press that was too early for the buffer says by how much" {
 
 test "a spare press isn't a miss when another gave the same action" {
   var player = new_player()
-  play_while_busy(edit player, "5P 5 5P")
+  expect play(edit player, "!5P !5 !5P") == []
   expect play(edit player, "5") == [:jab]
-  play_while_busy(edit player, "5x10")
+  expect play(edit player, "!5x10") == []
   expect misses(player) == []
 }
 
@@ -122,7 +122,7 @@ test "a correct input that the game cleared isn't blamed on the player" {
 test "clearing the buffer doesn't hide that a command's own buffer had run out" {
   other = Command { ..jab, action: :boom, motion: Motion.holding(:up), buffer: each(5, 9) }
   var player = Player.new([jab, other])
-  play_while_busy(edit player, "5P 5x5")
+  expect play(edit player, "!5P !5x5") == []
   player.clear_buffer()
   _ = play(edit player, "5x20")
   expect misses(player) == [(:jab, :buffer_ran_out(1))]

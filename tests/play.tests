@@ -1,7 +1,7 @@
 import motions {
   Choice, Command, DeadZone, Motion, Opposites, Pad, Press, Reading, Settings, Stick,
 }
-import ./fighter { Action, Player, new_player, play, play_while_busy }
+import ./fighter { Action, Player, new_player, play }
 import ./keypad { directions }
 
 fn actions(script: Str) -> List<Action> {
@@ -18,13 +18,13 @@ test "one press is one action, however long it's held" {
 test "an early press comes out on the last frame of its buffer, and not on the next" {
   (wait, expected) = each((4, 1), (5, 0))
   var player = new_player()
-  play_while_busy(edit player, "5P 5x{wait}")
+  expect play(edit player, "!5P !5x{wait}") == []
   expect play(edit player, "5x10").size == expected
 }
 
 test "a buffered motion is timed from its press" {
   var player = new_player()
-  play_while_busy(edit player, "2 3x14 6P 5x4")
+  expect play(edit player, "!2 !3x14 !6P !5x4") == []
   expect play(edit player, "5x10") == [:fireball]
 }
 
@@ -57,21 +57,21 @@ test "motions are mirrored for a character who faces left" {
 
 test "turning around doesn't rewrite a motion or a charge" {
   var player = new_player()
-  play_while_busy(edit player, "2 3 6P")
+  expect play(edit player, "!2 !3 !6P") == []
   expect play(edit player, "6", facing: :left) == [:fireball]
-  play_while_busy(edit player, "6x60")
+  expect play(edit player, "!6x60") == []
   expect play(edit player, "6 4P", facing: :left) == [:jab]
 }
 
 test "turning around while holding back is a move to forward" {
   var player = new_player()
-  play_while_busy(edit player, "4x45")
+  expect play(edit player, "!4x45") == []
   expect play(edit player, "4P", facing: :left) == [:boom]
 }
 
 test "a roll through a turn fails" {
   var player = new_player()
-  play_while_busy(edit player, "2 3")
+  expect play(edit player, "!2 !3") == []
   expect play(edit player, "6P", facing: :left) == [:jab]
 }
 
@@ -94,14 +94,14 @@ test "a charge gives one move if that's then not permitted for its window and it
   var player = new_player()
   expect play(edit player, "4x45 6P") == [:boom]
   wait = each(1..15)
-  play_while_busy(edit player, "6x{wait} 6P 6x{14 - wait}")
+  expect play(edit player, "!6x{wait} !6P !6x{14 - wait}") == []
   expect not play(edit player, "6 6P 6x20").has(:boom)
 }
 
 test "the window alone isn't long enough for that" {
   var player = new_player()
   expect play(edit player, "4x45 6P") == [:boom]
-  play_while_busy(edit player, "6x8 6P 6")
+  expect play(edit player, "!6x8 !6P !6") == []
   expect play(edit player, "6") == [:boom]
 }
 
@@ -110,8 +110,8 @@ test "that still works if the move freezes the game, as long as frozen frames ar
   expect play(edit player, "4x45 6P") == [:boom]
   (freeze, press) = (each(0..15), each(1..15))
   for frame in 0..15 + 12 {
-    mark = if freeze <= frame < freeze + 12 { "*" } else { "" }
-    play_while_busy(edit player, if frame == press { "{mark}6P" } else { "{mark}6" })
+    mark = if freeze <= frame < freeze + 12 { "*" } else { "!" }
+    expect play(edit player, if frame == press { "{mark}6P" } else { "{mark}6" }) == []
   }
 
   expect not play(edit player, "6 6P 6x20").has(:boom)
@@ -125,7 +125,7 @@ test "a freeze alone isn't enough for that" {
 test "a charge can be read while it's held" {
   var player = new_player()
   expect player.direction() == :neutral and player.charge(:back) == 0
-  play_while_busy(edit player, "4x1000 1x7")
+  expect play(edit player, "!4x1000 !1x7") == []
   expect player.charge(:back) == 1007 and player.charge(:down) == 7 and player.charge(:up) == 0
 }
 
@@ -178,21 +178,21 @@ test "with no history, sliding within a motion's last step still doesn't repeat 
   commands = [Command<Char, Action> { action: :dash, motion, buffer: 2 }]
   var player = Player.new(commands, Settings { history_frames: 0, near_miss_frames: 0 })
   expect play(edit player, "6") == [:dash]
-  play_while_busy(edit player, "3x2")
+  expect play(edit player, "!3x2") == []
   expect play(edit player, "3") == []
 }
 
 test "clearing the buffer drops presses, and keeps charges" {
   var player = new_player()
   player.clear_buffer()
-  play_while_busy(edit player, "4x45 4P")
+  expect play(edit player, "!4x45 !4P") == []
   player.clear_buffer()
   expect play(edit player, "4Px3 4 6P") == [:boom]
 }
 
 test "a choice names its command and its presses" {
   var player = new_player()
-  play_while_busy(edit player, "5 5K")
+  expect play(edit player, "!5 !5K") == []
   presses = [Press { trigger: :button('P'), frame: 2 }, Press { trigger: :button('K'), frame: 1 }]
   expected = Choice<Char, Action> { action: :throw, command: 2, presses: presses.list() }
   expect player.update(Reading { buttons: ['P'] }, :right, Action.all) == expected
@@ -200,7 +200,7 @@ test "a choice names its command and its presses" {
 
 test "a saved copy can be played again differently" {
   var player = new_player()
-  play_while_busy(edit player, "2 3")
+  expect play(edit player, "!2 !3") == []
   saved = player
   expect play(edit player, "5P") == [:jab]
   player = copy saved

@@ -1,5 +1,5 @@
-// What the history says of a command when another action took its press. In a script, a word that
-// begins with * is frozen, and one that begins with ! permits nothing.
+// What the history says of a command when another action took its press. fighter.tests says how to
+// read a script.
 import motions { Command, Motion }
 import random
 import ./fighter {
