@@ -1,7 +1,5 @@
 // What happens to other commands while a better one waits out its delay.
-import motions { Command, Motion }
-import ./fighter { Action, Move, Player, fireball, jab, kick, notes, play, throw, timeline }
-import ./keypad { directions }
+import ./fighter { Move, Player, fireball, jab, kick, notes, play, throw, timeline }
 
 const delayed_fireball = Move { ..fireball, priority: 1, delay: 2 }
 

@@ -1,5 +1,5 @@
 // A small fighting game for the tests to play.
-import motions { Choice, Command, Controller, Facing, Motion, Pad, Reading, Settings }
+import motions { Choice, Command, Controller, Facing, Motion, Pad, Reading, Reason, Settings }
 import ./keypad { directions }
 
 pub type Action =
@@ -93,12 +93,18 @@ pub fn notes(player: Player) -> List<Text> {
   player.history().flat_map(entry => "{entry}".lines()[1..].map(line => "{line.trim()}"))
 }
 
-// A game's actions, as in "jab on 4", and its history's lines about presses.
-pub data Played { actions: List<Text>, notes: List<Text> }
+// The history's near misses, each with the action that didn't come out.
+pub fn misses(player: Player) -> List<(Action, Reason<Action>)> {
+  attempts = player.history().flat_map(entry => entry.attempts)
+  attempts.flat_map(attempt => attempt.near_misses.map(miss => (miss.action, miss.reason)))
+}
 
-// Plays a script and then twenty neutral frames.
-pub fn whole_game(commands: [Command<Char, Action>], script: Str) -> Played {
+// A finished game's `timeline`, `notes` and `misses`.
+pub data Played { actions: List<Text>, notes: List<Text>, misses: List<(Action, Reason<Action>)> }
+
+// Plays a script on a new player, and then twenty neutral frames.
+pub fn whole_game(commands: [Move], script: Str, permitted: [Action] = Action.all) -> Played {
   var player = Player.new(commands)
-  actions = timeline(edit player, "{script} 5x20")
-  Played { actions, notes: notes(player) }
+  actions = timeline(edit player, "{script} 5x20", permitted)
+  Played { actions, notes: notes(player), misses: misses(player) }
 }

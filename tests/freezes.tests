@@ -1,9 +1,8 @@
 // Presses through hit-stop. fighter.tests says how to read a script.
-import motions { Command, Motion, Settings }
+import motions { Motion, Settings }
 import ./fighter {
-  Action, Move, Player, boom, choices, dash, fireball, jab, kick, notes, play, throw, timeline,
+  Move, Player, boom, choices, dash, fireball, jab, kick, notes, play, throw, timeline, whole_game,
 }
-import ./keypad { directions }
 
 const parry = Move { action: :parry, buttons: ['P'], priority: 1, buffer: 2, freeze_allowance: 0 }
 
@@ -66,8 +65,7 @@ test "a freeze doesn't bring back a press" {
 }
 
 fn after_long_freeze(pressed: Int) -> List<Text> {
-  var player = Player.new([jab, parry])
-  timeline(edit player, "*5x{pressed} *5P *5x{99 - pressed} 5x20")
+  whole_game([jab, parry], "*5x{pressed} *5P *5x{99 - pressed}").actions
 }
 
 test "each command waits for as long as its own allowance" {
@@ -78,15 +76,10 @@ test "each command waits for as long as its own allowance" {
 
 const grappler = [Move { ..jab, delay: 2 }, Move { ..kick, delay: 2 }, throw]
 
-fn grapple(script: Str) -> List<Text> {
-  var player = Player.new(grappler)
-  timeline(edit player, "{script} 5x20")
-}
-
 test "delays and spreads count frozen frames" {
-  expect grapple("*5x3 *5P *5 *5K *5x6") == ["throw on 12"]
-  expect grapple("*5x3 *5P *5x2 *5K *5x5") == ["jab on 12", "kick on 13"]
-  expect grapple("*5x11 *5P") == ["jab on 13"]
+  expect whole_game(grappler, "*5x3 *5P *5 *5K *5x6").actions == ["throw on 12"]
+  expect whole_game(grappler, "*5x3 *5P *5x2 *5K *5x5").actions == ["jab on 12", "kick on 13"]
+  expect whole_game(grappler, "*5x11 *5P").actions == ["jab on 13"]
 }
 
 test "a charge counts frozen frames, and lasts as long as its press, even with no history" {
@@ -96,16 +89,10 @@ test "a charge counts frozen frames, and lasts as long as its press, even with n
   expect timeline(edit player, "{start} 4x29 *4x15 *6P *5x14 5x20") == [expected]
 }
 
-fn notes_after(commands: [Move], script: Str) -> List<Text> {
-  var player = Player.new(commands)
-  _ = play(edit player, "{script} 5x20")
-  notes(player)
-}
-
 test "a slip in a freeze is explained, since the buffer lasts until the move is permitted" {
-  expect notes_after(grappler, "*5x3 *5P *5x2 *5K *5x5")
+  expect whole_game(grappler, "*5x3 *5P *5x2 *5K *5x5").notes
     == ["P gave jab", "K gave kick", "no throw: buttons 1 frame too far apart"]
-  expect notes_after([jab, boom], "5 4x29 *4x15 *6P *5x14")
+  expect whole_game([jab, boom], "5 4x29 *4x15 *6P *5x14").notes
     == ["P gave jab", "no boom: charged 1 frame too little"]
 }
 
@@ -116,26 +103,26 @@ test "a motion's window counts frozen frames" {
 }
 
 test "a motion's early and late allowances count frozen frames" {
-  expect notes_after([fireball], each("*2 *3P *3 *6 *5x20", "*2 *3 *6 *5x7 *5P *5x20"))
+  expect whole_game([fireball], each("*2 *3P *3 *6 *5x20", "*2 *3 *6 *5x7 *5P *5x20")).notes
     == ["P gave fireball"]
-  expect notes_after([fireball], "*2 *3P *3x2 *6 *5x20")
+  expect whole_game([fireball], "*2 *3P *3x2 *6 *5x20").notes
     == ["P expired", "no fireball: pressed 1 frame too early"]
-  expect notes_after([fireball], "*2 *3 *6 *5x8 *5P *5x20")
+  expect whole_game([fireball], "*2 *3 *6 *5x8 *5P *5x20").notes
     == ["P expired", "no fireball: pressed 1 frame too late"]
 }
 
 test "the setting for near misses limits how much longer the buffer had to be" {
-  expect notes_after([jab], "*5P *5x74")
+  expect whole_game([jab], "*5P *5x74").notes
     == ["P expired", "no jab: the buffer ran out 10 frames too soon"]
-  expect notes_after([jab], "*5P *5x75") == ["P expired", "no jab: not permitted"]
+  expect whole_game([jab], "*5P *5x75").notes == ["P expired", "no jab: not permitted"]
 }
 
 test "buttons aren't too far apart if a freeze lets the first outlast the delay" {
   slow_throw = Move { ..throw, buffer: 3, delay: 2 }
   commands = [slow_throw, Move { ..kick, priority: 1 }]
-  expect notes_after(commands, "5P 5 5K").last() == "no throw: buttons 1 frame too far apart"
-  expect notes_after(commands, "*5P *5 5K").last() == "no throw: lost to kick"
-  expect notes_after([slow_throw], "*5P *5 5K") == ["P gave throw", "K gave throw"]
+  expect whole_game(commands, "5P 5 5K").notes.last() == "no throw: buttons 1 frame too far apart"
+  expect whole_game(commands, "*5P *5 5K").notes.last() == "no throw: lost to kick"
+  expect whole_game([slow_throw], "*5P *5 5K").notes == ["P gave throw", "K gave throw"]
 }
 
 // Punches on 0, 4 and 6, a roll that ends on 4, and a kick on 8, in a freeze of 12 frames.
@@ -177,7 +164,7 @@ test "all movements count as one button" {
 }
 
 test "a move with two buttons drops the other presses of both" {
-  expect grapple("*5PK *5x3 *5P *5x3 *5K *5x3") == ["throw on 12"]
+  expect whole_game(grappler, "*5PK *5x3 *5P *5x3 *5K *5x3").actions == ["throw on 12"]
 }
 
 test "a dropped press has its near misses" {
@@ -188,6 +175,6 @@ test "a dropped press has its near misses" {
 
 test "a dropped movement is shown if it has a near miss" {
   spin = Move { action: :spin, motion: Motion.double_tap(:back) }
-  expect notes_after([dash, spin], "*6 *5 *6 *4 *5 *4 *5")
+  expect whole_game([dash, spin], "*6 *5 *6 *4 *5 *4 *5").notes
     == ["the movement gave dash", "the movement was dropped for dash", "no spin: lost to dash"]
 }

@@ -1,4 +1,4 @@
-import motions { Command, Outcome, Reason, Settings }
+import motions { Outcome, Reason, Settings }
 import ./fighter { Action, Player, jab, new_player, play }
 
 fn outcomes(player: Player) -> List<Outcome<Action>> {

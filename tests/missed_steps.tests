@@ -1,9 +1,9 @@
 // A try that lacks only one step is told which. These tests start from a motion and leave steps
 // out, so they know the answer without searching for it.
-import motions { Command, Direction, Motion, Settings, Step }
+import motions { Direction, Motion, Settings, Step }
 import random { Rng }
 import ./fighter {
-  Action, Move, Played, Player, fireball, jab, notes, play, released_fireball, uppercut, whole_game,
+  Move, Player, fireball, jab, misses, notes, play, released_fireball, uppercut, whole_game,
 }
 import ./keypad { digit_of, directions }
 
@@ -60,13 +60,15 @@ test "a position that fits two steps counts for the one that names it" {
     ("2369", "2 3 9P", "jab on 2", "→"),
   )
 
-  expect whole_game([jab, Move { ..fireball, motion: loose_roll(path) }], script)
-    == Played { actions: [action], notes: ["P gave jab", "no fireball: missed {missed}"] }
+  played = whole_game([jab, Move { ..fireball, motion: loose_roll(path) }], script)
+  expect played.actions == [action]
+  expect played.notes == ["P gave jab", "no fireball: missed {missed}"]
 }
 
 test "a roll that may end on a diagonal comes out when it's finished" {
-  expect whole_game([jab, Move { ..fireball, motion: loose_roll("236") }], "2x3 3x3 6P")
-    == Played { actions: ["fireball on 6"], notes: ["P gave fireball"] }
+  played = whole_game([jab, Move { ..fireball, motion: loose_roll("236") }], "2x3 3x3 6P")
+  expect played.actions == ["fireball on 6"]
+  expect played.notes == ["P gave fireball"]
 }
 
 test "a diagonal isn't a stand-in if the other step was met too, or there's no other way to count" {
@@ -79,12 +81,7 @@ test "a diagonal isn't a stand-in if the other step was met too, or there's no o
 
 // The steps that the history says a spin missed.
 fn missed_steps(player: Player) -> List<Step> {
-  misses = player.history().flat_map(entry => entry.attempts).flat_map(each => each.near_misses)
-  misses.filter_map(miss => if miss.action is :spin and miss.reason is :missed(step) {
-    step
-  } else {
-    none
-  })
+  misses(player).filter_map(miss => if miss is (:spin, :missed(step)) { step } else { none })
 }
 
 test "each step of a well-known motion is named when it's the one that's missed" {
@@ -166,30 +163,29 @@ test "it's told the same if its steps take diagonals, even ones that other steps
 test "the other end of a clean move's press isn't a botched try at another" {
   commands = [jab, released_fireball, Move { ..uppercut, accepts_release: true }]
 
-  expect whole_game(commands, "6x3 2x4 3x2 3Px10 3")
-    == Played { actions: ["uppercut on 9"], notes: ["P gave uppercut"] }
-  expect whole_game(commands, "!2x3 !3x2 !3Px4 6 !5x30") == Played {
-    actions: ["fireball on 9"],
-    notes: ["P was dropped for fireball", "letting go of P gave fireball"],
-  }
+  pressed = whole_game(commands, "6x3 2x4 3x2 3Px10 3")
+  expect pressed.actions == ["uppercut on 9"]
+  expect pressed.notes == ["P gave uppercut"]
+
+  released = whole_game(commands, "!2x3 !3x2 !3Px4 6 !5x30")
+  expect released.actions == ["fireball on 9"]
+  expect released.notes == ["P was dropped for fireball", "letting go of P gave fireball"]
 
   // A roll is more than a jab needs.
-  expect whole_game(commands, "5Px20 2P 3P 3") == Played {
-    actions: ["jab on 0"],
-    notes: [
-      "P gave jab",
-      "letting go of P was dropped for jab",
-      "no fireball: missed →",
-      "no uppercut: missed →",
-    ],
-  }
+  jabbed = whole_game(commands, "5Px20 2P 3P 3")
+  expect jabbed.actions == ["jab on 0"]
+  expect jabbed.notes == [
+    "P gave jab",
+    "letting go of P was dropped for jab",
+    "no fireball: missed →",
+    "no uppercut: missed →",
+  ]
 }
 
 test "nor is mashing after a clean move in a freeze" {
-  expect whole_game([jab, fireball, uppercut], "*6x3 *2x4 *3x2 *3P *3x9 *3P") == Played {
-    actions: ["uppercut on 20"],
-    notes: ["P gave uppercut", "P was dropped for uppercut"],
-  }
+  played = whole_game([jab, fireball, uppercut], "*6x3 *2x4 *3x2 *3P *3x9 *3P")
+  expect played.actions == ["uppercut on 20"]
+  expect played.notes == ["P gave uppercut", "P was dropped for uppercut"]
 }
 
 fn any_path(edit rng: Rng, size: Size) -> List<Direction> {
@@ -235,22 +231,28 @@ test "a dropped try has a missed step only if it's longer than the move, however
 const triple_tap = Move { action: :run, motion: Motion.roll(directions("65656"), window: 20) }
 
 test "a triple tap that's under way hasn't missed a step" {
-  expect whole_game([triple_tap], "5x5 6x2 5x2 6x2 5x2 6x2")
-    == Played { actions: ["run on 13"], notes: ["the movement gave run"] }
-  expect whole_game([triple_tap], "5x5 6x2 5x2 6x2") == Played { actions: [], notes: [] }
+  three = whole_game([triple_tap], "5x5 6x2 5x2 6x2 5x2 6x2")
+  expect three.actions == ["run on 13"]
+  expect three.notes == ["the movement gave run"]
+
+  two = whole_game([triple_tap], "5x5 6x2 5x2 6x2")
+  expect two.actions == []
+  expect two.notes == []
 }
 
 test "nor has a roll with no button, when it reaches a diagonal that its last step takes" {
   run = Move { action: :run, motion: loose_roll("236") }
-  expect whole_game([run], "2x3 3x3 6x3")
-    == Played { actions: ["run on 6"], notes: ["the movement gave run"] }
+  played = whole_game([run], "2x3 3x3 6x3")
+  expect played.actions == ["run on 6"]
+  expect played.notes == ["the movement gave run"]
   expect whole_game([run], "2x3 6x3").notes == ["the movement expired", "no run: missed ↘"]
 }
 
 test "nor has one that came out on that diagonal, when the stick goes on to its end" {
   run = Move { action: :run, motion: Motion { ..loose_roll("236236"), skips: 1 } }
-  expect whole_game([run], "2 3 6 2 3 6")
-    == Played { actions: ["run on 4"], notes: ["the movement gave run"] }
+  played = whole_game([run], "2 3 6 2 3 6")
+  expect played.actions == ["run on 4"]
+  expect played.notes == ["the movement gave run"]
 }
 
 test "a command with no button still misses a step that can't be its last push" {

@@ -1,24 +1,16 @@
-import motions { Command, Motion, Reason, Settings }
-import ./fighter { Action, Player, jab, moves, new_player, play }
+import motions { Command, Motion, Settings }
+import ./fighter { Player, jab, misses, moves, new_player, play, whole_game }
 import ./keypad { directions }
 
-fn misses(player: Player) -> List<(Action, Reason<Action>)> {
-  attempts = player.history().flat_map(entry => entry.attempts)
-  attempts.flat_map(attempt => attempt.near_misses.map(miss => (miss.action, miss.reason)))
-}
-
-fn misses_in(script: Str, permitted: [Action] = Action.all) -> List<(Action, Reason<Action>)> {
-  var player = new_player()
-  _ = play(edit player, "{script} 5x20", permitted)
-  misses(player)
-}
-
 test "a clean input has nothing to explain" {
-  expect misses_in(each("5P", "5K", "5PK", "2 3 6P", "6 2 3P", "4x45 6P", "6 5 6", "6")) == []
+  expect whole_game(
+    moves(),
+    each("5P", "5K", "5PK", "2 3 6P", "6 2 3P", "4x45 6P", "6 5 6", "6"),
+  ).misses == []
 }
 
 test "walking forward from rest isn't a try at a dash" {
-  expect misses_in(each("5x30 6x20", "5x30 6x3 2x3 3P", "5x30 4x45 5 6P")) == []
+  expect whole_game(moves(), each("5x30 6x20", "5x30 6x3 2x3 3P", "5x30 4x45 5 6P")).misses == []
 }
 
 test "a clean move isn't a try at a longer one that has a neutral step, or forgives some" {
@@ -33,9 +25,9 @@ test "a clean move isn't a try at a longer one that has a neutral step, or forgi
 }
 
 test "a short charge says how short, if it was close" {
-  expect misses_in("4x44 6P") == [(:boom, :short_charge(1))]
-  expect misses_in("4x35 6P") == [(:boom, :short_charge(10))]
-  expect misses_in("4x34 6P") == []
+  expect whole_game(moves(), "4x44 6P").misses == [(:boom, :short_charge(1))]
+  expect whole_game(moves(), "4x35 6P").misses == [(:boom, :short_charge(10))]
+  expect whole_game(moves(), "4x34 6P").misses == []
 }
 
 test "the game decides how close is near" {
@@ -45,31 +37,31 @@ test "the game decides how close is near" {
 }
 
 test "a mistimed motion says which way, and by how much" {
-  expect misses_in("2 3x17 6P") == [(:fireball, :too_slow(3))]
-  expect misses_in("2 3P 3x2 6", permitted: [:fireball])
+  expect whole_game(moves(), "2 3x17 6P").misses == [(:fireball, :too_slow(3))]
+  expect whole_game(moves(), "2 3P 3x2 6", permitted: [:fireball]).misses
     == [(:jab, :not_permitted), (:fireball, :pressed_early(1))]
-  expect misses_in("2 3 6 5x9 5P") == [(:fireball, :pressed_late(2))]
-  expect misses_in("6 5x11 6") == [(:dash, :too_slow(2))]
+  expect whole_game(moves(), "2 3 6 5x9 5P").misses == [(:fireball, :pressed_late(2))]
+  expect whole_game(moves(), "6 5x11 6").misses == [(:dash, :too_slow(2))]
 }
 
 test "a late press is explained even if it also overran the window" {
-  expect misses_in("4x45 6x2 5x7 5P") == []
-  expect misses_in("4x45 6x2 5x8 5P") == [(:boom, :pressed_late(1))]
-  expect misses_in("4x45 6x3 5x8 5P") == [(:boom, :pressed_late(2))]
-  expect misses_in("2x4 3x4 6x4 5x8 5P") == [(:fireball, :pressed_late(2))]
+  expect whole_game(moves(), "4x45 6x2 5x7 5P").misses == []
+  expect whole_game(moves(), "4x45 6x2 5x8 5P").misses == [(:boom, :pressed_late(1))]
+  expect whole_game(moves(), "4x45 6x3 5x8 5P").misses == [(:boom, :pressed_late(2))]
+  expect whole_game(moves(), "2x4 3x4 6x4 5x8 5P").misses == [(:fireball, :pressed_late(2))]
 
   // No moment for the press would have saved a roll this slow.
-  expect misses_in("2 3x18 6 5x8 5P") == []
+  expect whole_game(moves(), "2 3x18 6 5x8 5P").misses == []
 }
 
 test "an input that was close to two commands is explained for both" {
-  expect misses_in("2 3P 3 6")
+  expect whole_game(moves(), "2 3P 3 6").misses
     == [(:fireball, :pressed_early(2)), (:uppercut, :missed(:at(:forward)))]
 }
 
 test "a missed or stray direction is pointed out" {
-  expect misses_in("2 6P") == [(:fireball, :missed(:at(:down_forward)))]
-  expect misses_in("6 5 2 6") == [(:dash, :stray_direction)]
+  expect whole_game(moves(), "2 6P").misses == [(:fireball, :missed(:at(:down_forward)))]
+  expect whole_game(moves(), "6 5 2 6").misses == [(:dash, :stray_direction)]
 }
 
 test "a missed turning point counts as two steps, so it isn't explained" {
@@ -81,17 +73,17 @@ test "a missed turning point counts as two steps, so it isn't explained" {
 }
 
 test "two buttons can be too far apart, or one can be spent already" {
-  expect misses_in("5Kx4 5PK") == [(:throw, :buttons_apart(2))]
-  expect misses_in("5P 5PK") == [(:throw, :lost_to(:jab))]
+  expect whole_game(moves(), "5Kx4 5PK").misses == [(:throw, :buttons_apart(2))]
+  expect whole_game(moves(), "5P 5PK").misses == [(:throw, :lost_to(:jab))]
 }
 
 test "a correct input can lose to another, or not be permitted" {
-  expect misses_in("6 2 3 6P") == [(:fireball, :lost_to(:uppercut))]
-  expect misses_in("2 3 6P", permitted: [:jab]) == [(:fireball, :not_permitted)]
+  expect whole_game(moves(), "6 2 3 6P").misses == [(:fireball, :lost_to(:uppercut))]
+  expect whole_game(moves(), "2 3 6P", permitted: [:jab]).misses == [(:fireball, :not_permitted)]
 }
 
 test "a slip isn't blamed when the action wasn't permitted anyway" {
-  expect misses_in("2 6P", permitted: [:jab]) == []
+  expect whole_game(moves(), "2 6P", permitted: [:jab]).misses == []
 }
 
 test "a press that was too early for the buffer says by how much" {

@@ -1,18 +1,13 @@
 import motions {
   Choice, Command, DeadZone, Motion, Opposites, Pad, Press, Reading, Settings, Stick,
 }
-import ./fighter { Action, Player, new_player, play }
+import ./fighter { Action, Player, moves, new_player, play, whole_game }
 import ./keypad { directions }
 
-fn actions(script: Str) -> List<Action> {
-  var player = new_player()
-  play(edit player, script)
-}
-
 test "one press is one action, however long it's held" {
-  expect actions("5Px100") == [:jab]
-  expect actions("2 3 6Px100") == [:fireball]
-  expect actions("5P 5 5P 5x10") == [:jab, :jab]
+  expect whole_game(moves(), "5Px100").actions == ["jab on 0"]
+  expect whole_game(moves(), "2 3 6Px100").actions == ["fireball on 2"]
+  expect whole_game(moves(), "5P 5 5P 5x10").actions == ["jab on 0", "jab on 2"]
 }
 
 test "an early press comes out on the last frame of its buffer, and not on the next" {
@@ -31,23 +26,29 @@ test "a buffered motion is timed from its press" {
 test "a press just before a motion ends counts, unless something else has used it" {
   var player = new_player()
   expect play(edit player, "2 3P 6", permitted: [:fireball]) == [:fireball]
-  expect actions("2 3P 6") == [:jab]
+  expect whole_game(moves(), "2 3P 6").actions == ["jab on 1"]
 }
 
-test "overlapping motions go to the higher priority" { expect actions("6 2 3 6P") == [:uppercut] }
+test "overlapping motions go to the higher priority" {
+  expect whole_game(moves(), "6 2 3 6P").actions == ["uppercut on 3"]
+}
 
 test "a charge of 45 frames needs 45" {
-  expect actions("4x44 6P") == [:jab]
-  expect actions(each("4x45 6P", "1x20 4x25 5x3 6P", "4x5000 6P")) == [:boom]
-  expect actions("4x45 6x10 6P") == [:jab]
+  expect whole_game(moves(), "4x44 6P").actions == ["jab on 44"]
+  (script, frame) = each(("4x45 6P", 45), ("1x20 4x25 5x3 6P", 48), ("4x5000 6P", 5000))
+  expect whole_game(moves(), script).actions == ["boom on {frame}"]
+  expect whole_game(moves(), "4x45 6x10 6P").actions == ["jab on 55"]
 }
 
 test "two buttons make one throw, and a delay leaves time for the second" {
-  expect actions(each("5PKx10", "5Kx2 5PKx10")) == [:throw]
-  expect actions("5P 5PKx10") == [:jab, :kick]
+  (script, frame) = each(("5PKx10", 0), ("5Kx2 5PKx10", 2))
+  expect whole_game(moves(), script).actions == ["throw on {frame}"]
+  expect whole_game(moves(), "5P 5PKx10").actions == ["jab on 0", "kick on 3"]
 }
 
-test "a dash needs no button, and happens once" { expect actions("6x2 5x2 6x30") == [:dash] }
+test "a dash needs no button, and happens once" {
+  expect whole_game(moves(), "6x2 5x2 6x30").actions == ["dash on 4"]
+}
 
 test "motions are mirrored for a character who faces left" {
   var player = new_player()
@@ -85,9 +86,9 @@ test "a motion's length includes the steps that the player skipped" {
 }
 
 test "an action doesn't use up its motion or its charge" {
-  expect actions("2 3 6P 6 6P") == [:fireball, :fireball]
-  expect actions("4x45 6P 6 6P") == [:boom, :boom]
-  expect actions("6 5 6 5 6") == [:dash, :dash]
+  expect whole_game(moves(), "2 3 6P 6 6P").actions == ["fireball on 2", "fireball on 4"]
+  expect whole_game(moves(), "4x45 6P 6 6P").actions == ["boom on 45", "boom on 47"]
+  expect whole_game(moves(), "6 5 6 5 6").actions == ["dash on 2", "dash on 4"]
 }
 
 test "a charge gives one move if that's then not permitted for its window and its buffer" {

@@ -1,10 +1,9 @@
 // Moves that come out on letting go of a button. fighter.tests says how to read a script.
-import motions { Choice, Command, Motion, Press, Settings }
+import motions { Choice, Press, Settings }
 import ./fighter {
-  Action, Move, Played, Player, boom, choices, fireball, jab, kick, notes, play, released_fireball,
-  throw, whole_game,
+  Action, Move, Player, boom, choices, fireball, jab, kick, notes, play, released_fireball, throw,
+  whole_game,
 }
-import ./keypad { directions }
 
 const released_boom = Move { ..boom, accepts_release: true }
 
@@ -25,14 +24,15 @@ test "letting go gives the move, and the choice and the history say so" {
 }
 
 test "letting go does nothing without the option, or without the motion" {
-  nothing = Played { actions: [], notes: ["P expired", "no jab: not permitted"] }
-  expect whole_game([jab, fireball], "!5Px20 5Px10 2P 3P 6") == nothing
-  expect whole_game([jab, released_fireball], "!5Px20 5Px12") == nothing
+  (move, script) = each((fireball, "!5Px20 5Px10 2P 3P 6"), (released_fireball, "!5Px20 5Px12"))
+  played = whole_game([jab, move], script)
+  expect played.actions == [] and played.notes == ["P expired", "no jab: not permitted"]
 }
 
 test "pressing still works" {
-  expect whole_game([jab, released_fireball], "!5x20 5x10 2 3 6P 5Px20")
-    == Played { actions: ["fireball on 32"], notes: ["P gave fireball"] }
+  played = whole_game([jab, released_fireball], "!5x20 5x10 2 3 6P 5Px20")
+  expect played.actions == ["fireball on 32"]
+  expect played.notes == ["P gave fireball"]
 }
 
 test "the buffer is measured from the release" {
@@ -112,8 +112,9 @@ test "a button can be held for longer than the controller remembers" {
 }
 
 test "a press that gave a move doesn't give it again on letting go" {
-  expect whole_game([jab, released_fireball], "2 3 6Px{each(1..10)} 6")
-    == Played { actions: ["fireball on 2"], notes: ["P gave fireball"] }
+  played = whole_game([jab, released_fireball], "2 3 6Px{each(1..10)} 6")
+  expect played.actions == ["fireball on 2"]
+  expect played.notes == ["P gave fireball"]
 }
 
 test "a press that gave a jab gives nothing on letting go, and the history says why" {
@@ -131,14 +132,14 @@ test "the next press can be let go again" {
 }
 
 test "a press and its release give one move if both are waiting" {
-  expect whole_game([jab, released_fireball], "!2 !3 !6P !6")
-    == Played { actions: ["fireball on 4"], notes: ["P gave fireball"] }
+  pressed = whole_game([jab, released_fireball], "!2 !3 !6P !6")
+  expect pressed.actions == ["fireball on 4"]
+  expect pressed.notes == ["P gave fireball"]
 
   // Only the release is near enough to the roll, and the press would have been a jab.
-  expect whole_game([jab, released_fireball], "!5P !2P !3P 6") == Played {
-    actions: ["fireball on 3"],
-    notes: ["P was dropped for fireball", "letting go of P gave fireball"],
-  }
+  released = whole_game([jab, released_fireball], "!5P !2P !3P 6")
+  expect released.actions == ["fireball on 3"]
+  expect released.notes == ["P was dropped for fireball", "letting go of P gave fireball"]
 }
 
 test "a button that was part of a throw gives nothing on letting go" {

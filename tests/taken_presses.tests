@@ -1,11 +1,8 @@
 // What the history says of a command when another action took its press. fighter.tests says how to
 // read a script.
-import motions { Command, Motion }
+import motions { Motion }
 import random
-import ./fighter {
-  Action, Move, Played, Player, fireball, jab, notes, play, released_fireball, throw, whole_game,
-}
-import ./keypad { directions }
+import ./fighter { Move, Player, fireball, jab, notes, play, released_fireball, throw, whole_game }
 
 test "a release lost to its press's jab, if its move is permitted within its buffer" {
   (script, reason) = each(
@@ -35,8 +32,9 @@ test "a throw lost to its punch's jab, if it's permitted within its buffer" {
     ("5P !5PK !5x11", "not permitted"),
   )
 
-  expect whole_game([jab, throw], script)
-    == Played { actions: ["jab on 0"], notes: ["P gave jab", "K expired", "no throw: {reason}"] }
+  played = whole_game([jab, throw], script)
+  expect played.actions == ["jab on 0"]
+  expect played.notes == ["P gave jab", "K expired", "no throw: {reason}"]
 }
 
 test "a move that wasn't permitted when a jab took its finished input wasn't permitted" {
@@ -69,9 +67,13 @@ test "too early is counted as if the jab had come out as soon as its delay allow
 
 test "it's counted from the motion's allowance if nothing took the press before the motion's end" {
   line = "no fireball: pressed 2 frames too early"
-  expect whole_game([jab, fireball], "!2 !3P !3x3 6")
-    == Played { actions: ["jab on 5"], notes: ["P gave jab", line] }
-  expect whole_game([fireball], "2 3P 3x3 6") == Played { actions: [], notes: ["P expired", line] }
+  with_jab = whole_game([jab, fireball], "!2 !3P !3x3 6")
+  expect with_jab.actions == ["jab on 5"]
+  expect with_jab.notes == ["P gave jab", line]
+
+  alone = whole_game([fireball], "2 3P 3x3 6")
+  expect alone.actions == []
+  expect alone.notes == ["P expired", line]
 }
 
 test "a dropped release is counted from the motion's allowance too" {
