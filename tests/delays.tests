@@ -1,5 +1,5 @@
 // What happens to other commands while a better one waits out its delay.
-import ./fighter { Move, Player, fireball, jab, kick, notes, play, throw, timeline }
+import ./fighter { Move, Player, fireball, jab, kick, notes, play, throw, timeline, whole_game }
 
 const delayed_fireball = Move { ..fireball, priority: 1, delay: 2 }
 
@@ -53,6 +53,20 @@ test "a move loses to what held it back at the end, and not to an earlier action
   expect play(edit player, "!2 !3") == []
   expect timeline(edit player, "6P 5 5") == ["fireball on 2"]
   expect notes(player).has("no kick: lost to fireball")
+}
+
+test "a move that two others held back in turn lost to the last" {
+  slow_jab = Move { ..jab, priority: 1, delay: 3 }
+  slow_fireball = Move { ..fireball, priority: 2, delay: 3 }
+  played = whole_game([kick, slow_jab, slow_fireball], "2 3PK 6 !5x20")
+  expect played.actions == []
+  expect played.notes == [
+    "P expired",
+    "no jab: not permitted",
+    "no fireball: not permitted",
+    "K expired",
+    "no kick: lost to fireball",
+  ]
 }
 
 test "a move that's held back and then cleared isn't a near miss" {

@@ -79,6 +79,42 @@ test "a diagonal isn't a stand-in if the other step was met too, or there's no o
   expect whole_game([jab, spin], "1 2 3P").notes == ["P gave jab", "no spin: missed ←"]
 }
 
+test "a motion that begins and ends toward forward can miss either of those steps" {
+  steps: List<Step> = [:toward(:forward), :at(:down), :at(:down_forward), :toward(:forward)]
+  (motion, script, action) = each(
+    (Motion { steps }, "3 2 3P", "jab on 2"),
+    (Motion { steps, is_strict: true, skips: 1 }, "2 3 6 9P", "jab on 3"),
+  )
+
+  played = whole_game([jab, Move { ..fireball, motion }], script)
+  expect played.actions == [action]
+  expect played.notes == ["P gave jab", "no fireball: missed →"]
+}
+
+test "a longer motion has a missed step only if the player made more than the move that came out" {
+  spin = Move { ..jab, action: :spin, motion: Motion.roll(directions("41236")) }
+  super = Move { ..jab, action: :super, motion: Motion.roll(directions("241236")) }
+  clean = whole_game([spin, super], "4 1 2 3 6P")
+  expect clean.actions == ["spin on 4"]
+  expect clean.notes == ["P gave spin"]
+
+  longer = Move { ..super, motion: Motion.roll(directions("2141236")) }
+  tried = whole_game([spin, longer], "2 4 1 2 3 6P")
+  expect tried.actions == ["spin on 5"]
+  expect tried.notes == ["P gave spin", "no super: missed ↙"]
+}
+
+test "a step that's older than the window and the margin together is called missed" {
+  (script, action, reason) = each(
+    ("2x5 3x24 6P", "jab on 29", "10 frames too slow"),
+    ("2x5 3x25 6P", "jab on 30", "missed ↓"),
+  )
+
+  played = whole_game([jab, fireball], script)
+  expect played.actions == [action]
+  expect played.notes == ["P gave jab", "no fireball: {reason}"]
+}
+
 // The steps that the history says a spin missed.
 fn missed_steps(player: Player) -> List<Step> {
   misses(player).filter_map(miss => if miss is (:spin, :missed(step)) { step } else { none })

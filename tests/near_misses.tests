@@ -1,5 +1,5 @@
 import motions { Command, Motion, Settings }
-import ./fighter { Player, jab, misses, moves, new_player, play, whole_game }
+import ./fighter { Move, Player, jab, misses, moves, new_player, play, throw, whole_game }
 import ./keypad { directions }
 
 test "a clean input has nothing to explain" {
@@ -84,6 +84,17 @@ test "a correct input can lose to another, or not be permitted" {
 
 test "a slip isn't blamed when the action wasn't permitted anyway" {
   expect whole_game(moves(), "2 6P", permitted: [:jab]).misses == []
+}
+
+test "nor is it when the slip caused the jab whose recovery is the reason" {
+  commands = [throw, Move { ..jab, delay: 2 }]
+  free = whole_game(commands, "5Px3 5PK")
+  expect free.actions == ["jab on 2"]
+  expect free.notes == ["P gave jab", "K expired", "no throw: buttons 1 frame too far apart"]
+
+  recovering = whole_game(commands, "5Px3 !5PK !5x11")
+  expect recovering.actions == ["jab on 2"]
+  expect recovering.notes == ["P gave jab", "K expired"]
 }
 
 test "a press that was too early for the buffer says by how much" {

@@ -65,6 +65,18 @@ test "too early is counted as if the jab had come out as soon as its delay allow
   expect played.notes.last() == "no fireball: pressed {frames} frames too early"
 }
 
+test "the other action's delay runs from the last of its own presses" {
+  line = "no fireball: pressed 3 frames too early"
+  commands = [fireball, Move { ..throw, delay: 1 }]
+  kick_first = whole_game(commands, "2 3K 3PK 3x3 6")
+  expect kick_first.actions == ["throw on 3"]
+  expect kick_first.notes == ["K gave throw", "P gave throw", line]
+
+  punch_first = whole_game(commands, "2 3P 3PK 3x3 6")
+  expect punch_first.actions == ["throw on 3"]
+  expect punch_first.notes == ["P gave throw", line, "K gave throw"]
+}
+
 test "it's counted from the motion's allowance if nothing took the press before the motion's end" {
   line = "no fireball: pressed 2 frames too early"
   with_jab = whole_game([jab, fireball], "!2 !3P !3x3 6")
