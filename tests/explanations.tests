@@ -55,7 +55,8 @@ test "one push, or the motion that came out, never counts as missing a step" (se
       if miss.reason is not :missed(_) { continue }
       motion = replay.game.commands[miss.command].motion
       positions = replay.positions(press.frame - motion.window, press.frame + motion.early)
-      expect positions > max(replay.steps_performed(press), 1)
+      came_out = replay.command_completed_by(press) else replay.command_that_dropped(press)
+      expect positions > max(came_out?.motion.steps.size else 0, 1)
     }
   }
 }

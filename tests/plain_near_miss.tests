@@ -12,8 +12,10 @@ pub data Try {
   press: Int,
   first_press: Int,
   outcomes: List<Outcome<Int>>,
-  is_spent_release: Bool,
-  steps_dropped_for: Int,
+  is_dropped_release: Bool,
+
+  // The command that came out and dropped the press, if one did.
+  dropped_by: Move?,
 
   // By how much the buttons were too far apart, and the end of the first one's buffer.
   excess: Int,
@@ -33,15 +35,15 @@ pub fn Try.of(replay: Replay, command: Move, last: Press<Int>) -> Try? {
   // The first press also has to outlast the delay of the last.
   expiry = replay.expiry(command, first)
   excess = last.frame - first - min(command.spread, expiry - first - command.delay)
-  is_spent_release = is_release and replay.outcome(last) is :dropped(_, _)
+  is_dropped_release = is_release and replay.outcome(last) is :dropped(_, _)
   Try {
     replay,
     command,
     press: last.frame,
     first_press: first,
     outcomes,
-    is_spent_release,
-    steps_dropped_for: replay.steps_dropped_for(last),
+    is_dropped_release,
+    dropped_by: replay.command_that_dropped(last),
     excess,
     expiry,
   }
@@ -58,7 +60,7 @@ fn Try.deadline(self) -> Int {
 }
 
 // Whether the game cleared one of the presses while the command could still have used them all.
-fn Try.was_dropped(self) -> Bool {
+fn Try.was_cleared(self) -> Bool {
   @outcomes.any(
     outcome => outcome is :cleared(frame) and frame < @expiry and not @was_taken_by(frame)
   )
@@ -71,7 +73,7 @@ fn Try.was_taken_by(self, frame: Int) -> Bool {
 // The command's motion, which has to be finished while the presses last. The player can't foresee a
 // clear, so that takes no time from it. Nor could they have saved a release by making it later.
 fn Try.motion(self) -> Motion {
-  finish_by = if @was_dropped() or @is_spent_release { max(@expiry, @press) } else { @deadline() }
+  finish_by = if @was_cleared() or @is_dropped_release { max(@expiry, @press) } else { @deadline() }
   Motion { ..@command.motion, early: min(@command.motion.early, finish_by - @press) }
 }
 
@@ -120,7 +122,7 @@ fn Try.earliness(self) -> Int? {
     if not @has(Motion { ..motion, early: needed }) { continue }
     var had = motion.early
     for outcome in @outcomes {
-      if outcome is :performed(_, when) and when < @press + needed and not @is_spent_release {
+      if outcome is :performed(_, when) and when < @press + needed and not @is_dropped_release {
         had = min(had, max(@replay.end_of_delay(when) - @press, 0))
       }
     }
@@ -221,12 +223,12 @@ pub fn Try.check(self, reason: Reason<Int>) {
     :buttons_apart(by) => expect by == @excess and by <= margin
     :buffer_ran_out(by) => {
       expect deadline == @expiry and not @is_permitted(deadline)
-      expect not @was_taken_by(@expiry) and not @was_dropped()
+      expect not @was_taken_by(@expiry) and not @was_cleared()
       expect 1 <= by <= margin
       expect every extra in 1..=by { @would_have_lasted(extra) == (extra == by) }
     }
     :not_permitted => {
-      expect not @is_permitted(deadline) and not @was_dropped()
+      expect not @is_permitted(deadline) and not @was_cleared()
       expect @early_takers().is_empty() or not (@was_permitted_in_time() or @is_undecided())
     }
     :lost_to(winner) => {
@@ -296,14 +298,16 @@ fn is_push(step: Step) -> Bool {
 // the player made if they're still under way.
 fn Try.is_plain(self, made: Motion) -> Bool {
   pushes = made.steps.count(is_push)
-  explained = max(max(@steps_rewarded(), @steps_dropped_for), @pushes_under_way())
+  explained = max(@longest_motion_made_for_taker(), @dropped_by?.motion.steps.size else 0)
+  to_beat = max(explained, @pushes_under_way())
   any skips in 0..=made.skips {
-    pushes - skips > max(explained, 1) and @has(Motion { ..made, skips })
+    pushes - skips > max(to_beat, 1) and @has(Motion { ..made, skips })
   }
 }
 
-// The length of the longest motion that the player made for the action that the press gave.
-fn Try.steps_rewarded(self) -> Int {
+// The length of the longest motion that the player made around the press, for the action that used
+// or dropped it.
+fn Try.longest_motion_made_for_taker(self) -> Int {
   :performed(action, _) = @outcomes[0] else return 0
   made = @replay.game.commands.filter(
     other => other.action == action
@@ -326,7 +330,7 @@ pub fn Try.was_close(self) -> Bool {
   if @excess > 0 { return @excess <= margin and @has(motion) and @was_wanted() }
   if @has(motion) {
     if @outlasted_by() is some(better) { return better != @command.action }
-    return not @was_dropped()
+    return not @was_cleared()
       and not @is_undecided()
       and not @chances().any(frame => @replay.awaited(frame) == @command.action)
       and not @replay.choices[@press..deadline + 1].any(choice => choice?.action == @command.action)

@@ -108,26 +108,30 @@ pub fn Replay.awaited(self, frame: Int) -> Int? {
   past.best(@game.commands)?.action
 }
 
+// What came out on a frame on which something did.
+fn Replay.choice_on(self, frame: Int) -> Choice<Int, Int> {
+  @choices[frame] else panic("an action came out on that frame")
+}
+
 // The first frame on which the action that came out on this one had waited out its delay.
 pub fn Replay.end_of_delay(self, frame: Int) -> Int {
-  choice = @choices[frame] else panic("an action came out on that frame")
+  choice = @choice_on(frame)
   last = choice.presses.map(press => press.frame).max() else panic("every action has a press")
   last + @game.commands[choice.command].delay
 }
 
-// The length of the motion that came out, if this was the last of its presses or was dropped for
-// it.
-pub fn Replay.steps_performed(self, press: Press<Int>) -> Int {
-  :performed(_, frame) = @outcome(press) else return @steps_dropped_for(press)
-  choice = @choices[frame] else panic("an action came out on that frame")
-  if choice.presses.any(other => other.frame > press.frame) { return 0 }
-  @game.commands[choice.command].motion.steps.size
+// The command that came out with this as the last of its presses.
+pub fn Replay.command_completed_by(self, press: Press<Int>) -> Move? {
+  :performed(_, frame) = @outcome(press) else return none
+  choice = @choice_on(frame)
+  if choice.presses.any(other => other.frame > press.frame) { return none }
+  @game.commands[choice.command]
 }
 
-pub fn Replay.steps_dropped_for(self, press: Press<Int>) -> Int {
-  :dropped(_, frame) = @outcome(press) else return 0
-  choice = @choices[frame] else panic("an action came out on that frame")
-  @game.commands[choice.command].motion.steps.size
+// The command that came out and dropped this press.
+pub fn Replay.command_that_dropped(self, press: Press<Int>) -> Move? {
+  :dropped(_, frame) = @outcome(press) else return none
+  @game.commands[@choice_on(frame).command]
 }
 
 // How many positions other than neutral the stick was at, one after another, in a range of frames.
