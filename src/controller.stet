@@ -7,11 +7,11 @@ import ./command_rule {
 }
 import ./direction { Direction, Facing, seen_by }
 import ./grip {
-  Grip, are_in_turn, can_release, let_go, releases_of, take_hold, take_turns, turns_go_on,
+  Drop, Grip, are_in_turn, can_release, let_go, releases_of, take_hold, take_turns, turns_go_on,
 }
 import ./history { Entry, entries }
 import ./input { Input, Press, Reading }
-import ./log { Fate, Hold, InputLog, Taker }
+import ./log { Hold, InputLog, Outcome, Taker }
 import ./motion { Frames }
 import ./near_miss { Review, has_happened }
 import ./pad { Opposites, Pad, is_faithful }
@@ -246,14 +246,14 @@ pub fn Controller.update(
       now,
     )
     taker = taker_of(@commands[choice.command], choice.presses)
-    take_out(edit @waiting, edit @log, :performed(taker, now), choice.presses)
+    take_out(edit @waiting, edit @log, :performed(choice.action, now), choice.presses, taker)
     prove every press in @waiting { offered.has(press) and @trail.start <= press.frame <= now }
     spent = spent_with(choice.presses, @waiting, @trail)
     prove every press in spent { @waiting.has(press) }
     prove every press in @waiting { @log.has(press) }
-    take_out(edit @waiting, edit @log, :dropped(taker, now), spent)
+    take_out(edit @waiting, edit @log, :dropped(choice.action, now), spent, taker)
     prove take_turns(@grips, @waiting)
-    spend(edit @grips, :dropped(taker, now), choice.presses, @trail)
+    spend(edit @grips, Drop { action: choice.action, frame: now, taker }, choice.presses, @trail)
   }
 
   prove every record in @log.records.items() { has_happened(record, @commands, @trail) }
@@ -277,10 +277,10 @@ pub fn Controller.clear_buffer(edit self) {
 fn taker_of<Button: Equal + Copy + Owned, Action: Equal + Copy + Owned>(
   command: Command<Button, Action>,
   used: [Press<Button>],
-) -> Taker<Action> {
+) -> Taker {
   var last: Size = 0
   for press in used { last = max(last, press.frame) }
-  Taker { action: command.action, ready: last + command.delay, steps: command.motion.steps.size }
+  Taker { ready: last + command.delay, steps: command.motion.steps.size }
 }
 
 // The waiting presses that count as one with a press that was used.
@@ -306,17 +306,16 @@ fn spent_with<Button: Equal + Copy + Owned>(
 // Drops the releases that are still to come, if they count as one with a press that was used.
 fn spend<Button: Equal + Copy + Owned, Action: Equal + Copy + Owned>(
   edit grips: List<Grip<Button, Action>>,
-  outcome: Fate<Action>,
+  drop: Drop<Action>,
   used: [Press<Button>],
   trail: Trail,
 ) {
   proved require are_on_trail(used, trail, trail.end) and take_turns(grips, used)
-  proved require outcome is not :waiting
   claim never panics
   claim grips.size == (old grips).size and every at, grip in old grips {
     grips[at]
       == if any other in used { count_as_one(grip.press(), other, trail.frozen) } {
-        Grip { ..grip, outcome }
+        Grip { ..grip, drop }
       } else {
         grip
       }
@@ -329,7 +328,7 @@ fn spend<Button: Equal + Copy + Owned, Action: Equal + Copy + Owned>(
   }
 
   for edit grip in grips {
-    if is_spent(grip.press(), used, trail) { grip.outcome = outcome }
+    if is_spent(grip.press(), used, trail) { grip.drop = drop }
   }
 }
 
@@ -378,8 +377,9 @@ fn expiring<Button: Equal + Copy + Owned, Action: Equal + Copy + Owned>(
 fn take_out<Button: Equal + Copy + Owned, Action: Equal + Copy + Owned>(
   edit waiting: List<Press<Button>>,
   edit log: InputLog<Button, Action>,
-  outcome: Fate<Action>,
+  outcome: Outcome<Action>,
   presses: [Press<Button>],
+  taker: Taker? = none,
 ) {
   proved require every press in presses { log.has(press) }
   claim every press: Press<Button> { log.has(press) == (old log).has(press) }
@@ -396,7 +396,7 @@ fn take_out<Button: Equal + Copy + Owned, Action: Equal + Copy + Owned>(
   claim if is_oldest_first(old waiting) { is_oldest_first(waiting) }
 
   if presses.is_empty() { return }
-  for press in presses { log.settle(press, outcome) }
+  for press in presses { log.settle(press, outcome, taker) }
   waiting.retain(press => not presses.has(press))
 }
 

@@ -2,15 +2,19 @@
 import ./command { Command }
 import ./command_rule { is_pressed_for, origin_of }
 import ./input { Press }
-import ./log { Fate, InputLog, Record }
+import ./log { InputLog, Record, Taker }
 
-// A button that's been down since a frame. `outcome` is what its release will start with, which is
-// `dropped` once an action has used or dropped the press.
+// A button that's been down since a frame. Once an action has used or dropped the press, the
+// release is dropped too, and can't give another.
 pub data Grip<Button: Equal + Copy + Owned, Action: Equal + Copy + Owned> {
   button: Button,
   since: Size,
-  outcome: Fate<Action> = :waiting,
+  drop: Drop<Action>? = none,
 }
+
+// The action that a release is dropped for, and the frame on which it came out. The grip keeps this
+// for the log, which may have forgotten that frame by the time that the button comes up.
+pub data Drop<Action: Equal + Copy + Owned> { action: Action, frame: Size, taker: Taker }
 
 pub fn Grip.press(self) -> Press<Button> { Press { trigger: :button(@button), frame: @since } }
 
@@ -27,7 +31,7 @@ pub fn take_hold<Button: Equal + Copy + Owned, Action: Equal + Copy + Owned>(
   claim every grip: Grip<Button, Action> {
     grips.has(grip)
       == ((old grips).has(grip)
-        or (grip.outcome is :waiting and presses.has(grip.press()) and any command in commands {
+        or (grip.drop is none and presses.has(grip.press()) and any command in commands {
           is_pressed_for(command, :release(grip.button, grip.since))
         }))
   }
@@ -68,8 +72,17 @@ pub fn let_go<Button: Equal + Copy + Owned, Action: Equal + Copy + Owned>(
   var releases = List<Press<Button>>()
   for grip in grips {
     if down.has(grip.button) { continue }
-    log.add_record(Record { press: grip.release(now), outcome: grip.outcome })
-    if grip.outcome is :waiting { releases.push(grip.release(now)) }
+    press = grip.release(now)
+    if grip.drop is some(drop) {
+      log.add_record(Record {
+        press,
+        outcome: :dropped(drop.action, drop.frame),
+        taker: drop.taker,
+      })
+    } else {
+      log.add_record(Record { press })
+      releases.push(press)
+    }
   }
 
   grips.retain(grip => down.has(grip.button))
@@ -79,7 +92,7 @@ pub fn let_go<Button: Equal + Copy + Owned, Action: Equal + Copy + Owned>(
 // Whether the button went down before a frame, and any action that dropped its release came out
 // before it too.
 pub spec fn Grip.is_before(self, end: Int) -> Bool {
-  @since < end and (@outcome is :waiting or (@outcome is :dropped(_, frame) and frame < end))
+  @since < end and if @drop is some(drop) { drop.frame < end }
 }
 
 // A frame's releases that can give an action, if these buttons are down on it.
@@ -99,7 +112,7 @@ pub spec fn releases_of<Button: Equal + Copy + Owned, Action: Equal + Copy + Own
   }
 
   grips
-    .filter(grip => grip.outcome is :waiting and not down.has(grip.button))
+    .filter(grip => grip.drop is none and not down.has(grip.button))
     .map(grip => Press<Button> { trigger: :release(grip.button, grip.since), frame })
 }
 

@@ -73,7 +73,7 @@ internal fn entries<Button: Equal + Copy + Owned, Action: Equal + Copy + Owned>(
       if record.press.frame < start { continue }
       attempt = Attempt {
         trigger: record.press.trigger,
-        outcome: record.shown_outcome(),
+        outcome: record.outcome,
         near_misses: review.near_misses(record),
       }
 

@@ -13,6 +13,11 @@ pub type Outcome<Action: Equal + Copy + Owned> =
   | cleared(Size)
   | dropped(Action, Size)
 
+// The action that used or dropped the press. Near misses treat the two alike.
+internal fn Outcome.action(self) -> Action? {
+  if self is :performed(action, _) | :dropped(action, _) { action } else { none }
+}
+
 // The frame on which the press was taken from the buffer, unless it was left to expire.
 internal fn Outcome.frame(self) -> Size? {
   match self {
@@ -29,32 +34,15 @@ internal fn Outcome.is_before(self, other: Outcome<Action>) -> Bool {
   gone < other_gone or (gone == other_gone and self is not :cleared(_) and other is :cleared(_))
 }
 
-// An action that used or dropped a press. `ready` is the frame on which its delay was over, and
-// `steps` is the length of the motion that gave it.
-pub data Taker<Action: Equal + Copy + Owned> { action: Action, ready: Int, steps: Size }
+// What near misses need to know of the command that used or dropped a press. `ready` is the frame
+// on which its delay was over, and `steps` is the length of its motion.
+pub data Taker { ready: Int, steps: Size }
 
-// An outcome as it's logged, with what near misses need to know of its action.
-pub type Fate<Action: Equal + Copy + Owned> = Outcome<Taker<Action>>
-
+// A press has a taker once it's been used or dropped.
 pub data Record<Button: Equal + Copy + Owned, Action: Equal + Copy + Owned> {
   press: Press<Button>,
-  outcome: Fate<Action>,
-}
-
-// Near misses take a dropped press as if its action had used it.
-internal fn Record.action(self) -> Action? {
-  if @outcome is :performed(taker, _) | :dropped(taker, _) { taker.action } else { none }
-}
-
-// The outcome as the game sees it.
-internal fn Record.shown_outcome(self) -> Outcome<Action> {
-  match @outcome {
-    :waiting => :waiting
-    :performed(taker, frame) => :performed(taker.action, frame)
-    :expired => :expired
-    :cleared(frame) => :cleared(frame)
-    :dropped(taker, frame) => :dropped(taker.action, frame)
-  }
+  outcome: Outcome<Action> = :waiting,
+  taker: Taker? = none,
 }
 
 // A Hold or a Permission lasts from its frame until the next one begins.
@@ -96,15 +84,14 @@ pub fn InputLog.add_frame(
   proved require every record in @records.items() { record.press.frame <= hold.frame }
   proved require every press in presses { press.frame == hold.frame }
   claim @records.items()
-    == old @records.items()
-      + presses.map(press => Record<Button, Action> { press, outcome: :waiting })
+    == old @records.items() + presses.map(press => Record<Button, Action> { press })
 
   if not (@permissions.last() is some(last) and last.actions == permitted) {
     @permissions.push_back(Permission { frame: hold.frame, actions: permitted })
   }
 
   if not (@holds.last() is some(last) and hold.continues(last)) { @holds.push_back(hold) }
-  for press in presses { @records.push_back(Record { press, outcome: :waiting }) }
+  for press in presses { @records.push_back(Record { press }) }
 }
 
 fn Hold.continues(self, before: Hold<Button>) -> Bool {
@@ -127,17 +114,23 @@ pub fn InputLog.add_wait(edit self, frame: Size, take action: Action) {
 }
 
 // Notes why a press left the buffer.
-internal fn InputLog.settle(edit self, press: Press<Button>, take outcome: Fate<Action>) {
+internal fn InputLog.settle(
+  edit self,
+  press: Press<Button>,
+  take outcome: Outcome<Action>,
+  taker: Taker?,
+) {
   proved require @has(press)
   claim never panics
   claim every other: Press<Button> { @has(other) == (old self).has(other) }
   claim every record in @records.items() {
-    (old @records.items()).has(record) or record == Record { press, outcome }
+    (old @records.items()).has(record) or record == Record { press, outcome, taker }
   }
 
   for at in reverse 0..@records.size {
     if @records[at].press != press { continue }
     @records[at].outcome = outcome
+    @records[at].taker = taker
     return
   }
 
@@ -179,7 +172,7 @@ pub fn InputLog.latest(
 // The action that came out on a frame.
 pub fn InputLog.action_on(self, frame: Int) -> Action? {
   for at in reverse 0..count_until(@records, frame, record => record.press.frame) {
-    if @records[at].outcome is :performed(taker, when) and when == frame { return taker.action }
+    if @records[at].outcome is :performed(action, when) and when == frame { return action }
   }
 
   none

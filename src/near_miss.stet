@@ -3,7 +3,7 @@
 import ./command { Command }
 import ./command_rule { is_in_buffer, is_pressed_for }
 import ./direction { Direction }
-import ./log { Fate, InputLog, Record }
+import ./log { InputLog, Outcome, Record }
 import ./motion { Frames, Motion, Step, Timing }
 import ./trail { Trail, counts_between }
 
@@ -63,7 +63,12 @@ internal fn Review.near_misses(self, record: Record<Button, Action>) -> List<Nea
   performed = @steps_performed(record)
 
   // The motion that a press was dropped for may have been made long before or after it.
-  dropped_for = if record.outcome is :dropped(taker, _) { taker.steps } else { 0 }
+  dropped_for = if record.outcome is :dropped(_, _) and record.taker is some(taker) {
+    taker.steps
+  } else {
+    0
+  }
+
   explained = max(performed else 0, dropped_for)
   for index, command in @commands {
     if not command.needs(record.press.trigger) { continue }
@@ -85,7 +90,7 @@ internal fn Review.near_misses(self, record: Record<Button, Action>) -> List<Nea
 
 // If the press gave an action, the length of the longest motion for it that the player made.
 fn Review.steps_performed(self, record: Record<Button, Action>) -> Int? {
-  action = try record.action()
+  action = try record.outcome.action()
   var longest = 0
   for command in @commands {
     if command.action == action and command.has_motion(@trail, command.timing(record.press.frame)) {
@@ -118,7 +123,7 @@ fn Review.reason(
 
   // Of the command's presses, these are the frame of the first and the one that was gone soonest.
   var first = pressed, soonest = last.outcome
-  var outcomes: List<Fate<Action>> = [last.outcome]
+  var records: List<Record<Button, Action>> = [last]
   for button in command.buttons {
     invariant @trail.start <= first <= pressed
     invariant if last.outcome.frame() is not none {
@@ -127,13 +132,13 @@ fn Review.reason(
 
     if last.press.origin().trigger == :button(button) { continue }
     other = try @log.latest(:button(button), pressed - widest - @margin, pressed)
-    if other.action() == command.action { return none }
+    if other.outcome.action() == command.action { return none }
     first = min(first, other.press.frame)
     if other.outcome.is_before(soonest) { soonest = other.outcome }
-    outcomes.push(other.outcome)
+    records.push(other)
   }
 
-  if last.action() == command.action { return none }
+  if last.outcome.action() == command.action { return none }
   expiry = command.expiry(first, @trail)
   proof counts_between(@trail.frozen, first, pressed)
 
@@ -161,7 +166,7 @@ fn Review.reason(
 
   if is_made { return :buttons_apart(excess) }
   if excess > 0 { return none }
-  @slip(command, timing, if is_spent { [] } else { outcomes }, explained)
+  @slip(command, timing, if is_spent { [] } else { records }, explained)
 }
 
 // Why a correct input didn't give its action. Its presses were on the frames from `first` to
@@ -172,7 +177,7 @@ fn Review.obstacle(
   first: Size,
   pressed: Size,
   expiry: Int,
-  outcome: Fate<Action>,
+  outcome: Outcome<Action>,
 ) -> Reason<Action>? {
   proved require 0 <= expiry
     and (expiry < @trail.end or (outcome.frame() is some(gone) and gone < @trail.end))
@@ -201,12 +206,12 @@ fn Review.obstacle(
 
   if outcome is :cleared(frame) and frame < expiry { return none }
   if held_by is some(better) { return loss(command, better) }
-  if outcome is :performed(taker, frame) | :dropped(taker, frame) and frame <= expiry {
+  if outcome is :performed(winner, frame) | :dropped(winner, frame) and frame <= expiry {
     // A finished input had its chance when it was taken. Any other has until its buffer runs out,
     // and nothing is called not permitted before then.
     is_finished = pressed <= frame and @was_made_by(command, pressed, frame)
     (since, until) = if is_finished { (frame, frame) } else { (pressed, expiry) }
-    if @log.was_permitted(command.action, since, until) { return :lost_to(taker.action) }
+    if @log.was_permitted(command.action, since, until) { return :lost_to(winner) }
     return if until < @trail.end { :not_permitted } else { none }
   }
 
@@ -235,13 +240,13 @@ fn loss<Button: Equal + Copy + Owned, Action: Equal + Copy + Owned>(
   if winner == command.action { none } else { :lost_to(winner) }
 }
 
-// What was wrong with a motion, if it was just one thing. `outcomes` are those that may have cut
+// What was wrong with a motion, if it was just one thing. `records` are those that may have cut
 // its time short, and `explained` is the length of the motion that came out instead.
 fn Review.slip(
   self,
   command: Command<Button, Action>,
   timing: Timing,
-  outcomes: [Fate<Action>],
+  records: [Record<Button, Action>],
   explained: Int,
 ) -> Reason<Action>? {
   motion = command.motion
@@ -250,7 +255,7 @@ fn Review.slip(
     return :short_charge(frames)
   }
 
-  if @mistiming(command, timing, outcomes) is some(reason) { return reason }
+  if @mistiming(command, timing, records) is some(reason) { return reason }
   if motion.is_strict and @would_match(command, Motion { ..motion, is_strict: false }, timing) {
     return :stray_direction
   }
@@ -348,7 +353,7 @@ inline fn Review.mistiming(
   self,
   command: Command<Button, Action>,
   timing: Timing,
-  outcomes: [Fate<Action>],
+  records: [Record<Button, Action>],
 ) -> Reason<Action>? {
   slow = fewest(@margin, extra => command.has_motion(@trail, Timing {
     ..timing,
@@ -367,8 +372,8 @@ inline fn Review.mistiming(
   // freeze. A later press couldn't count on that wait.
   finish = timing.finish_by + (try early)
   var deadline = timing.finish_by
-  for outcome in outcomes {
-    if outcome is :performed(taker, frame) | :dropped(taker, frame) and frame < finish {
+  for record in records {
+    if record.taker is some(taker) and record.outcome.frame() is some(frame) and frame < finish {
       deadline = min(deadline, max(taker.ready, timing.press))
     }
   }
