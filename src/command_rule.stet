@@ -73,8 +73,9 @@ pub spec fn origin_of<Button: Equal + Copy + Owned>(press: Press<Button>) -> Pre
   Press { trigger: :button(button), frame: since }
 }
 
-// Whether two presses or releases may give only one action between them.
-pub spec fn count_as_one<Button: Equal + Copy + Owned>(
+// Whether an action that uses one of two presses or releases drops the other, so that they give
+// only one action between them.
+pub spec fn is_dropped_with<Button: Equal + Copy + Owned>(
   a: Press<Button>,
   b: Press<Button>,
   frozen: [Bool],

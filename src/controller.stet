@@ -1,17 +1,19 @@
 // One player's controller, which the game updates once on each frame.
+import ./buffer { presses_to_drop, presses_to_expire, remove_presses }
 import ./charge_rule { entering_needs_charges, is_charged }
-import ./command { Choice, Command, are_on_trail, choose, is_oldest_first }
+import ./command { Choice, Command, choose, is_oldest_first }
 import ./command_rule {
-  age_of, are_mashed, beats, count_as_one, is_entered, is_in_buffer, is_in_delay, is_paid_for,
+  age_of, are_mashed, beats, is_dropped_with, is_entered, is_in_buffer, is_in_delay, is_paid_for,
   is_pressed_for, origin_of,
 }
 import ./direction { Direction, Facing, seen_by }
+import ./drop { Drop }
 import ./grip {
-  Drop, Grip, are_in_turn, can_release, let_go, releases_of, take_hold, take_turns, turns_go_on,
+  Grip, are_all_in_turn, can_release, drop_releases, let_go, releases_of, start_grips, turns_go_on,
 }
 import ./history { Entry, entries }
 import ./input { Input, Press, Reading }
-import ./log { Hold, InputLog, Outcome, Taker }
+import ./log { Hold, InputLog, Taker }
 import ./motion { Frames }
 import ./near_miss { Review, has_happened }
 import ./pad { Opposites, Pad, is_faithful }
@@ -36,7 +38,7 @@ pub type Controller<Button: Equal + Copy + Owned, Action: Equal + Copy + Owned> 
   // How many frames before the current one can still matter. Each frozen one adds another, up to
   // the longest of the commands' allowances, so a game that never freezes doesn't pay for those.
   memory: Int,
-  freeze_allowance: Frames,
+  longest_freeze_allowance: Frames,
   input: Input<Button>,
   trail: Trail,
   log: InputLog<Button, Action>,
@@ -55,22 +57,22 @@ pub type Controller<Button: Equal + Copy + Owned, Action: Equal + Copy + Owned> 
     and every press in @waiting { origin_of(press).frame <= press.frame < @trail.end }
   claim @has_releases
     or (@grips.is_empty() and every command in @commands { not command.accepts_release })
-  claim take_turns(@grips, @waiting)
+  claim are_all_in_turn(@grips, @waiting)
   claim every grip in @grips {
     @input.buttons.has(grip.button) and grip.is_before(@trail.end)
   }
 
   // It forgets old frames, but none that a command or a buffered press still needs.
-  claim @trail.start >= @trail.end - 1 - @memory - @freeze_allowance
+  claim @trail.start >= @trail.end - 1 - @memory - @longest_freeze_allowance
   claim @trail.start == 0
-    or age_of(@trail.start, @freeze_allowance, @trail.frozen, @trail.end - 1) >= @memory
+    or age_of(@trail.start, @longest_freeze_allowance, @trail.frozen, @trail.end - 1) >= @memory
   claim every command in @commands {
     command.buffer + command.motion.window < @memory
-      and command.freeze_allowance <= @freeze_allowance
+      and command.freeze_allowance <= @longest_freeze_allowance
   }
   claim every press in @waiting {
     press.frame >= @trail.start
-      and age_of(press.frame, @freeze_allowance, @trail.frozen, @trail.end) <= @memory
+      and age_of(press.frame, @longest_freeze_allowance, @trail.frozen, @trail.end) <= @memory
       and @log.has(press)
   }
   claim every record in @log.records.items() { has_happened(record, @commands, @trail) }
@@ -86,7 +88,7 @@ pub fn Controller.new(
   reach = commands.map(command => command.reach()).max() else 0
   Controller {
     memory: settings.history_frames + settings.near_miss_frames + reach,
-    freeze_allowance: commands.map(command => command.freeze_allowance).max() else 0,
+    longest_freeze_allowance: commands.map(command => command.freeze_allowance).max() else 0,
     has_releases: commands.any(command => command.accepts_release),
     commands: Frozen.of(commands),
     settings,
@@ -128,7 +130,7 @@ pub fn Controller.update(
     @waiting.has(press)
       == (offered.has(press)
         and not used.has(press)
-        and (every other in used { not count_as_one(press, other, @trail.frozen) })
+        and (every other in used { not is_dropped_with(press, other, @trail.frozen) })
         and any command in @commands {
           is_pressed_for(command, press.trigger)
             and is_in_buffer(command, press, @trail.frozen, frame + 1)
@@ -141,7 +143,7 @@ pub fn Controller.update(
     can_release(@grips, press)
       == (press.trigger is :button(button)
         and reading.buttons.has(button)
-        and (every other in used { not count_as_one(press, other, @trail.frozen) })
+        and (every other in used { not is_dropped_with(press, other, @trail.frozen) })
         and (can_release(old @grips, press)
           or (pressed.has(press) and any command in @commands {
             is_pressed_for(command, :release(button, press.frame))
@@ -202,7 +204,7 @@ pub fn Controller.update(
   direction = seen_by(facing, held.right, held.up)
   @input = held
   @trail.record(direction, is_frozen)
-  oldest = now - @memory - min(@trail.frozen_in(@trail.start, now), @freeze_allowance)
+  oldest = now - @memory - min(@trail.frozen_in(@trail.start, now), @longest_freeze_allowance)
   prove every press in @waiting { press.frame >= oldest }
 
   @trail.forget_before(oldest)
@@ -222,7 +224,7 @@ pub fn Controller.update(
   @waiting.append(presses)
   if @has_releases {
     @waiting.append(let_go(edit @grips, edit @log, reading.buttons, now))
-    take_hold(edit @grips, presses, @commands)
+    start_grips(edit @grips, presses, @commands)
   }
 
   prove is_oldest_first(@waiting)
@@ -246,19 +248,20 @@ pub fn Controller.update(
       now,
     )
     taker = taker_of(@commands[choice.command], choice.presses)
-    take_out(edit @waiting, edit @log, :performed(choice.action, now), choice.presses, taker)
+    remove_presses(edit @waiting, edit @log, choice.presses, :performed(choice.action, now), taker)
     prove every press in @waiting { offered.has(press) and @trail.start <= press.frame <= now }
-    spent = spent_with(choice.presses, @waiting, @trail)
-    prove every press in spent { @waiting.has(press) }
+    drop = Drop { action: choice.action, frame: now, taker }
+    dropped = presses_to_drop(@waiting, choice.presses, @trail)
+    prove every press in dropped { @waiting.has(press) }
     prove every press in @waiting { @log.has(press) }
-    take_out(edit @waiting, edit @log, :dropped(choice.action, now), spent, taker)
-    prove take_turns(@grips, @waiting)
-    spend(edit @grips, Drop { action: choice.action, frame: now, taker }, choice.presses, @trail)
+    remove_presses(edit @waiting, edit @log, dropped, drop.outcome(), taker)
+    prove are_all_in_turn(@grips, @waiting)
+    drop_releases(edit @grips, choice.presses, @trail, drop)
   }
 
   prove every record in @log.records.items() { has_happened(record, @commands, @trail) }
-  take_out(edit @waiting, edit @log, :expired, expiring(@commands, @waiting, @trail))
-  prove take_turns(@grips, @waiting)
+  remove_presses(edit @waiting, edit @log, presses_to_expire(@waiting, @commands, @trail), :expired)
+  prove are_all_in_turn(@grips, @waiting)
   if decision is :perform(choice) { choice } else { none }
 }
 
@@ -270,7 +273,7 @@ pub fn Controller.clear_buffer(edit self) {
   claim identical(self, Controller { ..old self, waiting: @waiting, log: @log })
 
   if @waiting.is_empty() { return }
-  take_out(edit @waiting, edit @log, :cleared(@trail.end - 1), @waiting)
+  remove_presses(edit @waiting, edit @log, @waiting, :cleared(@trail.end - 1))
 }
 
 // What the log keeps of a command that came out with these presses.
@@ -281,123 +284,6 @@ fn taker_of<Button: Equal + Copy + Owned, Action: Equal + Copy + Owned>(
   var last: Size = 0
   for press in used { last = max(last, press.frame) }
   Taker { ready: last + command.delay, steps: command.motion.steps.size }
-}
-
-// The waiting presses that count as one with a press that was used.
-fn spent_with<Button: Equal + Copy + Owned>(
-  used: [Press<Button>],
-  waiting: [Press<Button>],
-  trail: Trail,
-) -> List<Press<Button>> {
-  proved require are_on_trail(used, trail, trail.end) and are_on_trail(waiting, trail, trail.end)
-  proved require every press in waiting {
-    every other in used { are_in_turn(press, other) }
-  }
-
-  claim never panics
-  claim every press: Press<Button> {
-    result.has(press)
-      == (waiting.has(press) and any other in used { count_as_one(press, other, trail.frozen) })
-  }
-
-  waiting.filter(press => is_spent(press, used, trail))
-}
-
-// Drops the releases that are still to come, if they count as one with a press that was used.
-fn spend<Button: Equal + Copy + Owned, Action: Equal + Copy + Owned>(
-  edit grips: List<Grip<Button, Action>>,
-  drop: Drop<Action>,
-  used: [Press<Button>],
-  trail: Trail,
-) {
-  proved require are_on_trail(used, trail, trail.end) and take_turns(grips, used)
-  claim never panics
-  claim grips.size == (old grips).size and every at, grip in old grips {
-    grips[at]
-      == if any other in used { count_as_one(grip.press(), other, trail.frozen) } {
-        Grip { ..grip, drop }
-      } else {
-        grip
-      }
-  }
-
-  claim every press: Press<Button> {
-    can_release(grips, press)
-      == (can_release(old grips, press)
-        and every other in used { not count_as_one(press, other, trail.frozen) })
-  }
-
-  for edit grip in grips {
-    if is_spent(grip.press(), used, trail) { grip.drop = drop }
-  }
-}
-
-// A press and its release give one action between them, and so do all of a button's presses during
-// one freeze.
-fn is_spent<Button: Equal + Copy + Owned>(
-  press: Press<Button>,
-  used: [Press<Button>],
-  trail: Trail,
-) -> Bool {
-  proved require every other in used {
-    origin_of(press).trigger != origin_of(other).trigger
-      or origin_of(press).frame == origin_of(other).frame
-      or trail.start <= max(origin_of(press).frame, origin_of(other).frame)
-  }
-
-  claim never panics
-  claim result == any other in used { count_as_one(press, other, trail.frozen) }
-
-  used.any(other => {
-    (a, b) = (press.origin(), other.origin())
-    a.trigger == b.trigger and (a.frame == b.frame or trail.is_one_freeze(a.frame, b.frame))
-  })
-}
-
-// The waiting presses that no command can use on the next frame.
-fn expiring<Button: Equal + Copy + Owned, Action: Equal + Copy + Owned>(
-  commands: [Command<Button, Action>],
-  waiting: [Press<Button>],
-  trail: Trail,
-) -> List<Press<Button>> {
-  proved require are_on_trail(waiting, trail, trail.end)
-  claim never panics
-  claim every press: Press<Button> {
-    result.has(press)
-      == (waiting.has(press) and not any command in commands {
-        is_pressed_for(command, press.trigger)
-          and is_in_buffer(command, press, trail.frozen, trail.end)
-      })
-  }
-
-  waiting.filter(press => not commands.any(command => command.can_use(press, trail, trail.end)))
-}
-
-// Takes presses out of the buffer, and logs why.
-fn take_out<Button: Equal + Copy + Owned, Action: Equal + Copy + Owned>(
-  edit waiting: List<Press<Button>>,
-  edit log: InputLog<Button, Action>,
-  outcome: Outcome<Action>,
-  presses: [Press<Button>],
-  taker: Taker? = none,
-) {
-  proved require every press in presses { log.has(press) }
-  claim every press: Press<Button> { log.has(press) == (old log).has(press) }
-  claim every record in log.records.items() {
-    (old log.records.items()).has(record)
-      or (record.outcome == outcome and presses.has(record.press))
-  }
-
-  claim every press: Press<Button> {
-    waiting.has(press) == ((old waiting).has(press) and not presses.has(press))
-  }
-
-  claim every press in waiting { (old waiting).has(press) }
-  claim if is_oldest_first(old waiting) { is_oldest_first(waiting) }
-
-  if presses.is_empty() { return }
-  for press in presses { log.settle(press, outcome, taker) }
-  waiting.retain(press => not presses.has(press))
 }
 
 // What was held and pressed on recent frames, oldest first.

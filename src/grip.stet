@@ -1,29 +1,28 @@
 // Follows a button from its press to its release, if any command accepts that.
-import ./command { Command }
-import ./command_rule { is_pressed_for, origin_of }
+import ./command { Command, are_on_trail }
+import ./command_rule { is_dropped_with, is_pressed_for, origin_of }
+import ./drop { Drop, is_dropped }
 import ./input { Press }
-import ./log { InputLog, Record, Taker }
+import ./log { InputLog, Record }
+import ./trail { Trail }
 
 // A button that's been down since a frame. Once an action has used or dropped the press, the
-// release is dropped too, and can't give another.
-pub data Grip<Button: Equal + Copy + Owned, Action: Equal + Copy + Owned> {
-  button: Button,
+// release is dropped too, and can't give another. The grip keeps that drop for the log, which may
+// have forgotten the action by the time that the button comes up.
+pub type Grip<Button: Equal + Copy + Owned, Action: Equal + Copy + Owned> {
+  pub readonly button: Button,
   since: Size,
   drop: Drop<Action>? = none,
 }
 
-// The action that a release is dropped for, and the frame on which it came out. The grip keeps this
-// for the log, which may have forgotten that frame by the time that the button comes up.
-pub data Drop<Action: Equal + Copy + Owned> { action: Action, frame: Size, taker: Taker }
+fn Grip.press(self) -> Press<Button> { Press { trigger: :button(@button), frame: @since } }
 
-pub fn Grip.press(self) -> Press<Button> { Press { trigger: :button(@button), frame: @since } }
-
-pub fn Grip.release(self, frame: Size) -> Press<Button> {
+fn Grip.release(self, frame: Size) -> Press<Button> {
   Press { trigger: :release(@button, @since), frame }
 }
 
 // Starts a grip for each of these presses whose release a command accepts.
-pub fn take_hold<Button: Equal + Copy + Owned, Action: Equal + Copy + Owned>(
+pub fn start_grips<Button: Equal + Copy + Owned, Action: Equal + Copy + Owned>(
   edit grips: List<Grip<Button, Action>>,
   presses: [Press<Button>],
   commands: [Command<Button, Action>],
@@ -74,11 +73,7 @@ pub fn let_go<Button: Equal + Copy + Owned, Action: Equal + Copy + Owned>(
     if down.has(grip.button) { continue }
     press = grip.release(now)
     if grip.drop is some(drop) {
-      log.add_record(Record {
-        press,
-        outcome: :dropped(drop.action, drop.frame),
-        taker: drop.taker,
-      })
+      log.add_record(Record { press, outcome: drop.outcome(), taker: drop.taker })
     } else {
       log.add_record(Record { press })
       releases.push(press)
@@ -87,6 +82,35 @@ pub fn let_go<Button: Equal + Copy + Owned, Action: Equal + Copy + Owned>(
 
   grips.retain(grip => down.has(grip.button))
   releases
+}
+
+// Drops the releases that are still to come, where an action that used these presses drops them.
+pub fn drop_releases<Button: Equal + Copy + Owned, Action: Equal + Copy + Owned>(
+  edit grips: List<Grip<Button, Action>>,
+  used: [Press<Button>],
+  trail: Trail,
+  drop: Drop<Action>,
+) {
+  proved require are_on_trail(used, trail, trail.end) and are_all_in_turn(grips, used)
+  claim never panics
+  claim grips.size == (old grips).size and every at, grip in old grips {
+    grips[at]
+      == if any other in used { is_dropped_with(grip.press(), other, trail.frozen) } {
+        Grip { ..grip, drop }
+      } else {
+        grip
+      }
+  }
+
+  claim every press: Press<Button> {
+    can_release(grips, press)
+      == (can_release(old grips, press)
+        and every other in used { not is_dropped_with(press, other, trail.frozen) })
+  }
+
+  for edit grip in grips {
+    if is_dropped(grip.press(), used, trail) { grip.drop = drop }
+  }
 }
 
 // Whether the button went down before a frame, and any action that dropped its release came out
@@ -126,7 +150,7 @@ pub spec fn can_release<Button: Equal + Copy + Owned, Action: Equal + Copy + Own
 
 // A button is let go before it's pressed again, and its one grip is from its last press. So of any
 // two presses behind the buffer and the grips, only the earlier can be too old for the trail.
-pub spec fn take_turns<Button: Equal + Copy + Owned, Action: Equal + Copy + Owned>(
+pub spec fn are_all_in_turn<Button: Equal + Copy + Owned, Action: Equal + Copy + Owned>(
   grips: [Grip<Button, Action>],
   waiting: [Press<Button>],
 ) -> Bool {
@@ -156,7 +180,7 @@ pub proof fn turns_go_on<Button: Equal + Copy + Owned, Action: Equal + Copy + Ow
   now: Size,
   next: [Grip<Button, Action>],
 ) {
-  require take_turns(grips, waiting) and every press in waiting { press.frame <= now }
+  require are_all_in_turn(grips, waiting) and every press in waiting { press.frame <= now }
   require every press in presses {
     press.frame == now
       and press.trigger is not :release(_, _)
@@ -167,5 +191,5 @@ pub proof fn turns_go_on<Button: Equal + Copy + Owned, Action: Equal + Copy + Ow
     down.has(grip.button) and (grips.has(grip) or presses.has(grip.press()))
   }
 
-  claim take_turns(next, waiting + presses + releases_of(grips, down, now))
+  claim are_all_in_turn(next, waiting + presses + releases_of(grips, down, now))
 }
