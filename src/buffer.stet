@@ -1,7 +1,7 @@
-// Finds the presses that have to leave the buffer, and takes them out.
+// The ways in which a press leaves the buffer. Each of them logs what became of it.
 import ./command { Command, are_on_trail, is_oldest_first }
 import ./command_rule { is_dropped_with, is_in_buffer, is_pressed_for }
-import ./drop { is_dropped }
+import ./drop { Drop, is_dropped }
 import ./grip { are_in_turn }
 import ./input { Press }
 import ./log { InputLog, Outcome, Taker }
@@ -34,8 +34,19 @@ pub fn remove_presses<Button: Equal + Copy + Owned, Action: Equal + Copy + Owned
   waiting.retain(press => not presses.has(press))
 }
 
-// The waiting presses that an action drops by using these.
-pub fn presses_to_drop<Button: Equal + Copy + Owned>(
+// Drops the waiting presses that go with those that an action used.
+pub fn drop_presses<Button: Equal + Copy + Owned, Action: Equal + Copy + Owned>(
+  edit waiting: List<Press<Button>>,
+  edit log: InputLog<Button, Action>,
+  used: [Press<Button>],
+  trail: Trail,
+  drop: Drop<Action>,
+) {
+  dropped = presses_to_drop(waiting, used, trail)
+  remove_presses(edit waiting, edit log, dropped, drop.outcome(), drop.taker)
+}
+
+fn presses_to_drop<Button: Equal + Copy + Owned>(
   waiting: [Press<Button>],
   used: [Press<Button>],
   trail: Trail,
@@ -54,8 +65,17 @@ pub fn presses_to_drop<Button: Equal + Copy + Owned>(
   waiting.filter(press => is_dropped(press, used, trail))
 }
 
-// The waiting presses that no command can use on the next frame.
-pub fn presses_to_expire<Button: Equal + Copy + Owned, Action: Equal + Copy + Owned>(
+// Takes out the presses that no command can use on the next frame.
+pub fn expire_presses<Button: Equal + Copy + Owned, Action: Equal + Copy + Owned>(
+  edit waiting: List<Press<Button>>,
+  edit log: InputLog<Button, Action>,
+  commands: [Command<Button, Action>],
+  trail: Trail,
+) {
+  remove_presses(edit waiting, edit log, presses_to_expire(waiting, commands, trail), :expired)
+}
+
+fn presses_to_expire<Button: Equal + Copy + Owned, Action: Equal + Copy + Owned>(
   waiting: [Press<Button>],
   commands: [Command<Button, Action>],
   trail: Trail,

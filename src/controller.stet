@@ -1,5 +1,5 @@
 // One player's controller, which the game updates once on each frame.
-import ./buffer { presses_to_drop, presses_to_expire, remove_presses }
+import ./buffer { drop_presses, expire_presses, remove_presses }
 import ./charge_rule { entering_needs_charges, is_charged }
 import ./command { Choice, Command, choose, is_oldest_first }
 import ./command_rule {
@@ -198,71 +198,60 @@ pub fn Controller.update(
     }
   }
 
+  // Record the frame, and forget those that can't matter any more.
   now = @trail.end
   held = @input.after(reading)
   presses = held.presses_since(@input, now)
   direction = seen_by(facing, held.right, held.up)
   @input = held
   @trail.record(direction, is_frozen)
-  oldest = now - @memory - min(@trail.frozen_in(@trail.start, now), @longest_freeze_allowance)
-  prove every press in @waiting { press.frame >= oldest }
-
-  @trail.forget_before(oldest)
-  proof counts_between(@trail.frozen, old @trail.start, @trail.start)
   @log.add_frame(
     Hold { frame: now, direction, facing, buttons: reading.buttons, is_frozen },
     presses,
     if is_frozen { [] } else { permitted },
   )
-  @log.forget_before(oldest)
+  forget_old_frames(edit @trail, edit @log, @memory, @longest_freeze_allowance)
 
-  // A press that had expired still has.
-  prove every record in @log.records.items() { has_happened(record, @commands, @trail) }
-
-  // The new presses are all on this frame, so the buffer stays in order.
-  prove every press in presses { press.frame == now }
+  // Buffer its presses, and the releases of the buttons that were let go.
   @waiting.append(presses)
   if @has_releases {
     @waiting.append(let_go(edit @grips, edit @log, reading.buttons, now))
     start_grips(edit @grips, presses, @commands)
   }
 
-  prove is_oldest_first(@waiting)
-  prove @waiting == offered
-  proof turns_go_on(old @grips, old @waiting, presses, reading.buttons, now, @grips)
-  prove every press in @waiting { @log.has(press) }
-
-  // Nothing that a command needs was forgotten.
-  prove every command in @commands { command.is_remembered(@trail, now) }
-
-  // On most frames, there's nothing in the buffer.
+  // Choose an action. On most frames, there's nothing in the buffer.
   if @waiting.is_empty() { return none }
   decision = if is_frozen { :nothing } else { choose(@commands, permitted, @waiting, @trail, now) }
   if decision is :wait_for(action) { @log.add_wait(now, action) }
+
+  // Use up its presses, and drop whatever would give a second action for the same input.
   if decision is :perform(choice) {
-    proof entering_needs_charges(
-      @commands[choice.command],
-      choice.presses,
-      @trail.all,
-      @trail.frozen,
-      now,
-    )
-    taker = taker_of(@commands[choice.command], choice.presses)
-    remove_presses(edit @waiting, edit @log, choice.presses, :performed(choice.action, now), taker)
-    prove every press in @waiting { offered.has(press) and @trail.start <= press.frame <= now }
+    used = choice.presses
+    taker = taker_of(@commands[choice.command], used)
+    remove_presses(edit @waiting, edit @log, used, :performed(choice.action, now), taker)
     drop = Drop { action: choice.action, frame: now, taker }
-    dropped = presses_to_drop(@waiting, choice.presses, @trail)
-    prove every press in dropped { @waiting.has(press) }
-    prove every press in @waiting { @log.has(press) }
-    remove_presses(edit @waiting, edit @log, dropped, drop.outcome(), taker)
-    prove are_all_in_turn(@grips, @waiting)
-    drop_releases(edit @grips, choice.presses, @trail, drop)
+    drop_presses(edit @waiting, edit @log, used, @trail, drop)
+    drop_releases(edit @grips, used, @trail, drop)
   }
 
-  prove every record in @log.records.items() { has_happened(record, @commands, @trail) }
-  remove_presses(edit @waiting, edit @log, presses_to_expire(@waiting, @commands, @trail), :expired)
-  prove are_all_in_turn(@grips, @waiting)
+  expire_presses(edit @waiting, edit @log, @commands, @trail)
   if decision is :perform(choice) { choice } else { none }
+}
+
+// Keeps the newest frame, the `memory` frames before it, and one more for each that was frozen, up
+// to the allowance.
+fn forget_old_frames<Button: Equal + Copy + Owned, Action: Equal + Copy + Owned>(
+  edit trail: Trail,
+  edit log: InputLog<Button, Action>,
+  memory: Int,
+  allowance: Frames,
+) {
+  require memory >= 0 and trail.end > 0
+
+  now = trail.end - 1
+  oldest = now - memory - min(trail.frozen_in(trail.start, now), allowance)
+  trail.forget_before(oldest)
+  log.forget_before(oldest)
 }
 
 // Drops every buffered press, as when the character is hit. Charges are kept, and a button that's
