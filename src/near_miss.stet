@@ -7,6 +7,8 @@ import ./log { InputLog, Outcome, Record }
 import ./motion { Frames, Motion, Step, Timing }
 import ./trail { Trail, counts_between }
 
+part near_miss/missed_step, near_miss/obstacle, near_miss/slip
+
 // Each number is by how many frames the player missed.
 pub type Reason<Action: Equal + Copy + Owned> =
   | short_charge(Frames)
@@ -167,282 +169,6 @@ fn Review.reason(
   if is_made { return :buttons_apart(excess) }
   if excess > 0 { return none }
   @slip(command, timing, if is_spent { [] } else { records }, explained)
-}
-
-// Why a correct input didn't give its action. Its presses were on the frames from `first` to
-// `pressed`, and `outcome` is that of the one that was gone soonest.
-fn Review.obstacle(
-  self,
-  command: Command<Button, Action>,
-  first: Size,
-  pressed: Size,
-  expiry: Int,
-  outcome: Outcome<Action>,
-) -> Reason<Action>? {
-  proved require 0 <= expiry
-    and (expiry < @trail.end or (outcome.frame() is some(gone) and gone < @trail.end))
-  proved require @trail.start <= first
-    and expiry <= pressed + command.buffer + command.freeze_allowance
-  claim never panics
-
-  // A command lost to what held it back as its buffer ran out. Failing that, it lost to the first
-  // action that came out in its place, or else to the last that held it back.
-  last = min(expiry, outcome.frame() else expiry)
-  if last == expiry
-      and @log.awaited_on(last) is some(better)
-      and @was_ready(command, pressed, last) {
-    return loss(command, better)
-  }
-
-  var held_by: Action? = none
-  for frame in pressed + command.delay..last + 1 {
-    if not @was_ready(command, pressed, frame) { continue }
-    if @log.awaited_on(frame) is some(better) {
-      held_by = better
-    } else if @log.action_on(frame) is some(winner) {
-      return loss(command, winner)
-    }
-  }
-
-  if outcome is :cleared(frame) and frame < expiry { return none }
-  if held_by is some(better) { return loss(command, better) }
-  if outcome is :performed(winner, frame) | :dropped(winner, frame) and frame <= expiry {
-    // A finished input had its chance when it was taken. Any other has until its buffer runs out,
-    // and nothing is called not permitted before then.
-    is_finished = pressed <= frame and @was_made_by(command, pressed, frame)
-    (since, until) = if is_finished { (frame, frame) } else { (pressed, expiry) }
-    if @log.was_permitted(command.action, since, until) { return :lost_to(winner) }
-    return if until < @trail.end { :not_permitted } else { none }
-  }
-
-  since_expiry = @trail.end - 1 - expiry
-  wait = fewest(
-    min(@margin, since_expiry),
-    extra => @log.was_permitted(command.action, expiry + 1, command.expiry(first, @trail, extra)),
-  )
-  if wait is some(frames) { :buffer_ran_out(frames) } else { :not_permitted }
-}
-
-// Whether a command was permitted on a frame, and its motion was finished by then.
-fn Review.was_ready(self, command: Command<Button, Action>, pressed: Size, frame: Int) -> Bool {
-  @log.was_permitted(command.action, frame, frame) and @was_made_by(command, pressed, frame)
-}
-
-fn Review.was_made_by(self, command: Command<Button, Action>, pressed: Size, frame: Int) -> Bool {
-  command.has_motion(@trail, command.timing(pressed).finishing_by(frame))
-}
-
-// Losing to another way of asking for the same action isn't a miss.
-fn loss<Button: Equal + Copy + Owned, Action: Equal + Copy + Owned>(
-  command: Command<Button, Action>,
-  winner: Action,
-) -> Reason<Action>? {
-  if winner == command.action { none } else { :lost_to(winner) }
-}
-
-// What was wrong with a motion, if it was just one thing. `records` are those that may have cut
-// its time short, and `explained` is the length of the motion that came out instead.
-fn Review.slip(
-  self,
-  command: Command<Button, Action>,
-  timing: Timing,
-  records: [Record<Button, Action>],
-  explained: Int,
-) -> Reason<Action>? {
-  motion = command.motion
-  if fewest(@margin, less => @would_match(command, with_shorter_charges(motion, less), timing))
-      is some(frames) {
-    return :short_charge(frames)
-  }
-
-  if @mistiming(command, timing, records) is some(reason) { return reason }
-  if motion.is_strict and @would_match(command, Motion { ..motion, is_strict: false }, timing) {
-    return :stray_direction
-  }
-
-  if @lateness(command, timing) is some(frames) { return :pressed_late(frames) }
-  :missed(try @missed_step(command, timing, explained))
-}
-
-// The one step that a try lacks. If any of several would have done, it's the first of those that
-// need the fewest stand-ins.
-inline fn Review.missed_step(
-  self,
-  command: Command<Button, Action>,
-  timing: Timing,
-  explained: Int,
-) -> Step? {
-  // Without a button, a whole motion gives nothing if it was already made on the frame before.
-  motion = command.motion
-  if command.buttons.is_empty() and motion.is_made(@trail, timing) { return none }
-  under_way = if command.buttons.is_empty() { @under_way(motion, timing) } else { [] }
-  var candidates = List<(Step, Int)>()
-  for forgiven in 0..min(motion.skips + 1, motion.steps.size) {
-    for index, step in motion.steps {
-      // Without a button, every motion that's under way would be missing its end.
-      if command.buttons.is_empty() and index == motion.steps.size - 1 { continue }
-      rest = without_step(motion, index, forgiven) else continue
-      if not (@is_a_try(rest, timing, explained) and @would_match(command, rest, timing)) {
-        continue
-      }
-
-      // The last push could be the one that's lacking, if that fits the stick's path no worse.
-      stand_ins = @stand_ins(rest, motion, timing)
-      could_be_last = under_way.any(
-        start => @stand_ins(start, motion, timing) <= stand_ins
-          and not @is_a_try(rest, timing, start.steps.count(is_push) - start.skips)
-      )
-
-      if could_be_last { continue }
-      if stand_ins == 0 { return step }
-      candidates.push((step, stand_ins))
-    }
-  }
-
-  candidates.min_by(((_, stand_ins)) => stand_ins)?.0
-}
-
-// The beginnings of a motion that the stick has just made, and that its last push would complete.
-fn Review.under_way(self, motion: Motion, timing: Timing) -> List<Motion> {
-  var starts = List<Motion>()
-  for skips in 0..min(motion.skips + 1, motion.steps.size) {
-    for forgiven in 0..=skips {
-      start = without_last_push(motion, forgiven, skips - forgiven) else continue
-      if start.is_made(@trail, timing) { starts.push(start) }
-    }
-  }
-
-  starts
-}
-
-// How many steps of `made` the stick met only at a diagonal that another step of the whole motion
-// names, as when ↘ stands in for toward →.
-fn Review.stand_ins(self, made: Motion, whole: Motion, timing: Timing) -> Int {
-  // Each step in turn is narrowed to one direction, which mustn't make strays of its others.
-  var narrowed = Motion { ..made, is_strict: false }, count = 0
-  for index, step in made.steps {
-    named = whole.steps
-      .map(other => other.direction())
-      .filter(held => held != step.direction() and step.accepts(held))
-
-    if named.is_empty() { continue }
-    own = Direction.all.filter(held => step.accepts(held) and not named.has(held))
-    if own.first_where(held => with_step(narrowed, index, :at(held)).is_made(@trail, timing))
-        is some(held) {
-      narrowed.steps[index] = :at(held)
-    } else {
-      count += 1
-    }
-  }
-
-  count
-}
-
-// Whether the player made enough of these steps to have meant them: more than one, and more than
-// the motion that came out has. A resting stick doesn't count, and nor does a step that's skipped.
-fn Review.is_a_try(self, motion: Motion, timing: Timing, explained: Int) -> Bool {
-  pushes = motion.steps.count(is_push)
-  needed = max(explained, 1)
-  pushes > needed
-    and Motion { ..motion, skips: min(motion.skips, pushes - needed - 1) }.is_made(@trail, timing)
-}
-
-// This, `lateness` and `missed_step` are inline so that the prover can see that their frames don't
-// overflow.
-inline fn Review.mistiming(
-  self,
-  command: Command<Button, Action>,
-  timing: Timing,
-  records: [Record<Button, Action>],
-) -> Reason<Action>? {
-  slow = fewest(@margin, extra => command.has_motion(@trail, Timing {
-    ..timing,
-    start_from: timing.start_from - extra,
-  }))
-
-  if slow is some(frames) { return :too_slow(frames) }
-  if command.buttons.is_empty() { return none }
-
-  early = fewest(@margin, extra => command.has_motion(@trail, Timing {
-    ..timing,
-    finish_by: timing.finish_by + extra,
-  }))
-
-  // An action that took a press before the motion's end may have had to wait for a recovery or a
-  // freeze. A later press couldn't count on that wait.
-  finish = timing.finish_by + (try early)
-  var deadline = timing.finish_by
-  for record in records {
-    if record.taker is some(taker) and record.outcome.frame() is some(frame) and frame < finish {
-      deadline = min(deadline, max(taker.ready, timing.press))
-    }
-  }
-
-  if finish - deadline <= @margin { :pressed_early(finish - deadline) } else { none }
-}
-
-// How much sooner the press should have come. Waiting uses up the window as well as `late`, so this
-// moves the press, and doesn't widen either.
-inline fn Review.lateness(self, command: Command<Button, Action>, timing: Timing) -> Frames? {
-  if command.buttons.is_empty() { return none }
-  for frames in 1..=min(@margin, timing.press) {
-    if command.has_motion(@trail, timing.earlier_by(frames)) { return frames }
-  }
-
-  none
-}
-
-fn Review.would_match(
-  self,
-  command: Command<Button, Action>,
-  take motion: Motion,
-  timing: Timing,
-) -> Bool {
-  Command { ..command, motion }.has_motion(@trail, timing)
-}
-
-// What's left of a motion if the step at `index` is missed. Taking off an end makes an end of its
-// neighbor, which the matcher then can't skip, so this also takes off `forgiven` steps beside it.
-// Returns none if one of those is a charge, or if there's no missed end for them to be beside.
-fn without_step(motion: Motion, index: Size, forgiven: Size) -> Motion? {
-  require index < motion.steps.size and forgiven < motion.steps.size and forgiven <= motion.skips
-
-  if forgiven > 0 and 0 < index < motion.steps.size - 1 { return none }
-  first = max(index - forgiven, 0)
-  end = first + forgiven + 1
-  if any at in first..end { at != index and motion.steps[at] is :charge(_, _) } { return none }
-  steps = motion.steps[..first] + motion.steps[end..]
-  Motion { ..motion, steps, skips: motion.skips - forgiven }
-}
-
-// What's left of a motion without its last push, the neutral steps that lead up to that, and
-// `forgiven` steps before those. Returns none if one of those is a charge or the first step.
-// `skips` is how many of the rest may be missed.
-fn without_last_push(motion: Motion, forgiven: Size, skips: Size) -> Motion? {
-  last = try motion.steps.find_last_where(is_push)
-  end = (try motion.steps[..last].find_last_where(is_push)) + 1
-  if forgiven >= end { return none }
-  if motion.steps[end - forgiven..end].any(step => step is :charge(_, _)) { return none }
-  steps = motion.steps[..end - forgiven] + motion.steps[last + 1..]
-  Motion { ..motion, steps, skips }
-}
-
-fn is_push(step: Step) -> Bool { step.direction() is not :neutral }
-
-fn with_step(motion: Motion, index: Size, step: Step) -> Motion {
-  require index < motion.steps.size
-
-  Motion { ..motion, steps: motion.steps[..index] + [step] + motion.steps[index + 1..] }
-}
-
-fn with_shorter_charges(motion: Motion, less: Frames) -> Motion {
-  steps = motion.steps.map(step => if step is :charge(direction, frames) {
-    Step.charge(direction, max(frames - less, 0))
-  } else {
-    step
-  })
-
-  Motion { ..motion, steps }
 }
 
 // The fewest frames, from 1 to a limit, that are enough.
