@@ -7,7 +7,7 @@ import ./log { InputLog, Outcome, Record }
 import ./motion { Frames, Motion, Step, Timing }
 import ./trail { Trail, counts_between }
 
-part near_miss/missed_step, near_miss/obstacle, near_miss/slip
+part near_miss/missed_step, near_miss/obstacle, near_miss/slip, near_miss/tries
 
 // Each number is by how many frames the player missed.
 pub type Reason<Action: Equal + Copy + Owned> =
@@ -65,13 +65,8 @@ internal fn Review.near_misses(self, record: Record<Button, Action>) -> List<Nea
   performed = @steps_performed(record)
 
   // The motion that a press was dropped for may have been made long before or after it.
-  dropped_for = if record.outcome is :dropped(_, _) and record.taker is some(taker) {
-    taker.steps
-  } else {
-    0
-  }
-
-  explained = max(performed else 0, dropped_for)
+  dropped_for = if record.outcome is :dropped(_, _) { record.taker?.steps else 0 } else { 0 }
+  steps_explained = max(performed else 0, dropped_for)
   for index, command in @commands {
     if not command.needs(record.press.trigger) { continue }
 
@@ -82,7 +77,7 @@ internal fn Review.near_misses(self, record: Record<Button, Action>) -> List<Nea
       continue
     }
 
-    if @reason(command, record, explained) is some(reason) {
+    if @try_at(command, record, steps_explained)?.reason() is some(reason) {
       misses.push(NearMiss { action: command.action, command: index, reason })
     }
   }
@@ -103,72 +98,18 @@ fn Review.steps_performed(self, record: Record<Button, Action>) -> Int? {
   longest
 }
 
-// The one thing that went wrong, if `last` was meant as the command's last press.
-fn Review.reason(
-  self,
-  command: Command<Button, Action>,
-  last: Record<Button, Action>,
-  explained: Int,
-) -> Reason<Action>? {
-  proved require @trail.start <= last.press.frame < @trail.end
-  proved require every other in @log.records.items() { @trail.start <= other.press.frame }
-  proved require if last.outcome.frame() is some(gone) {
-    gone < @trail.end
-  } else {
-    not is_in_buffer(command, last.press, @trail.frozen, @trail.end)
-  }
-
+// The one thing that went wrong, if there was just one.
+fn Try.reason(self) -> Reason<Action>? {
   claim never panics
 
-  pressed = last.press.frame
-  widest = min(command.spread, command.buffer + command.freeze_allowance)
-
-  // Of the command's presses, these are the frame of the first and the one that was gone soonest.
-  var first = pressed, soonest = last.outcome
-  var records: List<Record<Button, Action>> = [last]
-  for button in command.buttons {
-    invariant @trail.start <= first <= pressed
-    invariant if last.outcome.frame() is not none {
-      soonest.frame() is some(gone) and gone < @trail.end
-    }
-
-    if last.press.origin().trigger == :button(button) { continue }
-    other = try @log.latest(:button(button), pressed - widest - @margin, pressed)
-    if other.outcome.action() == command.action { return none }
-    first = min(first, other.press.frame)
-    if other.outcome.is_before(soonest) { soonest = other.outcome }
-    records.push(other)
-  }
-
-  if last.outcome.action() == command.action { return none }
-  expiry = command.expiry(first, @trail)
-  proof counts_between(@trail.frozen, first, pressed)
-
-  // The first press has to be within the spread of the last, and to outlast its delay.
-  excess = pressed - min(first + command.spread, expiry - command.delay)
-  if excess > @margin { return none }
-
-  // The player can't foresee a clear, so that takes no time from the motion. Nor does the drop of a
-  // release, since a later one would have been dropped too.
-  is_spent = last.press.trigger is :release(_, _) and soonest is :dropped(_, _)
-  deadline = if not is_spent and soonest is :performed(_, frame) | :dropped(_, frame) {
-    min(expiry, frame)
-  } else {
-    expiry
-  }
-
-  timing = command.timing(pressed).finishing_by(max(deadline, pressed))
-  is_made = command.has_motion(@trail, timing)
-  if is_made and excess <= 0 { return @obstacle(command, first, pressed, expiry, soonest) }
+  is_made = @has_motion(@timing)
+  if is_made and @too_far_apart <= 0 { return @obstacle() }
 
   // A better input wouldn't have helped if the action wasn't permitted.
-  if not @log.was_permitted(command.action, pressed, command.expiry(pressed, @trail)) {
-    return none
-  }
-
-  if is_made { return :buttons_apart(excess) }
-  if excess > 0 { return none }
-  @slip(command, timing, if is_spent { [] } else { records }, explained)
+  if not @was_permitted(@presses.last, @command.expiry(@presses.last, @trail)) { return none }
+  if is_made { return :buttons_apart(@too_far_apart) }
+  if @too_far_apart > 0 { return none }
+  @slip()
 }
 
 // The fewest frames, from 1 to a limit, that are enough.

@@ -3,31 +3,24 @@ part of near_miss
 
 // The one step that a try lacks. If any of several would have done, it's the first of those that
 // need the fewest stand-ins.
-inline fn Review.missed_step(
-  self,
-  command: Command<Button, Action>,
-  timing: Timing,
-  explained: Int,
-) -> Step? {
+fn Try.missed_step(self) -> Step? {
   // Without a button, a whole motion gives nothing if it was already made on the frame before.
-  motion = command.motion
-  if command.buttons.is_empty() and motion.is_made(@trail, timing) { return none }
-  under_way = if command.buttons.is_empty() { @under_way(motion, timing) } else { [] }
+  motion = @command.motion
+  if @command.buttons.is_empty() and motion.is_made(@trail, @timing) { return none }
+  under_way = if @command.buttons.is_empty() { @under_way(motion) } else { [] }
   var candidates = List<(Step, Int)>()
   for forgiven in 0..min(motion.skips + 1, motion.steps.size) {
     for index, step in motion.steps {
       // Without a button, every motion that's under way would be missing its end.
-      if command.buttons.is_empty() and index == motion.steps.size - 1 { continue }
+      if @command.buttons.is_empty() and index == motion.steps.size - 1 { continue }
       rest = without_step(motion, index, forgiven) else continue
-      if not (@is_a_try(rest, timing, explained) and @would_match(command, rest, timing)) {
-        continue
-      }
+      if not (@is_a_try(rest, @steps_explained) and @would_match(rest)) { continue }
 
       // The last push could be the one that's lacking, if that fits the stick's path no worse.
-      stand_ins = @stand_ins(rest, motion, timing)
+      stand_ins = @stand_ins(rest, motion)
       could_be_last = under_way.any(
-        start => @stand_ins(start, motion, timing) <= stand_ins
-          and not @is_a_try(rest, timing, start.steps.count(is_push) - start.skips)
+        start => @stand_ins(start, motion) <= stand_ins
+          and not @is_a_try(rest, start.steps.count(is_push) - start.skips)
       )
 
       if could_be_last { continue }
@@ -40,12 +33,12 @@ inline fn Review.missed_step(
 }
 
 // The beginnings of a motion that the stick has just made, and that its last push would complete.
-fn Review.under_way(self, motion: Motion, timing: Timing) -> List<Motion> {
+fn Try.under_way(self, motion: Motion) -> List<Motion> {
   var starts = List<Motion>()
   for skips in 0..min(motion.skips + 1, motion.steps.size) {
     for forgiven in 0..=skips {
       start = without_last_push(motion, forgiven, skips - forgiven) else continue
-      if start.is_made(@trail, timing) { starts.push(start) }
+      if start.is_made(@trail, @timing) { starts.push(start) }
     }
   }
 
@@ -54,7 +47,7 @@ fn Review.under_way(self, motion: Motion, timing: Timing) -> List<Motion> {
 
 // How many steps of `made` the stick met only at a diagonal that another step of the whole motion
 // names, as when ↘ stands in for toward →.
-fn Review.stand_ins(self, made: Motion, whole: Motion, timing: Timing) -> Int {
+fn Try.stand_ins(self, made: Motion, whole: Motion) -> Int {
   // Each step in turn is narrowed to one direction, which mustn't make strays of its others.
   var narrowed = Motion { ..made, is_strict: false }, count = 0
   for index, step in made.steps {
@@ -64,7 +57,7 @@ fn Review.stand_ins(self, made: Motion, whole: Motion, timing: Timing) -> Int {
 
     if named.is_empty() { continue }
     own = Direction.all.filter(held => step.accepts(held) and not named.has(held))
-    if own.first_where(held => with_step(narrowed, index, :at(held)).is_made(@trail, timing))
+    if own.first_where(held => with_step(narrowed, index, :at(held)).is_made(@trail, @timing))
         is some(held) {
       narrowed.steps[index] = :at(held)
     } else {
@@ -77,11 +70,11 @@ fn Review.stand_ins(self, made: Motion, whole: Motion, timing: Timing) -> Int {
 
 // Whether the player made enough of these steps to have meant them: more than one, and more than
 // the motion that came out has. A resting stick doesn't count, and nor does a step that's skipped.
-fn Review.is_a_try(self, motion: Motion, timing: Timing, explained: Int) -> Bool {
+fn Try.is_a_try(self, motion: Motion, explained: Int) -> Bool {
   pushes = motion.steps.count(is_push)
   needed = max(explained, 1)
   pushes > needed
-    and Motion { ..motion, skips: min(motion.skips, pushes - needed - 1) }.is_made(@trail, timing)
+    and Motion { ..motion, skips: min(motion.skips, pushes - needed - 1) }.is_made(@trail, @timing)
 }
 
 // What's left of a motion if the step at `index` is missed. Taking off an end makes an end of its
