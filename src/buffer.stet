@@ -16,25 +16,17 @@ pub fn remove_presses<Button: Equal + Copy + Owned, Action: Equal + Copy + Owned
   taker: Taker? = none,
 ) {
   proved require every press in presses { log.has(press) }
-  claim every press: Press<Button> { log.has(press) == (old log).has(press) }
-  claim every record in log.records.items() {
-    (old log.records.items()).has(record)
-      or (record.outcome == outcome and presses.has(record.press))
-  }
-
+  claim only_shrinks(old waiting, waiting) and only_settles(old log, log, presses, outcome)
   claim every press: Press<Button> {
     waiting.has(press) == ((old waiting).has(press) and not presses.has(press))
   }
-
-  claim every press in waiting { (old waiting).has(press) }
-  claim if is_oldest_first(old waiting) { is_oldest_first(waiting) }
 
   if presses.is_empty() { return }
   for press in presses { log.settle(press, outcome, taker) }
   waiting.retain(press => not presses.has(press))
 }
 
-// Drops the waiting presses that go with those that an action used.
+// Takes out the presses that an action drops by using these.
 pub fn drop_presses<Button: Equal + Copy + Owned, Action: Equal + Copy + Owned>(
   edit waiting: List<Press<Button>>,
   edit log: InputLog<Button, Action>,
@@ -42,27 +34,27 @@ pub fn drop_presses<Button: Equal + Copy + Owned, Action: Equal + Copy + Owned>(
   trail: Trail,
   drop: Drop<Action>,
 ) {
-  dropped = presses_to_drop(waiting, used, trail)
-  remove_presses(edit waiting, edit log, dropped, drop.outcome(), drop.taker)
-}
-
-fn presses_to_drop<Button: Equal + Copy + Owned>(
-  waiting: [Press<Button>],
-  used: [Press<Button>],
-  trail: Trail,
-) -> List<Press<Button>> {
+  proved require every press in waiting { log.has(press) }
   proved require are_on_trail(used, trail, trail.end) and are_on_trail(waiting, trail, trail.end)
   proved require every press in waiting {
     every other in used { are_in_turn(press, other) }
   }
 
   claim never panics
+  claim only_shrinks(old waiting, waiting)
+    and only_settles(old log, log, old waiting, drop.outcome())
   claim every press: Press<Button> {
-    result.has(press)
-      == (waiting.has(press) and any other in used { is_dropped_with(press, other, trail.frozen) })
+    waiting.has(press)
+      == ((old waiting).has(press)
+        and every other in used { not is_dropped_with(press, other, trail.frozen) })
   }
 
-  waiting.filter(press => is_dropped(press, used, trail))
+  dropped = waiting.filter(press => is_dropped(press, used, trail))
+  prove every press in waiting {
+    dropped.has(press) == any other in used { is_dropped_with(press, other, trail.frozen) }
+  }
+
+  remove_presses(edit waiting, edit log, dropped, drop.outcome(), drop.taker)
 }
 
 // Takes out the presses that no command can use on the next frame.
@@ -72,23 +64,51 @@ pub fn expire_presses<Button: Equal + Copy + Owned, Action: Equal + Copy + Owned
   commands: [Command<Button, Action>],
   trail: Trail,
 ) {
-  remove_presses(edit waiting, edit log, presses_to_expire(waiting, commands, trail), :expired)
-}
-
-fn presses_to_expire<Button: Equal + Copy + Owned, Action: Equal + Copy + Owned>(
-  waiting: [Press<Button>],
-  commands: [Command<Button, Action>],
-  trail: Trail,
-) -> List<Press<Button>> {
+  proved require every press in waiting { log.has(press) }
   proved require are_on_trail(waiting, trail, trail.end)
   claim never panics
+  claim only_shrinks(old waiting, waiting)
+  claim only_settles(old log, log, (old waiting).filter(press => not waiting.has(press)), :expired)
   claim every press: Press<Button> {
-    result.has(press)
-      == (waiting.has(press) and not any command in commands {
+    waiting.has(press)
+      == ((old waiting).has(press) and any command in commands {
         is_pressed_for(command, press.trigger)
           and is_in_buffer(command, press, trail.frozen, trail.end)
       })
   }
 
-  waiting.filter(press => not commands.any(command => command.can_use(press, trail, trail.end)))
+  expired =
+    waiting.filter(press => not commands.any(command => command.can_use(press, trail, trail.end)))
+  prove every press in waiting {
+    expired.has(press) == not any command in commands {
+      is_pressed_for(command, press.trigger)
+        and is_in_buffer(command, press, trail.frozen, trail.end)
+    }
+  }
+
+  remove_presses(edit waiting, edit log, expired, :expired)
+}
+
+// Whether a buffer has no new press, and is in order if it was before.
+pub spec fn only_shrinks<Button: Equal + Copy + Owned>(
+  before: [Press<Button>],
+  after: [Press<Button>],
+) -> Bool {
+  (every press in after { before.has(press) })
+    and if is_oldest_first(before) { is_oldest_first(after) }
+}
+
+// Whether a log has the same presses, and any record that changed is one of these, with this
+// outcome.
+pub spec fn only_settles<Button: Equal + Copy + Owned, Action: Equal + Copy + Owned>(
+  before: InputLog<Button, Action>,
+  after: InputLog<Button, Action>,
+  presses: [Press<Button>],
+  outcome: Outcome<Action>,
+) -> Bool {
+  (every press: Press<Button> { after.has(press) == before.has(press) })
+    and every record in after.records.items() {
+      before.records.items().has(record)
+        or (record.outcome == outcome and presses.has(record.press))
+    }
 }

@@ -212,12 +212,23 @@ pub fn Controller.update(
   )
   forget_old_frames(edit @trail, edit @log, @memory, @longest_freeze_allowance)
 
+  prove every press in @waiting { press.frame >= @trail.start and @log.has(press) }
+  prove every press in presses { press.frame == now and @log.has(press) }
+  prove every record in @log.records.items() { has_happened(record, @commands, @trail) }
+
   // Buffer its presses, and the releases of the buttons that were let go.
   @waiting.append(presses)
   if @has_releases {
     @waiting.append(let_go(edit @grips, edit @log, reading.buttons, now))
     start_grips(edit @grips, presses, @commands)
   }
+
+  prove every record in @log.records.items() { has_happened(record, @commands, @trail) }
+  prove is_oldest_first(@waiting)
+  prove @waiting == offered
+  proof turns_go_on(old @grips, old @waiting, presses, reading.buttons, now, @grips)
+  prove every press in @waiting { @log.has(press) }
+  prove every command in @commands { command.is_remembered(@trail, now) }
 
   // Choose an action. On most frames, there's nothing in the buffer.
   if @waiting.is_empty() { return none }
@@ -226,15 +237,28 @@ pub fn Controller.update(
 
   // Use up its presses, and drop whatever would give a second action for the same input.
   if decision is :perform(choice) {
-    used = choice.presses
-    taker = taker_of(@commands[choice.command], used)
-    remove_presses(edit @waiting, edit @log, used, :performed(choice.action, now), taker)
+    proof entering_needs_charges(
+      @commands[choice.command],
+      choice.presses,
+      @trail.all,
+      @trail.frozen,
+      now,
+    )
+    taker = taker_of(@commands[choice.command], choice.presses)
+    remove_presses(edit @waiting, edit @log, choice.presses, :performed(choice.action, now), taker)
+    prove every press in @waiting { offered.has(press) and @trail.start <= press.frame <= now }
+    prove every record in @log.records.items() { has_happened(record, @commands, @trail) }
     drop = Drop { action: choice.action, frame: now, taker }
-    drop_presses(edit @waiting, edit @log, used, @trail, drop)
-    drop_releases(edit @grips, used, @trail, drop)
+    drop_presses(edit @waiting, edit @log, choice.presses, @trail, drop)
+    prove are_all_in_turn(@grips, @waiting)
+    prove drop.outcome() == :dropped(choice.action, now)
+    prove every record in @log.records.items() { has_happened(record, @commands, @trail) }
+    drop_releases(edit @grips, choice.presses, @trail, drop)
   }
 
+  prove every record in @log.records.items() { has_happened(record, @commands, @trail) }
   expire_presses(edit @waiting, edit @log, @commands, @trail)
+  prove are_all_in_turn(@grips, @waiting)
   if decision is :perform(choice) { choice } else { none }
 }
 
@@ -246,12 +270,33 @@ fn forget_old_frames<Button: Equal + Copy + Owned, Action: Equal + Copy + Owned>
   memory: Int,
   allowance: Frames,
 ) {
-  require memory >= 0 and trail.end > 0
+  proved require memory >= 0 and trail.end > 0
+  spec newest = old trail.end - 1
+  claim never panics
+  claim trail.all == old trail.all and trail.frozen == old trail.frozen
+  claim trail.end == old trail.end and trail.start >= newest - memory - allowance
+  claim trail.start == old trail.start
+    or age_of(trail.start, allowance, trail.frozen, newest) >= memory
+  claim every press: Press<Button> {
+    if (old log).has(press)
+        and old trail.start <= press.frame <= newest
+        and age_of(press.frame, allowance, trail.frozen, newest) <= memory {
+      log.has(press) and trail.start <= press.frame
+    }
+  }
+
+  claim every record in log.records.items() {
+    (old log.records.items()).has(record)
+      and if record.press.frame >= old trail.start { record.press.frame >= trail.start }
+  }
 
   now = trail.end - 1
   oldest = now - memory - min(trail.frozen_in(trail.start, now), allowance)
   trail.forget_before(oldest)
   log.forget_before(oldest)
+
+  // The frames that went had no more frozen ones than there were of them.
+  proof counts_between(trail.frozen, old trail.start, trail.start)
 }
 
 // Drops every buffered press, as when the character is hit. Charges are kept, and a button that's

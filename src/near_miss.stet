@@ -102,7 +102,7 @@ fn Review.steps_performed(self, record: Record<Button, Action>) -> Int? {
 fn Try.reason(self) -> Reason<Action>? {
   claim never panics
 
-  is_made = @has_motion(@timing)
+  is_made = @command.has_motion(@trail, @timing)
   if is_made and @too_far_apart <= 0 { return @obstacle() }
 
   // A better input wouldn't have helped if the action wasn't permitted.

@@ -63,5 +63,5 @@ fn Try.was_cleared(self) -> Bool { @presses.outcome is :cleared(frame) and frame
 fn Try.was_ready(self, frame: Int) -> Bool { @was_permitted(frame, frame) and @was_made_by(frame) }
 
 fn Try.was_made_by(self, frame: Int) -> Bool {
-  @has_motion(@command.timing(@presses.last).finishing_by(frame))
+  @command.has_motion(@trail, @command.timing(@presses.last).finishing_by(frame))
 }

@@ -18,7 +18,7 @@ fn Try.charge_shortfall(self) -> Frames? {
 
 // How much longer the window had to be.
 fn Try.slowness(self) -> Frames? {
-  fewest(@margin, extra => @has_motion(Timing {
+  fewest(@margin, extra => @command.has_motion(@trail, Timing {
     ..@timing,
     start_from: @timing.start_from - extra,
   }))
@@ -27,7 +27,7 @@ fn Try.slowness(self) -> Frames? {
 // How much later the press should have come.
 fn Try.earliness(self) -> Frames? {
   if @command.buttons.is_empty() { return none }
-  needed = try fewest(@margin, extra => @has_motion(Timing {
+  needed = try fewest(@margin, extra => @command.has_motion(@trail, Timing {
     ..@timing,
     finish_by: @timing.finish_by + extra,
   }))
@@ -53,7 +53,7 @@ fn Try.has_strayed(self) -> Bool {
 fn Try.lateness(self) -> Frames? {
   if @command.buttons.is_empty() { return none }
   for frames in 1..=min(@margin, @presses.last) {
-    if @has_motion(@timing.earlier_by(frames)) { return frames }
+    if @command.has_motion(@trail, @timing.earlier_by(frames)) { return frames }
   }
 
   none

@@ -22,6 +22,18 @@ type Try<Button: Equal + Copy + Owned, Action: Equal + Copy + Owned> {
   // The length of the motion that came out instead, which accounts for that many of the steps.
   steps_explained: Int,
 }
+  claim @trail.start <= @presses.first <= @presses.last < @trail.end
+  claim @too_far_apart <= @margin
+  claim 0 <= @expiry <= @presses.last + @command.buffer + @command.freeze_allowance
+
+  // The try is over, since its buffer has run out or one of its presses is gone.
+  claim @expiry < @trail.end or (@presses.outcome.frame() is some(gone) and gone < @trail.end)
+
+  // The motion's frames are near the last press, so moving them by the margin can't overflow.
+  claim @timing.press == @presses.last
+    and @timing.start_from == @presses.last - @command.motion.window
+    and @presses.last - @command.motion.late <= @timing.finish_from <= @presses.last
+    and @presses.last <= @timing.finish_by <= @presses.last + @command.motion.early
 
 // The frames of a command's first and last press, the outcome of the one that was gone soonest, and
 // the actions that took any of them.
@@ -43,8 +55,21 @@ fn Review.try_at(
   last: Record<Button, Action>,
   steps_explained: Int,
 ) -> Try<Button, Action>? {
+  proved require @trail.start <= last.press.frame < @trail.end
+  proved require every other in @log.records.items() { @trail.start <= other.press.frame }
+  proved require if last.outcome.frame() is some(gone) {
+    gone < @trail.end
+  } else {
+    not is_in_buffer(command, last.press, @trail.frozen, @trail.end)
+  }
+
+  claim never panics
+
   presses = try @presses_for(command, last)
   expiry = command.expiry(presses.first, @trail)
+
+  // If the last press's buffer has run out, so has the first's.
+  proof counts_between(@trail.frozen, presses.first, presses.last)
   too_far_apart = presses.last - min(presses.first + command.spread, expiry - command.delay)
   if too_far_apart > @margin { return none }
 
@@ -69,6 +94,17 @@ fn Review.presses_for(
   command: Command<Button, Action>,
   last: Record<Button, Action>,
 ) -> Presses<Action>? {
+  proved require @trail.start <= last.press.frame
+  proved require every other in @log.records.items() { @trail.start <= other.press.frame }
+  claim never panics
+  claim if result is some(found) {
+    @trail.start <= found.first <= found.last
+      and found.last == last.press.frame
+      and if last.outcome.frame() is some(gone) {
+        found.outcome.frame() is some(soonest) and soonest <= gone
+      }
+  }
+
   if last.outcome.action() == command.action { return none }
   pressed = last.press.frame
   var presses = Presses { first: pressed, last: pressed, outcome: last.outcome }
@@ -76,6 +112,11 @@ fn Review.presses_for(
 
   widest = min(command.spread, command.buffer + command.freeze_allowance)
   for button in command.buttons {
+    invariant @trail.start <= presses.first <= pressed and presses.last == pressed
+    invariant if last.outcome.frame() is some(gone) {
+      presses.outcome.frame() is some(soonest) and soonest <= gone
+    }
+
     if last.press.origin().trigger == :button(button) { continue }
     other = try @log.latest(:button(button), pressed - widest - @margin, pressed)
     if other.outcome.action() == command.action { return none }
@@ -105,8 +146,6 @@ fn Presses.deadline(self, expiry: Int) -> Int {
 
   max(deadline, @last)
 }
-
-fn Try.has_motion(self, timing: Timing) -> Bool { @command.has_motion(@trail, timing) }
 
 // Whether the try would have made the command, if that had this motion.
 fn Try.would_match(self, take motion: Motion) -> Bool {
