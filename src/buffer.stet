@@ -16,6 +16,7 @@ pub fn remove_presses<Button: Equal + Copy + Owned, Action: Equal + Copy + Owned
   taker: Taker? = none,
 ) {
   proved require every press in presses { log.has(press) }
+  proved require (taker is not none) == (outcome is :performed(_, _) | :dropped(_, _))
   claim only_shrinks(old waiting, waiting) and only_settles(old log, log, presses, outcome)
   claim every press: Press<Button> {
     waiting.has(press) == ((old waiting).has(press) and not presses.has(press))
@@ -50,6 +51,8 @@ pub fn drop_presses<Button: Equal + Copy + Owned, Action: Equal + Copy + Owned>(
   }
 
   dropped = waiting.filter(press => is_dropped(press, used, trail))
+
+  // This restates the filter in the claim's terms.
   prove every press in waiting {
     dropped.has(press) == any other in used { is_dropped_with(press, other, trail.frozen) }
   }
@@ -79,6 +82,8 @@ pub fn expire_presses<Button: Equal + Copy + Owned, Action: Equal + Copy + Owned
 
   expired =
     waiting.filter(press => not commands.any(command => command.can_use(press, trail, trail.end)))
+
+  // This restates the filter in the claim's terms.
   prove every press in waiting {
     expired.has(press) == not any command in commands {
       is_pressed_for(command, press.trigger)

@@ -178,6 +178,11 @@ pub fn Controller.update(
         is_charged(command.motion, index, @trail.all, press.frame - command.motion.window)
       }
     }
+  } by {
+    // That follows from the command's having been entered.
+    if result is some(choice) {
+      entering_needs_charges(@commands[choice.command], used, @trail.all, @trail.frozen, frame)
+    }
   }
 
   // The player never gets a lesser command than a permitted one that they entered, whatever the
@@ -212,53 +217,41 @@ pub fn Controller.update(
   )
   forget_old_frames(edit @trail, edit @log, @memory, @longest_freeze_allowance)
 
-  prove every press in @waiting { press.frame >= @trail.start and @log.has(press) }
-  prove every press in presses { press.frame == now and @log.has(press) }
+  // A press that had expired still has, though there's one more frame.
   prove every record in @log.records.items() { has_happened(record, @commands, @trail) }
 
-  // Buffer its presses, and the releases of the buttons that were let go.
+  // Buffer the frame's presses, and the releases of the buttons that were let go.
   @waiting.append(presses)
   if @has_releases {
     @waiting.append(let_go(edit @grips, edit @log, reading.buttons, now))
     start_grips(edit @grips, presses, @commands)
   }
 
+  // All that's new is on this frame, so the log holds nothing that's still to come, and the buffer
+  // stays in order and in turn. It now has just what the claims call `offered`.
   prove every record in @log.records.items() { has_happened(record, @commands, @trail) }
-  prove is_oldest_first(@waiting)
-  prove @waiting == offered
+  prove is_oldest_first(@waiting) and @waiting == offered
   proof turns_go_on(old @grips, old @waiting, presses, reading.buttons, now, @grips)
-  prove every press in @waiting { @log.has(press) }
-  prove every command in @commands { command.is_remembered(@trail, now) }
 
   // Choose an action. On most frames, there's nothing in the buffer.
   if @waiting.is_empty() { return none }
   decision = if is_frozen { :nothing } else { choose(@commands, permitted, @waiting, @trail, now) }
   if decision is :wait_for(action) { @log.add_wait(now, action) }
 
-  // Use up its presses, and drop whatever would give a second action for the same input.
+  // Use up the action's presses, and drop whatever would give a second one for the same input.
   if decision is :perform(choice) {
-    proof entering_needs_charges(
-      @commands[choice.command],
-      choice.presses,
-      @trail.all,
-      @trail.frozen,
-      now,
-    )
     taker = taker_of(@commands[choice.command], choice.presses)
     remove_presses(edit @waiting, edit @log, choice.presses, :performed(choice.action, now), taker)
+
+    // Dropping looks up the freezes of what's left, so those have to be on the trail.
     prove every press in @waiting { offered.has(press) and @trail.start <= press.frame <= now }
-    prove every record in @log.records.items() { has_happened(record, @commands, @trail) }
     drop = Drop { action: choice.action, frame: now, taker }
     drop_presses(edit @waiting, edit @log, choice.presses, @trail, drop)
-    prove are_all_in_turn(@grips, @waiting)
-    prove drop.outcome() == :dropped(choice.action, now)
-    prove every record in @log.records.items() { has_happened(record, @commands, @trail) }
     drop_releases(edit @grips, choice.presses, @trail, drop)
   }
 
-  prove every record in @log.records.items() { has_happened(record, @commands, @trail) }
+  // Expire the presses whose time is up.
   expire_presses(edit @waiting, edit @log, @commands, @trail)
-  prove are_all_in_turn(@grips, @waiting)
   if decision is :perform(choice) { choice } else { none }
 }
 

@@ -112,11 +112,6 @@ fn Review.presses_for(
 
   widest = min(command.spread, command.buffer + command.freeze_allowance)
   for button in command.buttons {
-    invariant @trail.start <= presses.first <= pressed and presses.last == pressed
-    invariant if last.outcome.frame() is some(gone) {
-      presses.outcome.frame() is some(soonest) and soonest <= gone
-    }
-
     if last.press.origin().trigger == :button(button) { continue }
     other = try @log.latest(:button(button), pressed - widest - @margin, pressed)
     if other.outcome.action() == command.action { return none }
