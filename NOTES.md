@@ -59,9 +59,9 @@ These are the ones that neither SPEC.md nor README.md gives.
   - A plain try has at least two pushes, which are steps that aren't neutral, and more than the
     longest motion that the player made for the action that came out. Any skipped step counts against
     it. So walking isn't a missed dash.
-  - If any of several steps would have done, the first is named. A diagonal counts for a step that
-    doesn't name it only if the stick met the one that does elsewhere, or if no other way of
-    counting leaves just one step missed.
+  - If any of several steps would have done, the first is named. Where a position fits two steps,
+    the one that doesn't name it isn't called missed if the stick met it elsewhere too, or if only
+    the other way of counting leaves just one step missed.
   - A turning point, such as the ← of ↓ ↙ ← ↙ ↓ ↘ →, counts as two steps, so it isn't named. Nor is a
     step of a strict motion that's made out of order.
   - With no button, the last step is never named, and nothing is if the whole motion was made. The
